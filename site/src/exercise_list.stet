@@ -1,0 +1,42 @@
+// A senior clerk's first screen, which has every exercise.
+import icons { Icon }
+import ../../src/exercises { Summary }
+import ./details_forms { NewExerciseDialog }
+
+pub view ExerciseList() {
+  live listed = Server.exercises.list()
+  var is_adding = false
+
+  <header>
+    <hgroup>
+      <h1>"Exercises"</h1>
+      <p>"Invented months of warehouse movements, for your trainees to check."</p>
+    </hgroup>
+    <button class="primary" on.click={@is_adding = true}>
+      <Icon name={icons.plus}/>"New exercise"
+    </button>
+  </header>
+  if @is_adding { <NewExerciseDialog on.close={@is_adding = false}/> }
+
+  summaries = @listed else return
+
+  if summaries.is_empty() {
+    <div class="empty">
+      <Icon name={icons.book_open}/>
+      <h2>"No exercises yet"</h2>
+      <p>"Write a month of slips, each with a tempting wrong version."</p>
+    </div>
+  }
+  <ul class="exercises">
+    for summary in summaries { <ExerciseCard summary={summary}/> }
+  </ul>
+}
+
+view ExerciseCard(summary: Summary) {
+  <li class="card stack exercise">
+    <hgroup>
+      <h2>{summary.details.title}</h2>
+      <p>{summary.details.period()}</p>
+    </hgroup>
+  </li>
+}

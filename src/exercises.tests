@@ -1,0 +1,35 @@
+import test_tabs { css }
+import server/scenarios
+import ./account { joined, signed_in }
+import ./fixtures { march }
+import ./main { play }
+
+with scenarios
+
+test "a senior clerk starts an exercise, and the newest is listed first" with test_tabs {
+  play(() => {
+    senior = signed_in("admin")
+    tab = senior.open_tab("/")
+    expect tab.is_visible("No exercises yet")
+    _ = senior.send(Server.exercises.create(march()))
+    tab.click("New exercise")
+    tab.type("Title", "Bond 2")
+    tab.type("Month", "April")
+    tab.type("Year", "2025")
+    tab.type("Opening balance (LPA)", "500")
+    tab.type("Errors in each copy", "0")
+    tab.click("Create")
+    expect tab.is_visible("Plant from 1 to 20 errors.")
+    tab.type("Errors in each copy", "2")
+    tab.click("Create")
+    tab.visit("/")
+    expect tab.texts(css(".exercise h2")) == ["Bond 2", "Bond 1"]
+    expect tab.texts(css(".exercise hgroup p")) == ["April 2025", "March 2026"]
+  })
+}
+
+test "a trainee can't start an exercise" {
+  play(() => {
+    expect joined("ann").send(Server.exercises.create(march())) fails e and e.kind is :forbidden
+  })
+}
