@@ -1,0 +1,85 @@
+// One movement of spirit, as it's written on a slip or in a ledger.
+import unicode
+import ./exercise { Litres }
+
+pub type Percent = Decimal(1)
+
+pub type Day = Int where 1 <= it <= 31, "Enter a day from 1 to 31."
+pub type Bulk = Litres where 0 < it <= 1_000_000, "Enter from 0.01 to 1,000,000 litres."
+pub type Strength = Percent where 0 < it <= 100, "Enter a strength from 0.1 to 100."
+
+pub type Name = Text where not it.is_blank() and it.char_count() <= 50, "Enter up to 50 characters."
+
+pub table Direction | label: Str | preposition: Str {
+  receipt           | "In"       | "From"
+  removal           | "Out"      | "To"
+}
+
+pub data Movement {
+  day: Day,
+  direction: Direction = :receipt,
+  party: Name,  // where the spirit came from, or went to
+  lot: Name,    // the mark on its cask or vat
+  litres: Bulk,
+  strength: Strength,
+}
+
+// Its litres of pure alcohol, to the nearest hundredth. Halves go up.
+pub fn Movement.alcohol(self) -> Litres {
+  claim -500 < result.units * 1000 - @litres.units * @strength.units <= 500
+  claim 0 <= result <= @litres
+
+  Litres.units((@litres.units * @strength.units + 500) / 1000)
+}
+
+// The parts of a movement that can be miscopied.
+pub table Part | label: Str {
+  day          | "Day"
+  direction    | "In or out"
+  party        | "From or to"
+  lot          | "Cask or lot"
+  litres       | "Bulk litres"
+  strength     | "Strength (%)"
+}
+
+pub fn Movement.text_of(self, part: Part) -> Text {
+  match part {
+    :day => "{@day}"
+    :direction => Text(@direction.label)
+    :party => @party
+    :lot => @lot
+    :litres => "{@litres}"
+    :strength => "{@strength}"
+  }
+}
+
+pub fn Movement.differs_in(self, other: Movement, part: Part) -> Bool {
+  match part {
+    :day => @day != other.day
+    :direction => @direction != other.direction
+    :party => spelling(@party) != spelling(other.party)
+    :lot => spelling(@lot) != spelling(other.lot)
+    :litres => @litres != other.litres
+    :strength => @strength != other.strength
+  }
+}
+
+pub fn Movement.differences(self, other: Movement) -> List<Part> {
+  Part.all.filter(part => @differs_in(other, part))
+}
+
+pub fn Movement.agrees_with(self, other: Movement) -> Bool {
+  claim result
+    == (@day == other.day
+      and @direction == other.direction
+      and spelling(@party) == spelling(other.party)
+      and spelling(@lot) == spelling(other.lot)
+      and @litres == other.litres
+      and @strength == other.strength)
+
+  not Part.all.any(part => @differs_in(other, part))
+}
+
+// Names are compared by this, so that nobody loses a catch to a capital letter, a space or the
+// curly apostrophe that a phone types.
+pub fn spelling(name: Str) -> Text { unicode.name_key(name).replace(" ", "").replace("’", "'") }
