@@ -1,0 +1,80 @@
+// The kinds of mistake that clerks make. A wrong version's kind is worked out from how it differs
+// from its slip, so the reports can't be misled by a label.
+import ./movement { Bulk, Day, Movement, Name, Percent, Strength }
+import ./exercise { Litres }
+
+pub table Mistake | label: Str          | advice: Str {
+  swapped_digits  | "Swapped digits"    | "Read the litres a digit at a time, and not as one number."
+  slipped_decimal | "Slipped decimal"   | "Count the digits before the point."
+  wrong_quantity  | "Wrong quantity"    | "Compare the litres right down to the last place."
+  wrong_strength  | "Wrong strength"    | "Go by the slip, and not by the strength that's usual."
+  wrong_column    | "Wrong column"      | "See whether the slip is a receipt or a removal first."
+  wrong_day       | "Wrong day"         | "A line that's in order can still have the wrong date."
+  wrong_lot       | "Wrong cask or lot" | "Read each mark to its last character."
+  wrong_party     | "Wrong name"        | "Names that begin alike can be different firms."
+  several         | "Several at once"   | "When you find one fault, check the rest of the line too."
+}
+
+// Returns none if the two agree.
+pub fn classify(slip: Movement, written: Movement) -> Mistake? {
+  match slip.differences(written) {
+    [] => none
+    [:day] => :wrong_day
+    [:direction] => :wrong_column
+    [:party] => :wrong_party
+    [:lot] => :wrong_lot
+    [:litres] => classify_quantity(slip.litres, written.litres)
+    [:strength] => :wrong_strength
+    else => :several
+  }
+}
+
+fn classify_quantity(right: Bulk, wrong: Bulk) -> Mistake {
+  (smaller, larger) = (min(right, wrong), max(right, wrong))
+  if [10, 100, 1000].any(shift => smaller * shift == larger) { return :slipped_decimal }
+  if "{right}".bytes.sorted() == "{wrong}".bytes.sorted() {
+    :swapped_digits
+  } else {
+    :wrong_quantity
+  }
+}
+
+// Returns the slip as a clerk who made this mistake might have copied it, or none if there's no
+// natural way to make it here.
+pub fn suggest(slip: Movement, mistake: Mistake) -> Movement? {
+  var wrong = copy slip
+  match mistake {
+    :swapped_digits => wrong.litres = try swap_whole_litres(slip.litres)
+    :slipped_decimal => wrong.litres = try slip_the_point(slip.litres)
+    :wrong_strength => wrong.strength = try Strength.of(slip.strength - 1)
+    :wrong_column => wrong.direction = if slip.direction is :receipt { :removal } else { :receipt }
+    :wrong_day => wrong.day = if slip.day == 1 { 2 } else { slip.day - 1 }
+    :wrong_lot => wrong.lot = try Name.of(try swap_digits(slip.lot))
+    :wrong_quantity | :wrong_party | :several => return none
+  }
+
+  wrong
+}
+
+fn swap_whole_litres(litres: Bulk) -> Bulk? {
+  whole = try swap_digits("{litres.units / 100}")
+  if whole.starts_with("0") { return none }
+  Bulk.of(try Litres.read("{whole}.{(litres.units % 100).zero_pad(2)}"))
+}
+
+fn slip_the_point(litres: Bulk) -> Bulk? {
+  Bulk.of(Litres.units(if litres.units % 10 == 0 { litres.units / 10 } else { litres.units * 10 }))
+}
+
+// Swaps the last two neighbouring digits that differ.
+fn swap_digits(text: Str) -> Text? {
+  for i in reverse 1..text.size {
+    if text[i - 1].is_digit() and text[i].is_digit() and text[i - 1] != text[i] {
+      var bytes = Text(text).into_bytes()
+      bytes.swap(i - 1, i)
+      return Text(try bytes.utf8())
+    }
+  }
+
+  none
+}
