@@ -1,6 +1,50 @@
 // A small exercise that the tests share, with figures that are easy to work out by hand.
+import server/scenarios { TestClient }
+import ../share/entry { Changes, Entry }
 import ../share/exercise { Details, ErrorCount }
+import ../share/movement { Bulk, Day, Direction, Movement, Strength }
+import ./entries
+import ./exercises
 
 pub fn march(errors_per_copy: ErrorCount = 2) -> Details {
   Details { title: "Bond 1", month: 3, year: 2026, opening_balance: 1000, errors_per_copy }
+}
+
+// In pure alcohol the slips are +750, -200, +140 and -50.
+// Their wrong versions are +912, +200, +14 and -56.
+pub fn four_entries() -> List<Entry> {
+  [
+    Entry {
+      slip: slip(2, :receipt, 1250, 60),
+      changes: Changes { litres: 1520 },
+      lesson: "Lesson one",
+    },
+    Entry {
+      slip: slip(9, :removal, 400, 50),
+      changes: Changes { direction: :receipt },
+      lesson: "Lesson two",
+    },
+    Entry {
+      slip: slip(16, :receipt, 200, 70),
+      changes: Changes { litres: 20 },
+      lesson: "Lesson three",
+    },
+    Entry {
+      slip: slip(31, :removal, 100, 50),
+      changes: Changes { strength: 56 },
+      lesson: "Lesson four",
+    },
+  ]
+}
+
+pub fn slip(day: Day, direction: Direction, litres: Bulk, strength: Strength) -> Movement {
+  party = if direction is :receipt { "Still house" } else { "Bottling hall" }
+  Movement { day, direction, party, lot: "C-{day}", litres, strength }
+}
+
+// Returns the id of a new draft that has the four entries.
+pub fn drafted(senior: TestClient, details: Details = march()) -> Text {
+  id = senior.send(Server.exercises.create(details))
+  for entry in four_entries() { senior.send(Server.entries.add(id, entry)) }
+  id
 }

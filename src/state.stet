@@ -1,8 +1,10 @@
 // What the server saves, and the rules that it follows. Rows are held in memory, and each change is
 // synced to a log on disk before the reply is sent.
 import server/members
+import server/private_rows { Private, Reader }
 import server/saved_state
 import server/store
+import ../share/entry { Entry }
 import ../share/exercise { Details, Status }
 import ./roles { Role }
 
@@ -10,12 +12,22 @@ import ./roles { Role }
 pub type UserName = Text
   where not it.is_blank() and it.char_count() <= 100, "Enter a name of up to 100 characters."
 
-pub data Exercise { details: Details, status: Status = :draft }
+// `revision` goes up with each change to it or its entries, so nobody publishes what they haven't
+// seen.
+pub data Exercise { details: Details, status: Status = :draft, revision: Int = 0 }
+
+// An Entry comes from a form, so whatever only the server may set belongs beside it, here.
+pub data SavedEntry { entry: Entry }
+
+pub data KeyedEntry { key id: Text, entry: Entry }
 
 pub type State {
   // By user id. Show these to others, and not email addresses.
   pub names: store.Table<Text, UserName> = store.Table(),
   pub exercises: store.Table<Text, Exercise> = store.Table(),  // by id
+
+  // By exercise and id. These hold the answers, so they're private, and owned by their exercise.
+  pub entries: store.Table<(Text, Text), Private<SavedEntry>> = store.Table(),
 }
 
 pub State is store.Tables
@@ -41,15 +53,34 @@ pub State is saved_state.Stored {
   // This runs after every change, whichever mutation, job or sign-up made it. If a rule is broken,
   // nothing is saved. state.tests breaks each one on purpose.
   fn rules(before: State, after: State, edit tx: saved_state.Tx) {
-    State { names, exercises } = after
+    State { names, exercises, entries } = after
     is_senior = tx.role >= Role.staff.rank()
 
     only_own_name = names.all_changes(before.names, (member_id, _, _) => member_id == tx.user_id)
     tx.guard_rule("only a senior clerk can set someone else's name", only_own_name or is_senior)
 
     writes_nothing = exercises.all_changes(before.exercises, (_, _, _) => false)
+      and entries.all_changes(before.entries, (_, _, _) => false)
     kept_authors =
       tx.keeps_rule("only a senior clerk writes an exercise", is_senior or writes_nothing)
     proved require kept_authors
   }
+}
+
+// The entries of the exercise that `reader` is for, in the ledger's order. Within a day receipts
+// come first, so that spirit doesn't leave before it has arrived.
+pub fn State.entries_in_order(self, reader: Reader) -> List<KeyedEntry> {
+  var found = List<KeyedEntry>()
+  for row in @entries.all().under(reader.owner) {
+    stored = row.value()
+    entry = stored.read(reader)?.entry else panic("an entry is owned by its exercise")
+    found.push(KeyedEntry { id: row.key().1, entry })
+  }
+
+  found.sort_by(it => (it.entry.slip.day, it.entry.slip.direction is :removal))
+  found
+}
+
+pub fn State.count_revision(edit self, id: Str) {
+  _ = @exercises.update(id, exercise => { exercise.revision += 1 })
 }

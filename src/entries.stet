@@ -1,0 +1,54 @@
+// How senior clerks write a draft's entries.
+import calls { Edit, Seen }
+import server/backend { Staff, Tx }
+import server/private_rows { Private }
+import ../share/entry { Entry }
+import ../share/exercise { Details }
+import ./access
+import ./state { KeyedEntry, SavedEntry, State }
+
+// Every trainee gets a copy of each entry, and checks them all on one screen.
+const max_entries = 200
+
+export query list(senior: Staff, db: State, id: Text) -> List<KeyedEntry> {
+  access.entries(db, senior, id)
+}
+
+export mutation add(senior: Staff, edit db: State, edit tx: Tx, id: Text, entry: Entry) {
+  check_date(access.draft(db, senior, id).details, entry)
+  if db.entries.count_under(id) >= max_entries {
+    fail calls.invalid("An exercise can have up to {max_entries} entries.")
+  }
+
+  db.entries.insert((id, tx.new_id()), Private(id, SavedEntry { entry }))
+  db.count_revision(id)
+}
+
+export mutation update(
+  senior: Staff,
+  edit db: State,
+  id: Text,
+  entry_id: Text,
+  change: Edit<Entry>,
+) -> Entry {
+  draft = access.draft(db, senior, id)
+  entry = change.over(access.entry(db, senior, id, entry_id))
+  check_date(draft.details, entry)
+  db.entries.put((id, entry_id), Private(id, SavedEntry { entry }))
+  db.count_revision(id)
+  entry
+}
+
+export mutation remove(senior: Staff, edit db: State, id: Text, seen: Seen<KeyedEntry>) {
+  _ = access.draft(db, senior, id)
+  entry_id = seen.value.id
+  seen.check_unchanged(KeyedEntry { id: entry_id, entry: access.entry(db, senior, id, entry_id) })
+  db.entries.remove((id, entry_id))
+  db.count_revision(id)
+}
+
+fn check_date(details: Details, entry: Entry) {
+  if entry.day_outside(details) is some(day) {
+    fail calls.invalid("{details.period()} has no day {day}.")
+  }
+}
