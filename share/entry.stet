@@ -47,6 +47,8 @@ pub data Entry { slip: Movement, changes: Changes, lesson: Lesson = "" }
   where not changes.applied_to(slip).agrees_with(slip),
     "The wrong version has to differ from the slip."
 
+pub data KeyedEntry { key id: Text, entry: Entry }
+
 pub fn Entry.wrong(self) -> Movement { @changes.applied_to(@slip) }
 
 pub fn Entry.mistake(self) -> Mistake {

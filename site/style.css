@@ -10,6 +10,9 @@
 .field-pair { display: grid; grid-template-columns: 1fr 1fr; gap: .75rem; align-items: start }
 .field-pair > * { min-width: 0 }
 .exercises { display: grid; grid-template-columns: repeat(auto-fill, minmax(min(20rem, 100%), 1fr)); gap: 1rem; padding: 0; list-style: none }
+.briefing { max-width: 48rem; white-space: pre-line; overflow-wrap: anywhere }
+.two-lines small { display: block; color: var(--muted-foreground) }
+.entry-dialog { width: 44rem }
 
 .sign-in { width: 100%; max-width: 24rem; margin-inline: auto }
 .signed-out { visibility: hidden }

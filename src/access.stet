@@ -3,8 +3,8 @@
 import calls
 import server/backend { Staff }
 import server/private_rows
-import ../share/entry { Entry }
-import ./state { Exercise, KeyedEntry, State }
+import ../share/entry { Entry, KeyedEntry }
+import ./state { Exercise, State }
 
 const no_such_exercise = "That exercise isn't here. It may have been withdrawn or deleted."
 

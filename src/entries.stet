@@ -2,10 +2,10 @@
 import calls { Edit, Seen }
 import server/backend { Staff, Tx }
 import server/private_rows { Private }
-import ../share/entry { Entry }
+import ../share/entry { Entry, KeyedEntry }
 import ../share/exercise { Details }
 import ./access
-import ./state { KeyedEntry, SavedEntry, State }
+import ./state { SavedEntry, State }
 
 // Every trainee gets a copy of each entry, and checks them all on one screen.
 const max_entries = 200

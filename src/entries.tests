@@ -1,8 +1,9 @@
+import test_tabs { css }
 import server/scenarios
 import ../share/entry { Changes }
 import ./account { joined, signed_in }
 import ./exercises
-import ./fixtures { drafted, four_entries, march, slip }
+import ./fixtures { drafted, four_entries, march, row_texts, slip }
 import ./main { play }
 
 with scenarios
@@ -51,5 +52,54 @@ test "a trainee can't read or write entries" {
     (ann, id) = (joined("ann"), drafted(signed_in("admin")))
     expect ann.send(Server.entries.list(id)) fails e and e.kind is :forbidden
     expect ann.send(Server.entries.add(id, four_entries()[0])) fails e and e.kind is :forbidden
+  })
+}
+
+// ## Through the page
+
+test "the entries are listed with the true balances, and can be edited and removed" with test_tabs {
+  play(() => {
+    senior = signed_in("admin")
+    tab = senior.open_tab("/exercises/{drafted(senior)}")
+    expect row_texts(tab, "entries") == [
+      "1|2 Mar|From Still house C-2|1,250.00|60.0%|1,750.00|Swapped digits 1520.00 for 1250.00|",
+      "2|9 Mar|To Bottling hall C-9|400.00|50.0%|1,550.00|Wrong column In for Out|",
+      "3|16 Mar|From Still house C-16|200.00|70.0%|1,690.00|Slipped decimal 20.00 for 200.00|",
+      "4|31 Mar|To Bottling hall C-31|100.00|50.0%|1,640.00|Wrong strength 56.0 for 50.0|",
+    ]
+
+    tab.click("Remove slip 1")
+    tab.click("Remove")
+    tab.click("Edit slip 1")
+    tab.type("Bulk litres", "1,600")
+    tab.click("Save")
+    tab.click("Edit details")
+    tab.type("Opening balance (LPA)", "900")
+    tab.click("Save")
+    expect row_texts(tab, "entries")[0]
+      == "1|9 Mar|To Bottling hall C-9|1,600.00|50.0%|100.00|Wrong column In for Out|"
+  })
+}
+
+test "an entry needs a wrong version, which can be suggested" with test_tabs {
+  play(() => {
+    senior = signed_in("admin")
+    tab = senior.open_tab("/exercises/{senior.send(Server.exercises.create(march()))}")
+    tab.click("Add entries")
+    tab.type("Day", "4")
+    tab.type("From or to", "Still house")
+    tab.type("Cask or lot", "V-7")
+    tab.type("Bulk litres", "245")
+    tab.type("Strength (%)", "63.5")
+    tab.type("Wrong name", "STILL HOUSE")
+    tab.click("Add and start another")
+    expect tab.is_visible("The wrong version has to differ from the slip.")
+
+    tab.click("Suggest: Swapped digits")
+    tab.click("Add and start another")
+    expect tab.value("Day") == "" and tab.is_focused("Day")
+    tab.click("Close")
+    expect row_texts(tab, "entries")
+      == ["1|4 Mar|From Still house V-7|245.00|63.5%|1,155.58|Swapped digits 254.00 for 245.00|"]
   })
 }

@@ -1,4 +1,5 @@
 // A small exercise that the tests share, with figures that are easy to work out by hand.
+import test_tabs { BrowserTab, css }
 import server/scenarios { TestClient }
 import ../share/entry { Changes, Entry }
 import ../share/exercise { Details, ErrorCount }
@@ -47,4 +48,11 @@ pub fn drafted(senior: TestClient, details: Details = march()) -> Text {
   id = senior.send(Server.exercises.create(details))
   for entry in four_entries() { senior.send(Server.entries.add(id, entry)) }
   id
+}
+
+// The rows of the table that has this class, each as its cells' texts with a bar between them.
+pub fn row_texts(tab: BrowserTab, table_class: Str) -> List<Text> {
+  width = tab.count(css(".{table_class} thead th"))
+  cells = tab.texts(css(".{table_class} tbody td"))
+  List.filled_by(cells.size / width, row => cells[row * width..(row + 1) * width].join("|"))
 }

@@ -4,7 +4,7 @@ import server/members
 import server/private_rows { Private, Reader }
 import server/saved_state
 import server/store
-import ../share/entry { Entry }
+import ../share/entry { Entry, KeyedEntry }
 import ../share/exercise { Details, Status }
 import ./roles { Role }
 
@@ -18,8 +18,6 @@ pub data Exercise { details: Details, status: Status = :draft, revision: Int = 0
 
 // An Entry comes from a form, so whatever only the server may set belongs beside it, here.
 pub data SavedEntry { entry: Entry }
-
-pub data KeyedEntry { key id: Text, entry: Entry }
 
 pub type State {
   // By user id. Show these to others, and not email addresses.

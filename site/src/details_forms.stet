@@ -1,5 +1,6 @@
 // The forms for an exercise's title, month and settings.
 import editing { Draft }
+import router
 import widgets/dialog { Dialog }
 import ../../share/exercise { Details, month_name }
 import ../../src/exercises
@@ -13,8 +14,8 @@ pub view NewExerciseDialog(on.close) {
       edits={edit @draft}
       key={1}
       on.submit={
-        _ = await Server.exercises.create(form)
-        on.close()
+        id = await Server.exercises.create(form)
+        router.push("/exercises/{id}")
       }
     >
       <h2>"Start an exercise"</h2>
@@ -22,6 +23,28 @@ pub view NewExerciseDialog(on.close) {
       <footer>
         <button type="button" on.click={on.close()}>"Cancel"</button>
         <button class="primary">"Create"</button>
+      </footer>
+    </form>
+  </Dialog>
+}
+
+pub view EditDetailsDialog(id: Text, details: Details, on.close) {
+  var draft = Draft.of(details)
+
+  <Dialog aria-label="Exercise details" on.close={on.close()}>
+    <form
+      edits={edit @draft}
+      key={id}
+      on.submit={
+        await Server.exercises.update(id, form)
+        on.close()
+      }
+    >
+      <h2>"Exercise details"</h2>
+      <DetailsFields details={edit @draft}/>
+      <footer>
+        <button type="button" on.click={on.close()}>"Cancel"</button>
+        <button class="primary">"Save"</button>
       </footer>
     </form>
   </Dialog>

@@ -35,7 +35,7 @@ pub view ExerciseList() {
 view ExerciseCard(summary: Summary) {
   <li class="card stack exercise">
     <hgroup>
-      <h2>{summary.details.title}</h2>
+      <h2><a href="/exercises/{summary.id}">{summary.details.title}</a></h2>
       <p>{summary.details.period()}</p>
     </hgroup>
   </li>
