@@ -1,13 +1,15 @@
 // How senior clerks set up exercises.
-import calls { Edit }
+import calls { Edit, Seen }
 import server/backend { Staff, Tx }
-import ../share/exercise { Details, Status }
+import server/private_rows { Private }
+import ../share/entry { Entry }
+import ../share/exercise { Details, Status, Title }
 import ./access
-import ./state { Exercise, State }
+import ./state { Exercise, SavedEntry, State }
 
 pub data Summary { key id: Text, details: Details, status: Status, revision: Int }
 
-fn Summary.new(id: Str, saved: Exercise) -> Summary {
+pub fn Summary.new(id: Str, saved: Exercise) -> Summary {
   Summary { id, details: saved.details, status: saved.status, revision: saved.revision }
 }
 
@@ -20,8 +22,24 @@ export query summary(senior: Staff, db: State, id: Text) -> Summary {
 }
 
 export mutation create(_senior: Staff, edit db: State, edit tx: Tx, details: Details) -> Text {
+  add_draft(edit db, edit tx, details, [])
+}
+
+export mutation duplicate(senior: Staff, edit db: State, edit tx: Tx, id: Text) -> Text {
+  var details = access.exercise(db, senior, id).details
+  if Title.of("{details.title} (copy)") is some(title) { details.title = title }
+  entries = access.entries(db, senior, id).map(it => it.entry)
+  add_draft(edit db, edit tx, details, entries)
+}
+
+// Returns its id.
+fn add_draft(edit db: State, edit tx: Tx, details: Details, entries: [Entry]) -> Text {
   id = tx.new_id()
   db.exercises.insert(id, Exercise { details })
+  for entry in entries {
+    db.entries.insert((id, tx.new_id()), Private(id, SavedEntry { entry }))
+  }
+
   id
 }
 
@@ -37,4 +55,11 @@ export mutation update(senior: Staff, edit db: State, id: Text, change: Edit<Det
   db.exercises.put(id, Exercise { ..saved, details })
   db.count_revision(id)
   details
+}
+
+export mutation delete(senior: Staff, edit db: State, seen: Seen<Summary>) {
+  id = seen.value.id
+  seen.check_unchanged(Summary(id, access.draft(db, senior, id)))
+  _ = db.entries.remove_range(:under(id))
+  db.exercises.remove(id)
 }

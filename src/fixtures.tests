@@ -1,11 +1,13 @@
 // A small exercise that the tests share, with figures that are easy to work out by hand.
+import calls { Seen }
 import test_tabs { BrowserTab, css }
 import server/scenarios { TestClient }
 import ../share/entry { Changes, Entry }
 import ../share/exercise { Details, ErrorCount }
 import ../share/movement { Bulk, Day, Direction, Movement, Strength }
 import ./entries
-import ./exercises
+import ./exercises { Summary }
+import ./publishing
 
 pub fn march(errors_per_copy: ErrorCount = 2) -> Details {
   Details { title: "Bond 1", month: 3, year: 2026, opening_balance: 1000, errors_per_copy }
@@ -48,6 +50,16 @@ pub fn drafted(senior: TestClient, details: Details = march()) -> Text {
   id = senior.send(Server.exercises.create(details))
   for entry in four_entries() { senior.send(Server.entries.add(id, entry)) }
   id
+}
+
+pub fn published(senior: TestClient, details: Details = march()) -> Text {
+  id = drafted(senior, details)
+  senior.send(Server.publishing.open(seen_now(senior, id)))
+  id
+}
+
+pub fn seen_now(senior: TestClient, id: Str) -> Seen<Summary> {
+  Seen.of(senior.send(Server.exercises.summary(id)))
 }
 
 // The rows of the table that has this class, each as its cells' texts with a bar between them.

@@ -62,7 +62,21 @@ pub State is saved_state.Stored {
     kept_authors =
       tx.keeps_rule("only a senior clerk writes an exercise", is_senior or writes_nothing)
     proved require kept_authors
+
+    details_are_fixed = exercises.all_changes(before.exercises, (id, old_row, new_row) => {
+      not before.is_published(id) or new_row?.details == old_row?.details
+    })
+
+    entries_are_fixed =
+      entries.all_changes(before.entries, (key, _, _) => not before.is_published(key.0))
+    kept_published =
+      tx.keeps_rule("a published exercise can't be edited", details_are_fixed and entries_are_fixed)
+    proved require kept_published
   }
+}
+
+pub fn State.is_published(self, id: Str) -> Bool {
+  @exercises.get(id) is some(found) and found.status is not :draft
 }
 
 // The entries of the exercise that `reader` is for, in the ledger's order. Within a day receipts

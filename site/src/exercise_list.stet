@@ -2,6 +2,7 @@
 import icons { Icon }
 import ../../src/exercises { Summary }
 import ./details_forms { NewExerciseDialog }
+import ./exercise_actions { StatusBadge }
 
 pub view ExerciseList() {
   live listed = Server.exercises.list()
@@ -38,5 +39,6 @@ view ExerciseCard(summary: Summary) {
       <h2><a href="/exercises/{summary.id}">{summary.details.title}</a></h2>
       <p>{summary.details.period()}</p>
     </hgroup>
+    <div class="row"><StatusBadge status={summary.status}/></div>
   </li>
 }

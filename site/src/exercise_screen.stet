@@ -5,6 +5,7 @@ import ../../src/exercises
 import ./details_forms { EditDetailsDialog }
 import ./entries_table { EntriesTable }
 import ./entry_forms { NewEntryDialog }
+import ./exercise_actions { ExerciseActions, Readiness, StatusBadge }
 import ./figures { litres_text }
 import ./layout { Shell }
 
@@ -18,15 +19,17 @@ view ExerciseScreen(id: Text) at "/exercises/{id}" in Shell {
   <title>{@details.title}</title>
   <header>
     <hgroup>
-      <h1>{@details.title}</h1>
+      <h1>{@details.title} " " <StatusBadge status={@summary.status}/></h1>
       <p>
         "{@details.period()} · Opens at {litres_text(@details.opening_balance)} LPA · "
         "{@details.errors_per_copy.with_noun("error", "errors")} in each copy"
       </p>
     </hgroup>
+    <ExerciseActions summary={@summary}/>
   </header>
   if not @details.briefing.is_blank() { <p class="briefing">{@details.briefing}</p> }
   if @summary.status is :draft {
+    <Readiness details={@details} slips={@listed.map(it => it.entry.slip)}/>
     <div class="row">
       <button on.click={@is_adding = true}><Icon name={icons.plus}/>"Add entries"</button>
       <button class="ghost" on.click={@is_editing = true}>

@@ -1,0 +1,87 @@
+import test_tabs { css }
+import server/scenarios
+import ../share/exercise { Details }
+import ./account { joined, signed_in }
+import ./entries
+import ./fixtures { drafted, four_entries, march, published, row_texts, seen_now }
+import ./main { play }
+
+with scenarios
+
+test "a draft with too few entries, or too little stock, can't be published" with test_tabs {
+  play(() => {
+    senior = signed_in("admin")
+    id = senior.send(Server.exercises.create(Details { ..march(1), opening_balance: 249.99 }))
+    senior.send(Server.entries.add(id, four_entries()[1]))
+    expect senior.send(Server.publishing.open(seen_now(senior, id))) fails e
+      and e.message.contains("at least 2 entries")
+
+    senior.send(Server.entries.add(id, four_entries()[3]))
+    reason = "Slip 2 removes more spirit than the warehouse holds."
+    expect senior.send(Server.publishing.open(seen_now(senior, id))) fails e and e.message == reason
+    tab = senior.open_tab("/exercises/{id}")
+    expect tab.has_text(css(".alert"), reason)
+
+    tab.click("Edit details")
+    tab.type("Opening balance (LPA)", "250")
+    tab.click("Save")
+    expect tab.has_text(css(".alert"), "enough entries for 2 trainees")
+  })
+}
+
+test "an exercise is published, closed, reopened, withdrawn and deleted" with test_tabs {
+  play(() => {
+    senior = signed_in("admin")
+    id = drafted(senior)
+    tab = senior.open_tab("/exercises/{id}")
+    for (button, status) in [
+      ("Publish", "Open"),
+      ("Close to new trainees", "Closed"),
+      ("Reopen", "Open"),
+    ] {
+      tab.click(button)
+      expect tab.is_visible(status) and not tab.is_visible("Add entries")
+    }
+
+    for step in ["More", "Withdraw to edit", "More", "Delete this draft", "Delete"] {
+      tab.click(step)
+    }
+
+    expect tab.is_visible("No exercises yet")
+    expect senior.send(Server.entries.list(id)).is_empty()
+  })
+}
+
+test "a published exercise can't be changed, but its duplicate can" with test_tabs {
+  play(() => {
+    senior = signed_in("admin")
+    id = published(senior)
+    first = copy senior.send(Server.entries.list(id))[0]
+    refusals = [
+      senior.post_call(Server.entries.add(id, first.entry)),
+      senior.post_call(
+        Server.entries.update(id, first.id, calls.Edit.of(first.entry, four_entries()[1]))
+      ),
+      senior.post_call(Server.entries.remove(id, Seen.of(first))),
+      senior.post_call(Server.exercises.update(id, calls.Edit.of(march(), march(1)))),
+      senior.post_call(Server.exercises.delete(seen_now(senior, id))),
+    ]
+    expect refusals.all(reply => reply.contains("has been published"))
+
+    tab = senior.open_tab("/exercises/{id}")
+    for step in ["More", "Duplicate as a new draft", "Remove slip 1", "Remove"] { tab.click(step) }
+    expect tab.title() == "Bond 1 (copy)" and row_texts(tab, "entries").size == 3
+    expect senior.send(Server.entries.list(id)).size == 4
+  })
+}
+
+test "a draft isn't published by a trainee, or by someone who hasn't seen its latest entry" {
+  play(() => {
+    senior = signed_in("admin")
+    id = drafted(senior)
+    opening = Server.publishing.open(seen_now(senior, id))
+    expect joined("ann").send(opening) fails e and e.kind is :forbidden
+    senior.send(Server.entries.add(id, four_entries()[0]))
+    expect senior.send(opening) fails e and e.code == "changed_elsewhere"
+  })
+}
