@@ -5,6 +5,7 @@ import server/private_rows { Private }
 import ../share/entry { Entry }
 import ../share/exercise { Details, Status, Title }
 import ./access
+import ./sample
 import ./state { Exercise, SavedEntry, State }
 
 pub data Summary { key id: Text, details: Details, status: Status, revision: Int }
@@ -23,6 +24,10 @@ export query summary(senior: Staff, db: State, id: Text) -> Summary {
 
 export mutation create(_senior: Staff, edit db: State, edit tx: Tx, details: Details) -> Text {
   add_draft(edit db, edit tx, details, [])
+}
+
+export mutation load_sample(_senior: Staff, edit db: State, edit tx: Tx) -> Text {
+  add_draft(edit db, edit tx, sample.details, sample.entries())
 }
 
 export mutation duplicate(senior: Staff, edit db: State, edit tx: Tx, id: Text) -> Text {

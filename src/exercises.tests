@@ -1,7 +1,7 @@
 import test_tabs { css }
 import server/scenarios
 import ./account { joined, signed_in }
-import ./fixtures { march }
+import ./fixtures { march, row_texts }
 import ./main { play }
 
 with scenarios
@@ -31,5 +31,14 @@ test "a senior clerk starts an exercise, and the newest is listed first" with te
 test "a trainee can't start an exercise" {
   play(() => {
     expect joined("ann").send(Server.exercises.create(march())) fails e and e.kind is :forbidden
+  })
+}
+
+test "the sample month is ready to publish" with test_tabs {
+  play(() => {
+    tab = signed_in("admin").open_tab("/")
+    tab.click("Load the sample month")
+    expect row_texts(tab, "entries").size == 16
+    expect tab.has_text(css(".alert"), "enough entries for 1,820 trainees")
   })
 }

@@ -1,5 +1,6 @@
 // A senior clerk's first screen, which has every exercise.
 import icons { Icon }
+import router
 import ../../src/exercises { Summary }
 import ./details_forms { NewExerciseDialog }
 import ./exercise_actions { StatusBadge }
@@ -8,11 +9,17 @@ pub view ExerciseList() {
   live listed = Server.exercises.list()
   var is_adding = false
 
+  fn load_sample() {
+    id = await Server.exercises.load_sample()
+    router.push("/exercises/{id}")
+  }
+
   <header>
     <hgroup>
       <h1>"Exercises"</h1>
       <p>"Invented months of warehouse movements, for your trainees to check."</p>
     </hgroup>
+    <button on.click={await load_sample()}>"Load the sample month"</button>
     <button class="primary" on.click={@is_adding = true}>
       <Icon name={icons.plus}/>"New exercise"
     </button>
@@ -25,7 +32,7 @@ pub view ExerciseList() {
     <div class="empty">
       <Icon name={icons.book_open}/>
       <h2>"No exercises yet"</h2>
-      <p>"Write a month of slips, each with a tempting wrong version."</p>
+      <p>"Write a month of slips, each with a tempting wrong version, or begin from the sample."</p>
     </div>
   }
   <ul class="exercises">
