@@ -1,5 +1,5 @@
 // An entry in an exercise: a correct slip, and a tempting wrong version of it.
-import ./exercise { Details }
+import ./exercise { Period }
 import ./mistakes { Mistake }
 import ./movement { Bulk, Day, Direction, Movement, Name, Strength }
 
@@ -56,9 +56,9 @@ pub fn Entry.mistake(self) -> Mistake {
 }
 
 // Returns a day that either version names, but the month doesn't have.
-pub fn Entry.day_outside(self, details: Details) -> Day? {
+pub fn Entry.day_outside(self, period: Period) -> Day? {
   latest: Day = max(@slip.day, @wrong().day)
-  if details.date(latest) is none { latest } else { none }
+  if period.date(latest) is none { latest } else { none }
 }
 
 test "the changes between two movements lead from one to the other" (

@@ -15,19 +15,20 @@ pub type ErrorCount = Int where 1 <= it <= 20, "Plant from 1 to 20 errors."
 
 pub data Details {
   title: Title,
-  month: Month = 1,
-  year: Year,
+  period: Period,
   opening_balance: Stock,  // in litres of pure alcohol
   errors_per_copy: ErrorCount = 3,
   tells_error_count: Bool = false,
   briefing: Briefing = "",
 }
 
+pub data Period { month: Month = 1, year: Year }
+
 // Returns none if the month has no such day.
-pub fn Details.date(self, day: Int) -> time.Date? { time.Date.of(@year, @month, day) }
+pub fn Period.date(self, day: Int) -> time.Date? { time.Date.of(@year, @month, day) }
 
 // As in "March 2026".
-pub fn Details.period(self) -> Text { "{month_name(@month)} {@year}" }
+pub fn Period.label(self) -> Text { "{month_name(@month)} {@year}" }
 
 pub fn month_name(month: Month) -> Str { month_names[month - 1] }
 

@@ -3,7 +3,7 @@ import calls { Edit, Seen }
 import server/backend { Staff, Tx }
 import server/private_rows { Private }
 import ../share/entry { Entry, KeyedEntry }
-import ../share/exercise { Details }
+import ../share/exercise { Period }
 import ./access
 import ./state { SavedEntry, State }
 
@@ -15,7 +15,7 @@ export query list(senior: Staff, db: State, id: Text) -> List<KeyedEntry> {
 }
 
 export mutation add(senior: Staff, edit db: State, edit tx: Tx, id: Text, entry: Entry) {
-  check_date(access.draft(db, senior, id).details, entry)
+  check_date(access.draft(db, senior, id).details.period, entry)
   if db.entries.count_under(id) >= max_entries {
     fail calls.invalid("An exercise can have up to {max_entries} entries.")
   }
@@ -33,7 +33,7 @@ export mutation update(
 ) -> Entry {
   draft = access.draft(db, senior, id)
   entry = change.over(access.entry(db, senior, id, entry_id))
-  check_date(draft.details, entry)
+  check_date(draft.details.period, entry)
   db.entries.put((id, entry_id), Private(id, SavedEntry { entry }))
   db.count_revision(id)
   entry
@@ -47,8 +47,8 @@ export mutation remove(senior: Staff, edit db: State, id: Text, seen: Seen<Keyed
   db.count_revision(id)
 }
 
-fn check_date(details: Details, entry: Entry) {
-  if entry.day_outside(details) is some(day) {
-    fail calls.invalid("{details.period()} has no day {day}.")
+fn check_date(period: Period, entry: Entry) {
+  if entry.day_outside(period) is some(day) {
+    fail calls.invalid("{period.label()} has no day {day}.")
   }
 }

@@ -1,6 +1,7 @@
 import test_tabs { css }
 import server/scenarios
 import ../share/entry { Changes }
+import ../share/exercise { Details }
 import ./account { joined, signed_in }
 import ./exercises
 import ./fixtures { drafted, four_entries, march, row_texts, slip }
@@ -22,7 +23,8 @@ test "entries are in order of day, with a day's receipts before its removals" {
 
 test "neither version of an entry can have a day that the month lacks" {
   play(() => {
-    (senior, february) = (signed_in("admin"), Details { ..march(), month: 2 })
+    (senior, february) =
+      (signed_in("admin"), Details { ..march(), period: Period { month: 2, year: 2026 } })
     (day, wrong_day) = each((29, 28), (28, 29))
     entry = Entry { slip: slip(day, :receipt, 5, 40), changes: Changes { day: wrong_day } }
     id = senior.send(Server.exercises.create(february))

@@ -52,8 +52,8 @@ export mutation update(senior: Staff, edit db: State, id: Text, change: Edit<Det
   saved = access.draft(db, senior, id)
   details = change.over(saved.details)
   for listed in access.entries(db, senior, id) {
-    if listed.entry.day_outside(details) is some(day) {
-      fail calls.invalid("{details.period()} has no day {day}. Change that entry first.")
+    if listed.entry.day_outside(details.period) is some(day) {
+      fail calls.invalid("{details.period.label()} has no day {day}. Change that entry first.")
     }
   }
 

@@ -3,14 +3,19 @@ import calls { Seen }
 import test_tabs { BrowserTab, css }
 import server/scenarios { TestClient }
 import ../share/entry { Changes, Entry }
-import ../share/exercise { Details, ErrorCount }
+import ../share/exercise { Details, ErrorCount, Period }
 import ../share/movement { Bulk, Day, Direction, Movement, Strength }
 import ./entries
 import ./exercises { Summary }
 import ./publishing
 
 pub fn march(errors_per_copy: ErrorCount = 2) -> Details {
-  Details { title: "Bond 1", month: 3, year: 2026, opening_balance: 1000, errors_per_copy }
+  Details {
+    title: "Bond 1",
+    period: Period { month: 3, year: 2026 },
+    opening_balance: 1000,
+    errors_per_copy,
+  }
 }
 
 // In pure alcohol the slips are +750, -200, +140 and -50.

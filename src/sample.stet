@@ -1,13 +1,12 @@
 // An invented month that a senior clerk can load, to see how an exercise works.
 import csv
 import ../share/entry { Changes, Entry, Lesson }
-import ../share/exercise { Details }
+import ../share/exercise { Details, Period }
 import ../share/movement { Bulk, Day, Direction, Movement, Name, Strength }
 
 pub const details = Details {
   title: "Warehouse No. 2",
-  month: 11,
-  year: 2026,
+  period: Period { month: 11, year: 2026 },
   opening_balance: 48_210.55,
   errors_per_copy: 4,
   briefing: "November's ledger was written up in a hurry, and the return is due on Friday. Check every line against its slip. The slips are right.",

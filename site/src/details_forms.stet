@@ -61,11 +61,11 @@ view DetailsFields(edit details: Draft<Details>) {
   <div class="field-pair">
     <label>
       "Month"
-      <select value={edit @details.month}>
+      <select value={edit @details.period.month}>
         for month in 1..=12 { <option value={month}>{month_name(month)}</option> }
       </select>
     </label>
-    <Field label="Year" inputmode="numeric" value={edit @details.year} required/>
+    <Field label="Year" inputmode="numeric" value={edit @details.period.year} required/>
     <Field
       label="Opening balance (LPA)"
       inputmode="decimal"

@@ -60,7 +60,7 @@ pub view EntriesTable(summary: Summary, listed: List<KeyedEntry>) {
       slip = row.entry.slip
       match field {
         "number" => "{row.number}"
-        "day" => "{day_text(summary.details, slip.day)}"
+        "day" => "{day_text(summary.details.period, slip.day)}"
         "party" => <div class="two-lines">
           "{slip.direction.preposition} {slip.party} " <small>{slip.lot}</small>
         </div>

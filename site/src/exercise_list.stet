@@ -44,7 +44,7 @@ view ExerciseCard(summary: Summary) {
   <li class="card stack exercise">
     <hgroup>
       <h2><a href="/exercises/{summary.id}">{summary.details.title}</a></h2>
-      <p>{summary.details.period()}</p>
+      <p>{summary.details.period.label()}</p>
     </hgroup>
     <div class="row"><StatusBadge status={summary.status}/></div>
   </li>

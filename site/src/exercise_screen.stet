@@ -21,7 +21,7 @@ view ExerciseScreen(id: Text) at "/exercises/{id}" in Shell {
     <hgroup>
       <h1>{@details.title} " " <StatusBadge status={@summary.status}/></h1>
       <p>
-        "{@details.period()} · Opens at {litres_text(@details.opening_balance)} LPA · "
+        "{@details.period.label()} · Opens at {litres_text(@details.opening_balance)} LPA · "
         "{@details.errors_per_copy.with_noun("error", "errors")} in each copy"
       </p>
     </hgroup>

@@ -1,6 +1,6 @@
 // How the screens write figures and dates. These don't follow the reader's language, since a figure
 // has to look the same on a slip, in a ledger and in the field where it's corrected.
-import ../../share/exercise { Details, Litres, month_name }
+import ../../share/exercise { Litres, Period, month_name }
 import ../../share/movement { Day }
 
 // As in "1,250.00".
@@ -12,6 +12,6 @@ pub fn litres_text(litres: Litres) -> Text {
 expect litres_text(1250.5) == "1,250.50" and litres_text(-0.05) == "−0.05"
 
 // As in "9 Mar".
-pub fn day_text(details: Details, day: Day) -> Text {
-  "{day} {month_name(details.month).first_bytes(3)}"
+pub fn day_text(period: Period, day: Day) -> Text {
+  "{day} {month_name(period.month).first_bytes(3)}"
 }
