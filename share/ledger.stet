@@ -22,7 +22,7 @@ pub fn closing_balance(opening: Stock, lines: [Movement]) -> Litres {
   balances(opening, lines).last() else opening
 }
 
-spec fn follows(above: Litres, line: Movement, balance: Litres) -> Bool {
+pub spec fn follows(above: Litres, line: Movement, balance: Litres) -> Bool {
   match line.direction {
     :receipt => balance.units == above.units + line.alcohol().units
     :removal => balance.units == above.units - line.alcohol().units

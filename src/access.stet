@@ -1,10 +1,13 @@
 // Who may see and do what. Queries and mutations get their rows from these functions, and don't
 // test the user themselves. A `Staff` is a senior clerk or an admin.
 import calls
-import server/backend { Staff }
+import server/backend { Staff, Tx, User }
 import server/private_rows
 import ../share/entry { Entry, KeyedEntry }
+import ./dealing
+import ./roles { Role }
 import ./state { Exercise, State }
+import ./work { Line }
 
 const no_such_exercise = "That exercise isn't here. It may have been withdrawn or deleted."
 
@@ -36,4 +39,49 @@ pub fn entries(db: State, _senior: Staff, id: Str) -> List<KeyedEntry> {
 pub fn entry(db: State, senior: Staff, id: Str, entry_id: Str) -> Entry {
   entries(db, senior, id).first_where(it => it.id == entry_id)?.entry
     else fail calls.not_found("That entry has been removed.")
+}
+
+// ## Trainees
+
+// A draft gets the same answer as an exercise that doesn't exist.
+pub fn published(db: State, id: Str) -> Exercise {
+  claim if succeeds { result.status is not :draft }
+
+  if db.exercises.get(id) is some(found) and found.status is not :draft { return found }
+  fail calls.not_found(no_such_exercise)
+}
+
+// Returns the id of whoever is making this change, unless they can read the answers.
+pub fn acting_trainee(tx: Tx) -> Text {
+  if tx.role >= Role.staff.rank() {
+    fail calls.forbidden("Senior clerks can see the answers, so only trainees check a copy.")
+  }
+
+  tx.user_id
+}
+
+pub fn has_copy(db: State, user: User, id: Str) -> Bool { db.copies.has((id, user.id)) }
+
+pub fn own_lines(db: State, user: User, id: Str) -> List<Line> {
+  db.lines(id, private_rows.read_as(user.id))
+    else fail calls.not_found("You haven't started this exercise.")
+}
+
+// Returns the lines for a new copy. It reads the answers and the other copies, and gives away no
+// more of them than that.
+pub fn deal(db: State, id: Str, seed: u64) -> List<Line> {
+  found = published(db, id)
+  if found.status is :closed {
+    fail calls.invalid("This exercise has been closed to new trainees.")
+  }
+
+  answers = db.entries_in_order(private_rows.read_as(id))
+  earlier =
+    db.trainees_in(id).filter_map(trainee_id => db.lines(id, private_rows.read_as(trainee_id)))
+  plantings = earlier.map(lines => lines.map(line => line.is_planted()))
+  planting = dealing.choose(answers.size, found.details.errors_per_copy, plantings, seed)
+    else fail calls.invalid(
+      "Every different copy of this exercise has been taken. Ask a senior clerk to duplicate it."
+    )
+  List.filled_by(answers.size, i => Line.of(answers[i].entry, planting[i]))
 }

@@ -8,6 +8,7 @@ import ../share/movement { Bulk, Day, Direction, Movement, Strength }
 import ./entries
 import ./exercises { Summary }
 import ./publishing
+import ./work { Line }
 
 pub fn march(errors_per_copy: ErrorCount = 2) -> Details {
   Details {
@@ -48,6 +49,11 @@ pub fn four_entries() -> List<Entry> {
 pub fn slip(day: Day, direction: Direction, litres: Bulk, strength: Strength) -> Movement {
   party = if direction is :receipt { "Still house" } else { "Bottling hall" }
   Movement { day, direction, party, lot: "C-{day}", litres, strength }
+}
+
+// The copy in which the lines that have these numbers are planted.
+pub fn copy_with(planted: [Int]) -> List<Line> {
+  List.filled_by(4, i => Line.of(four_entries()[i], planted.has(i + 1)))
 }
 
 // Returns the id of a new draft that has the four entries.

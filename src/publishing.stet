@@ -28,6 +28,12 @@ export mutation close(senior: Staff, edit db: State, seen: Seen<Summary>) {
 export mutation withdraw(senior: Staff, edit db: State, seen: Seen<Summary>) {
   id = seen.value.id
   _ = unchanged(db, senior, seen)
+  if db.copies.count_under(id) > 0 {
+    fail calls.invalid(
+      "A trainee already has a copy, so this can't be withdrawn. Duplicate it instead."
+    )
+  }
+
   set_status(edit db, id, :draft)
 }
 

@@ -1,5 +1,7 @@
-// What the server saves, and the rules that it follows. Rows are held in memory, and each change is
-// synced to a log on disk before the reply is sent.
+// What the server saves. Rows are held in memory, and each change is synced to a log on disk before
+// the reply is sent.
+part rules
+
 import server/members
 import server/private_rows { Private, Reader }
 import server/saved_state
@@ -7,6 +9,7 @@ import server/store
 import ../share/entry { Entry, KeyedEntry }
 import ../share/exercise { Details, Status }
 import ./roles { Role }
+import ./work { Line }
 
 // A form shows the message that follows each `where`.
 pub type UserName = Text
@@ -19,6 +22,10 @@ pub data Exercise { details: Details, status: Status = :draft, revision: Int = 0
 // An Entry comes from a form, so whatever only the server may set belongs beside it, here.
 pub data SavedEntry { entry: Entry }
 
+pub data SavedCopy { lines: List<Line> }
+
+pub type CopyKey = (Text, Text)  // the exercise's id and the trainee's
+
 pub type State {
   // By user id. Show these to others, and not email addresses.
   pub names: store.Table<Text, UserName> = store.Table(),
@@ -26,6 +33,9 @@ pub type State {
 
   // By exercise and id. These hold the answers, so they're private, and owned by their exercise.
   pub entries: store.Table<(Text, Text), Private<SavedEntry>> = store.Table(),
+
+  // Each is owned by its trainee.
+  pub copies: store.Table<CopyKey, Private<SavedCopy>> = store.Table(),
 }
 
 pub State is store.Tables
@@ -41,38 +51,6 @@ pub const store_options: saved_state.Options = saved_state.Options {
     // the rest, so say that in your README.
     top_role: Role.admin.rank(),
   },
-}
-
-pub State is saved_state.Stored {
-  keeps_members = true
-  keeps_jobs = true
-  staff_role = Role.staff.rank()  // The lowest rank for an export that takes `Staff`.
-
-  // This runs after every change, whichever mutation, job or sign-up made it. If a rule is broken,
-  // nothing is saved. state.tests breaks each one on purpose.
-  fn rules(before: State, after: State, edit tx: saved_state.Tx) {
-    State { names, exercises, entries } = after
-    is_senior = tx.role >= Role.staff.rank()
-
-    only_own_name = names.all_changes(before.names, (member_id, _, _) => member_id == tx.user_id)
-    tx.guard_rule("only a senior clerk can set someone else's name", only_own_name or is_senior)
-
-    writes_nothing = exercises.all_changes(before.exercises, (_, _, _) => false)
-      and entries.all_changes(before.entries, (_, _, _) => false)
-    kept_authors =
-      tx.keeps_rule("only a senior clerk writes an exercise", is_senior or writes_nothing)
-    proved require kept_authors
-
-    details_are_fixed = exercises.all_changes(before.exercises, (id, old_row, new_row) => {
-      not before.is_published(id) or new_row?.details == old_row?.details
-    })
-
-    entries_are_fixed =
-      entries.all_changes(before.entries, (key, _, _) => not before.is_published(key.0))
-    kept_published =
-      tx.keeps_rule("a published exercise can't be edited", details_are_fixed and entries_are_fixed)
-    proved require kept_published
-  }
 }
 
 pub fn State.is_published(self, id: Str) -> Bool {
@@ -91,6 +69,17 @@ pub fn State.entries_in_order(self, reader: Reader) -> List<KeyedEntry> {
 
   found.sort_by(it => (it.entry.slip.day, it.entry.slip.direction is :removal))
   found
+}
+
+// The ids of everyone who has a copy of this exercise.
+pub fn State.trainees_in(self, id: Str) -> List<Text> {
+  @copies.all().under(id).keys().map(key => key.1)
+}
+
+// The lines in the copy of the trainee that `reader` is for.
+pub fn State.lines(self, id: Str, reader: Reader) -> List<Line>? {
+  stored = try @copies.get((id, reader.owner))
+  stored.read(reader)?.lines
 }
 
 pub fn State.count_revision(edit self, id: Str) {

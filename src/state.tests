@@ -1,13 +1,20 @@
 // These tests break each rule in `State.rules` on purpose. The mutations never do, so nothing else
 // would notice if a rule were weakened or removed.
-import ./fixtures { four_entries, march }
+import ./fixtures { copy_with, four_entries, march }
 
 fn sample_state() -> State {
   var sample = State {}
   sample.exercises.insert("draft", Exercise { details: march() })
   sample.exercises.insert("open", Exercise { details: march(), status: :open })
   for i in 0..4 { put_entry(edit sample, "open", "{i}", four_entries()[i]) }
+  sample.exercises.insert("closed", Exercise { details: march(), status: :closed })
+  for i in 0..4 { put_entry(edit sample, "closed", "{i}", four_entries()[i]) }
+  put_copy(edit sample, "open", "ann", copy_with([1, 2]))
   sample
+}
+
+fn put_copy(edit db: State, id: Str, trainee_id: Str, lines: [Line]) {
+  db.copies.put((id, trainee_id), Private(trainee_id, SavedCopy { lines }))
 }
 
 fn put_entry(edit db: State, id: Str, entry_id: Str, entry: Entry) {
@@ -52,4 +59,34 @@ test "a published exercise can't be edited" {
     details: march(),
     status: :closed,
   }))
+}
+
+test "an exercise that has copies can't be withdrawn" {
+  expect not is_allowed("morag", db => db.exercises.put("open", Exercise { details: march() }))
+  expect not is_allowed("morag", db => db.exercises.remove("open"))
+  expect is_allowed("morag", db => db.exercises.put("closed", Exercise { details: march() }))
+}
+
+test "a copy never changes" {
+  user = each("ann", "bo", "morag")
+  expect not is_allowed(user, db => put_copy(edit db, "open", "ann", copy_with([3, 4])))
+  expect not is_allowed(user, db => db.copies.remove(("open", "ann")))
+}
+
+test "a trainee takes their own copy, of an open exercise" {
+  lines = copy_with([1, 3])
+  expect is_allowed("bo", db => put_copy(edit db, "open", "bo", lines))
+  expect not is_allowed("ann", db => put_copy(edit db, "open", "bo", lines))
+  expect not is_allowed("morag", db => put_copy(edit db, "open", "morag", lines))
+  expect not is_allowed("bo", db => put_copy(edit db, "closed", "bo", lines))
+}
+
+test "a copy has the right number of wrong versions, and a set of its own" {
+  planted: List<Int> = each([3], [2, 3, 4], [1, 2])
+  expect not is_allowed("bo", db => put_copy(edit db, "open", "bo", copy_with(planted)))
+
+  var invented = copy_with([3])
+  invented[0].written.litres = 7
+  expect not is_allowed("bo", db => put_copy(edit db, "open", "bo", invented))
+  expect not is_allowed("bo", db => put_copy(edit db, "open", "bo", copy_with([1, 3])[..3]))
 }

@@ -1,0 +1,97 @@
+import tasks
+import server/scenarios { TestClient, anonymous, kill, wait }
+import ../share/exercise { Details }
+import ./account { joined, signed_in }
+import ./fixtures { drafted, march, published, seen_now }
+import ./main { play }
+import ./publishing
+
+with scenarios
+
+// Starts a trainee's copy, and returns the numbers of the lines that differ from their slips.
+pub fn started(trainee: TestClient, id: Str) -> List<Int> {
+  trainee.send(Server.desk.start(id))
+  lines = trainee.send(Server.desk.my_sheet(id)).lines
+  lines.filter(line => line.written != line.slip).map(line => line.number)
+}
+
+test "a copy is the same after a second start, a crash, and a week, on another device" {
+  play(() => {
+    (ann, id) = (joined("ann"), published(signed_in("admin")))
+    ann.send(Server.desk.start(id))
+    first = ann.send(Server.desk.my_sheet(id))
+    ann.send(Server.desk.start(id))
+    kill()
+    wait(168h)
+    scenarios.start([])
+    expect signed_in("ann").send(Server.desk.my_sheet(id)) == first
+  })
+}
+
+test "of seven trainees who start at once, six get different copies and the last is told why not" {
+  play(() => {
+    id = published(signed_in("admin"))
+    trainees = ["ann", "bo", "cy", "di", "ed", "flo", "gus"].map(name => joined(name))
+    simulate(only: [], () => {
+      replies = tasks.map_index(7, i => trainees[i].post_call(Server.desk.start(id)))
+      var plantings = Set<List<Int>>()
+      for i, reply in replies {
+        if reply.contains("Every different copy") { continue }
+        planted = started(trainees[i], id)
+        expect planted.size == 2 and not plantings.has(planted)
+        plantings.add(planted)
+      }
+
+      expect plantings.size == 6
+    })
+  })
+}
+
+test "a copy that was dealt survives a crash or a failing disk" {
+  play(() => {
+    (ann, id) = (joined("ann"), published(signed_in("admin")))
+    shown = simulate(() => {
+      _ = ann.post_call(Server.desk.start(id))
+      ann.post_call(Server.desk.my_sheet(id))
+    })
+
+    expect started(ann, id).size == 2
+    if shown.body.contains("lines") {
+      expect ann.post_call(Server.desk.my_sheet(id)).body == shown.body
+    }
+  })
+}
+
+test "only a trainee gets a copy, and not of a draft" {
+  play(() => {
+    senior = signed_in("admin")
+    starting = Server.desk.start(published(senior))
+    expect senior.send(starting) fails e and e.message.contains("only trainees")
+    expect anonymous().send(starting) fails e and e.kind is :signed_out
+    expect joined("ann").send(Server.desk.start(drafted(senior))) fails e and e.kind is :not_found
+  })
+}
+
+test "an exercise that has a copy can be closed to others, but not withdrawn" {
+  play(() => {
+    (senior, ann) = (signed_in("admin"), joined("ann"))
+    id = published(senior)
+    planted = started(ann, id)
+    expect senior.send(Server.publishing.withdraw(seen_now(senior, id))) fails e
+      and e.message.contains("already has a copy")
+    senior.send(Server.publishing.close(seen_now(senior, id)))
+    expect joined("bo").send(Server.desk.start(id)) fails e and e.message.contains("closed")
+    expect started(ann, id) == planted
+  })
+}
+
+test "a trainee is told the number of errors only if the senior clerk chose that" {
+  play(() => {
+    tells_error_count = each(true, false)
+    (ann, id) =
+      (joined("ann"), published(signed_in("admin"), Details { ..march(), tells_error_count }))
+    _ = started(ann, id)
+    expect ann.send(Server.desk.my_sheet(id)).cover.error_count
+      == if tells_error_count { some(2) } else { none }
+  })
+}

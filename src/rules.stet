@@ -1,0 +1,76 @@
+// The rules that every change has to follow, whichever mutation, job or sign-up made it. If one is
+// broken, nothing is saved. state.tests breaks each of them on purpose.
+part of state
+
+pub State is saved_state.Stored {
+  keeps_members = true
+  keeps_jobs = true
+  staff_role = Role.staff.rank()  // The lowest rank for an export that takes `Staff`.
+
+  fn rules(before: State, after: State, edit tx: saved_state.Tx) {
+    State { names, exercises, entries, copies } = after
+    is_senior = tx.role >= Role.staff.rank()
+
+    only_own_name = names.all_changes(before.names, (member_id, _, _) => member_id == tx.user_id)
+    tx.guard_rule("only a senior clerk can set someone else's name", only_own_name or is_senior)
+
+    writes_nothing = exercises.all_changes(before.exercises, (_, _, _) => false)
+      and entries.all_changes(before.entries, (_, _, _) => false)
+    kept_authors =
+      tx.keeps_rule("only a senior clerk writes an exercise", is_senior or writes_nothing)
+    proved require kept_authors
+
+    kept_published =
+      tx.keeps_rule("a published exercise can't be edited", edits_only_drafts(before, after))
+    proved require kept_published
+
+    stays_published = exercises.all_changes(before.exercises, (id, _, _) => {
+      after.is_published(id) or not before.is_published(id) or copies.count_under(id) == 0
+    })
+
+    kept_in_use = tx.keeps_rule("an exercise that has copies can't be withdrawn", stays_published)
+    proved require kept_in_use
+
+    kept_copies =
+      tx.keeps_rule("a copy never changes", copies.all_old_rows(before.copies, _ => false))
+    proved require kept_copies
+
+    takes_own_copy = copies.all_changes(before.copies, (key, _, dealt) => {
+      not is_senior
+        and key.1 == tx.user_id
+        and dealt?.owner == tx.user_id
+        and exercises.get(key.0)?.status == :open
+    })
+
+    kept_takers =
+      tx.keeps_rule("a trainee takes their own copy, of an open exercise", takes_own_copy)
+    proved require kept_takers
+
+    is_fair = copies.all_changes(before.copies, (key, _, _) => is_fairly_dealt(after, key))
+    tx.guard_rule("a copy has the right number of wrong versions, and a set of its own", is_fair)
+  }
+}
+
+fn edits_only_drafts(before: State, after: State) -> Bool {
+  keeps_details = after.exercises.all_changes(before.exercises, (id, old_row, new_row) => {
+    not before.is_published(id) or new_row?.details == old_row?.details
+  })
+
+  keeps_details
+    and after.entries.all_changes(before.entries, (key, _, _) => not before.is_published(key.0))
+}
+
+fn is_fairly_dealt(db: State, key: CopyKey) -> Bool {
+  (id, trainee_id) = key
+  exercise = db.exercises.get(id) else return false
+  lines = db.lines(id, private_rows.read_as(trainee_id)) else return false
+  entries = db.entries_in_order(private_rows.read_as(id)).map(it => it.entry)
+  if lines.size != entries.size { return false }
+  for i, line in lines {
+    if line != Line.of(entries[i], line.is_planted()) { return false }
+  }
+
+  same_copies =
+    db.trainees_in(id).count(other => db.lines(id, private_rows.read_as(other)) == lines)
+  same_copies == 1 and lines.count(line => line.is_planted()) == exercise.details.errors_per_copy
+}

@@ -1,0 +1,49 @@
+// A copy as it's sent to the page.
+import ../share/exercise { Details, Litres, Period }
+import ../share/ledger
+import ../share/movement { Movement }
+import ./work { Line }
+
+// What a trainee may know of an exercise. `error_count` is none if the senior clerk keeps it back.
+pub data Cover { title: Text, period: Period, briefing: Text, error_count: Int? }
+
+pub fn Cover.new(details: Details) -> Cover {
+  Details { title, period, briefing, errors_per_copy, tells_error_count, .. } = details
+  Cover {
+    title,
+    period,
+    briefing,
+    error_count: if tells_error_count { errors_per_copy } else { none },
+  }
+}
+
+pub data SheetLine { key number: Int, slip: Movement, written: Movement, balance: Litres }
+pub data Sheet { cover: Cover, opening_balance: Litres, lines: List<SheetLine> }
+
+pub fn Sheet.new(details: Details, lines: [Line]) -> Sheet {
+  claim result.opening_balance == details.opening_balance and result.lines.size == lines.size
+  claim every i, line in result.lines {
+    line.written == lines[i].written and line.slip == lines[i].slip
+  }
+
+  // Each balance follows from the one above it and from what's written on its own line.
+  claim every i, line in result.lines {
+    ledger.follows(
+      if i == 0 { result.opening_balance } else { result.lines[i - 1].balance },
+      line.written,
+      line.balance,
+    )
+  }
+
+  balances = ledger.balances(details.opening_balance, lines.map(line => line.written))
+  Sheet {
+    cover: Cover(details),
+    opening_balance: details.opening_balance,
+    lines: List.filled_by(lines.size, i => SheetLine {
+      number: i + 1,
+      slip: lines[i].slip,
+      written: lines[i].written,
+      balance: balances[i],
+    }),
+  }
+}

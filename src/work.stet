@@ -1,0 +1,13 @@
+// A trainee's copy of an exercise.
+import ../share/entry { Entry }
+import ../share/movement { Movement }
+
+// `written` is what this copy's ledger says. A line holds just what a trainee would have on paper,
+// and nothing in it says that it was planted.
+pub data Line { slip: Movement, written: Movement }
+
+pub fn Line.of(entry: Entry, is_planted: Bool) -> Line {
+  Line { slip: entry.slip, written: if is_planted { entry.wrong() } else { entry.slip } }
+}
+
+pub fn Line.is_planted(self) -> Bool { not @written.agrees_with(@slip) }
