@@ -1,5 +1,6 @@
 // A trainee's copy of an exercise.
 import ../share/entry { Entry }
+import ../share/marks { Mark }
 import ../share/movement { Movement }
 
 // `written` is what this copy's ledger says. A line holds just what a trainee would have on paper,
@@ -11,3 +12,5 @@ pub fn Line.of(entry: Entry, is_planted: Bool) -> Line {
 }
 
 pub fn Line.is_planted(self) -> Bool { not @written.agrees_with(@slip) }
+
+pub data MarkedLine { line: Line, mark: Mark }

@@ -1,0 +1,29 @@
+import ../share/movement { Movement }
+import ./fixtures { copy_with }
+
+test "a correction that mends the error but spoils another part isn't a catch" {
+  line = copy copy_with([1])[0]
+  expect verdict(line, :corrected(line.slip)) is :caught
+  expect verdict(line, :corrected(Movement { ..line.slip, party: "STILL  HOUSE" })) is :caught
+  expect verdict(line, :corrected(Movement { ..line.slip, day: 3 })) is :miscorrected
+}
+
+test "a correction that only comes to the same alcohol isn't a catch" {
+  line = copy copy_with([1])[0]
+  expect verdict(line, :corrected(Movement { ..line.slip, litres: 1500, strength: 50 }))
+    is :miscorrected
+}
+
+test "the right correction on the wrong line is a miss and a false alarm" {
+  lines = copy_with([1])
+  marked = [
+    MarkedLine { line: lines[0], mark: :ticked },
+    MarkedLine { line: lines[1], mark: :corrected(lines[0].slip) },
+  ]
+  expect score(marked) == Score { caught: 0, missed: 1, false_alarms: 1 }
+}
+
+test "flagging every line catches nothing" {
+  marked = copy_with([2]).map(line => MarkedLine { line, mark: :flagged })
+  expect score(marked) == Score { caught: 0, missed: 1, false_alarms: 3 }
+}
