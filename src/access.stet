@@ -7,9 +7,10 @@ import ../share/entry { Entry, KeyedEntry }
 import ./dealing
 import ./roles { Role }
 import ./state { Exercise, State }
-import ./work { Line }
+import ./work { Line, Work }
 
 const no_such_exercise = "That exercise isn't here. It may have been withdrawn or deleted."
+const not_started = "You haven't started this exercise."
 
 // ## Senior clerks
 
@@ -62,9 +63,19 @@ pub fn acting_trainee(tx: Tx) -> Text {
 
 pub fn has_copy(db: State, user: User, id: Str) -> Bool { db.copies.has((id, user.id)) }
 
-pub fn own_lines(db: State, user: User, id: Str) -> List<Line> {
-  db.lines(id, private_rows.read_as(user.id))
-    else fail calls.not_found("You haven't started this exercise.")
+pub fn own_work(db: State, user: User, id: Str) -> Work {
+  db.work(id, private_rows.read_as(user.id)) else fail calls.not_found(not_started)
+}
+
+// Returns the trainee's id, if they have a copy that they can still work on.
+pub fn working_trainee(db: State, tx: Tx, id: Str) -> Text {
+  trainee_id = acting_trainee(tx)
+  if not db.copies.has((id, trainee_id)) { fail calls.not_found(not_started) }
+  if db.hand_ins.has((id, trainee_id)) {
+    fail calls.invalid("You've already handed this in, so it can't be changed.")
+  }
+
+  trainee_id
 }
 
 // Returns the lines for a new copy. It reads the answers and the other copies, and gives away no

@@ -4,6 +4,7 @@ import ../share/exercise { Details }
 import ./account { joined, signed_in }
 import ./fixtures { drafted, march, published, seen_now }
 import ./main { play }
+import ./people { invited }
 import ./publishing
 
 with scenarios
@@ -13,6 +14,19 @@ pub fn started(trainee: TestClient, id: Str) -> List<Int> {
   trainee.send(Server.desk.start(id))
   lines = trainee.send(Server.desk.my_sheet(id)).lines
   lines.filter(line => line.written != line.slip).map(line => line.number)
+}
+
+pub fn mark_line(trainee: TestClient, id: Str, number: Int, mark: Mark) {
+  seen = Seen.of(marks_now(trainee, id)[number - 1])
+  trainee.send(Server.desk.set_mark(id, number, seen, mark))
+}
+
+pub fn hand_in_now(trainee: TestClient, id: Str) {
+  trainee.send(Server.desk.hand_in(id, Seen.of(marks_now(trainee, id))))
+}
+
+pub fn marks_now(trainee: TestClient, id: Str) -> List<Mark> {
+  trainee.send(Server.desk.my_sheet(id)).lines.map(line => line.mark)
 }
 
 test "a copy is the same after a second start, a crash, and a week, on another device" {
@@ -93,5 +107,78 @@ test "a trainee is told the number of errors only if the senior clerk chose that
     _ = started(ann, id)
     expect ann.send(Server.desk.my_sheet(id)).cover.error_count
       == if tells_error_count { some(2) } else { none }
+  })
+}
+
+// ## Marks
+
+test "a mark needs a line that exists, and a correction has to change something" {
+  play(() => {
+    (ann, id) = (joined("ann"), published(signed_in("admin")))
+    expect ann.send(Server.desk.set_mark(id, 1, Seen.of(:unchecked), :ticked)) fails e
+      and e.kind is :not_found
+    _ = started(ann, id)
+    for number in [0, 5] {
+      expect ann.send(Server.desk.set_mark(id, number, Seen.of(:unchecked), :ticked)) fails e
+        and e.message.contains("has no line")
+    }
+
+    // Planted lines and sound ones get the same answer.
+    for line in ann.send(Server.desk.my_sheet(id)).lines {
+      expect mark_line(ann, id, line.number, :corrected(line.written)) fails e
+        and e.message.contains("already says")
+    }
+  })
+}
+
+test "a screen that's behind can't overwrite a mark, or hand in" {
+  play(() => {
+    (ann, id) = (joined("ann"), published(signed_in("admin")))
+    _ = started(ann, id)
+    behind = marks_now(ann, id)
+    mark_line(ann, id, 2, :flagged)
+    expect ann.send(Server.desk.set_mark(id, 2, Seen.of(:unchecked), :ticked)) fails e
+      and e.message.contains("somewhere else")
+    expect ann.send(Server.desk.hand_in(id, Seen.of(behind))) fails e
+      and e.message.contains("have just changed")
+    expect marks_now(ann, id) == [:unchecked, :flagged, :unchecked, :unchecked]
+  })
+}
+
+test "a copy can be finished after its exercise closes, but not changed after hand-in" {
+  play(() => {
+    (senior, ann) = (signed_in("admin"), joined("ann"))
+    id = published(senior)
+    _ = started(ann, id)
+    senior.send(Server.publishing.close(seen_now(senior, id)))
+    mark_line(ann, id, 1, :ticked)
+    hand_in_now(ann, id)
+    expect mark_line(ann, id, 1, :flagged) fails e and e.message.contains("already handed")
+    expect hand_in_now(ann, id) fails e and e.message.contains("already handed")
+  })
+}
+
+test "of a mark and a hand-in that race, just one is saved" {
+  play(() => {
+    (ann, id) = (joined("ann"), published(signed_in("admin")))
+    _ = started(ann, id)
+    racing = [
+      Server.desk.set_mark(id, 1, Seen.of(:unchecked), :flagged),
+      Server.desk.hand_in(id, Seen.of(marks_now(ann, id))),
+    ]
+    _ = simulate(only: [], () => tasks.map_index(2, i => ann.post_call(racing[i])))
+    saved = ann.send(Server.desk.my_sheet(id))
+    expect (saved.lines[0].mark is :flagged) == (saved.handed_in is none)
+  })
+}
+
+test "a trainee who is made a senior clerk can't go on with their copy" {
+  play(() => {
+    (admin, (ann, ann_id)) = (signed_in("admin"), invited("ann"))
+    id = published(admin)
+    _ = started(ann, id)
+    admin.send(Server.people.set_role(ann_id, :staff))
+    expect mark_line(ann, id, 1, :flagged) fails e and e.kind is :forbidden
+    expect hand_in_now(ann, id) fails e and e.kind is :forbidden
   })
 }

@@ -20,7 +20,7 @@ import ./state { database }
 // Only these functions can look inside a private row.
 claim never uses private_rows.read_as except [
   access.entries,
-  access.own_lines,
+  access.own_work,
   access.deal,
   state.State.rules,
 ]

@@ -8,7 +8,7 @@ pub State is saved_state.Stored {
   staff_role = Role.staff.rank()  // The lowest rank for an export that takes `Staff`.
 
   fn rules(before: State, after: State, edit tx: saved_state.Tx) {
-    State { names, exercises, entries, copies } = after
+    State { names, exercises, entries, copies, marks, hand_ins } = after
     is_senior = tx.role >= Role.staff.rank()
 
     only_own_name = names.all_changes(before.names, (member_id, _, _) => member_id == tx.user_id)
@@ -48,8 +48,26 @@ pub State is saved_state.Stored {
 
     is_fair = copies.all_changes(before.copies, (key, _, _) => is_fairly_dealt(after, key))
     tx.guard_rule("a copy has the right number of wrong versions, and a set of its own", is_fair)
+
+    marks_own_copy = marks.all_changes(before.marks, (key, _, _) => {
+      not is_senior and key.1 == tx.user_id and before.is_in_progress((key.0, key.1))
+    })
+
+    kept_marks =
+      tx.keeps_rule("only its trainee marks a copy, until it's handed in", marks_own_copy)
+    proved require kept_marks
+
+    hands_in_own_copy = hand_ins.all_changes(before.hand_ins, (key, _, _) => {
+      not is_senior and key.1 == tx.user_id and before.is_in_progress(key)
+    })
+
+    kept_hand_ins =
+      tx.keeps_rule("only its trainee hands in a copy, and for good", hands_in_own_copy)
+    proved require kept_hand_ins
   }
 }
+
+fn State.is_in_progress(self, key: CopyKey) -> Bool { @copies.has(key) and not @hand_ins.has(key) }
 
 fn edits_only_drafts(before: State, after: State) -> Bool {
   keeps_details = after.exercises.all_changes(before.exercises, (id, old_row, new_row) => {

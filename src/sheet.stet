@@ -1,8 +1,9 @@
 // A copy as it's sent to the page.
 import ../share/exercise { Details, Litres, Period }
 import ../share/ledger
+import ../share/marks { Mark }
 import ../share/movement { Movement }
-import ./work { Line }
+import ./work { Work }
 
 // What a trainee may know of an exercise. `error_count` is none if the senior clerk keeps it back.
 pub data Cover { title: Text, period: Period, briefing: Text, error_count: Int? }
@@ -17,13 +18,20 @@ pub fn Cover.new(details: Details) -> Cover {
   }
 }
 
-pub data SheetLine { key number: Int, slip: Movement, written: Movement, balance: Litres }
-pub data Sheet { cover: Cover, opening_balance: Litres, lines: List<SheetLine> }
+pub data SheetLine {
+  key number: Int,
+  slip: Movement,
+  written: Movement,
+  balance: Litres,
+  mark: Mark,
+}
 
-pub fn Sheet.new(details: Details, lines: [Line]) -> Sheet {
-  claim result.opening_balance == details.opening_balance and result.lines.size == lines.size
+pub data Sheet { cover: Cover, opening_balance: Litres, lines: List<SheetLine>, handed_in: Moment? }
+
+pub fn Sheet.new(details: Details, work: Work) -> Sheet {
+  claim result.opening_balance == details.opening_balance and result.lines.size == work.lines.size
   claim every i, line in result.lines {
-    line.written == lines[i].written and line.slip == lines[i].slip
+    line.written == work.lines[i].line.written and line.slip == work.lines[i].line.slip
   }
 
   // Each balance follows from the one above it and from what's written on its own line.
@@ -35,15 +43,18 @@ pub fn Sheet.new(details: Details, lines: [Line]) -> Sheet {
     )
   }
 
-  balances = ledger.balances(details.opening_balance, lines.map(line => line.written))
+  Work { lines, handed_in } = work
+  balances = ledger.balances(details.opening_balance, lines.map(it => it.line.written))
   Sheet {
     cover: Cover(details),
     opening_balance: details.opening_balance,
     lines: List.filled_by(lines.size, i => SheetLine {
       number: i + 1,
-      slip: lines[i].slip,
-      written: lines[i].written,
+      slip: lines[i].line.slip,
+      written: lines[i].line.written,
       balance: balances[i],
+      mark: lines[i].mark,
     }),
+    handed_in,
   }
 }

@@ -8,8 +8,9 @@ import server/saved_state
 import server/store
 import ../share/entry { Entry, KeyedEntry }
 import ../share/exercise { Details, Status }
+import ../share/marks { Mark }
 import ./roles { Role }
-import ./work { Line }
+import ./work { Line, MarkedLine, Work }
 
 // A form shows the message that follows each `where`.
 pub type UserName = Text
@@ -23,6 +24,7 @@ pub data Exercise { details: Details, status: Status = :draft, revision: Int = 0
 pub data SavedEntry { entry: Entry }
 
 pub data SavedCopy { lines: List<Line> }
+pub data SavedMark { mark: Mark }
 
 pub type CopyKey = (Text, Text)  // the exercise's id and the trainee's
 
@@ -34,8 +36,10 @@ pub type State {
   // By exercise and id. These hold the answers, so they're private, and owned by their exercise.
   pub entries: store.Table<(Text, Text), Private<SavedEntry>> = store.Table(),
 
-  // Each is owned by its trainee.
+  // Copies and marks are owned by their trainee. A mark's key is its copy's, and a line's number.
   pub copies: store.Table<CopyKey, Private<SavedCopy>> = store.Table(),
+  pub marks: store.Table<(Text, Text, Int), Private<SavedMark>> = store.Table(),
+  pub hand_ins: store.Table<CopyKey, Moment> = store.Table(),
 }
 
 pub State is store.Tables
@@ -80,6 +84,22 @@ pub fn State.trainees_in(self, id: Str) -> List<Text> {
 pub fn State.lines(self, id: Str, reader: Reader) -> List<Line>? {
   stored = try @copies.get((id, reader.owner))
   stored.read(reader)?.lines
+}
+
+pub fn State.work(self, id: Str, reader: Reader) -> Work? {
+  lines = try @lines(id, reader)
+  Work {
+    lines: List.filled_by(lines.size, i => MarkedLine {
+      line: lines[i],
+      mark: @mark(id, i + 1, reader),
+    }),
+    handed_in: @hand_ins.get((id, reader.owner)),
+  }
+}
+
+fn State.mark(self, id: Str, number: Int, reader: Reader) -> Mark {
+  stored = @marks.get((id, reader.owner, number)) else return :unchecked
+  stored.read(reader)?.mark else panic("a mark is owned by its trainee")
 }
 
 pub fn State.count_revision(edit self, id: Str) {

@@ -2,6 +2,7 @@
 // would notice if a rule were weakened or removed.
 import ./fixtures { copy_with, four_entries, march }
 
+// Ann is checking her copy of the open exercise, Cy has handed his in, and Bo has none.
 fn sample_state() -> State {
   var sample = State {}
   sample.exercises.insert("draft", Exercise { details: march() })
@@ -10,7 +11,14 @@ fn sample_state() -> State {
   sample.exercises.insert("closed", Exercise { details: march(), status: :closed })
   for i in 0..4 { put_entry(edit sample, "closed", "{i}", four_entries()[i]) }
   put_copy(edit sample, "open", "ann", copy_with([1, 2]))
+  put_copy(edit sample, "open", "cy", copy_with([2, 4]))
+  put_tick(edit sample, "cy", 1)
+  sample.hand_ins.insert(("open", "cy"), Moment.epoch())
   sample
+}
+
+fn put_tick(edit db: State, trainee_id: Str, number: Int) {
+  db.marks.put(("open", trainee_id, number), Private(trainee_id, SavedMark { mark: :ticked }))
 }
 
 fn put_copy(edit db: State, id: Str, trainee_id: Str, lines: [Line]) {
@@ -89,4 +97,21 @@ test "a copy has the right number of wrong versions, and a set of its own" {
   invented[0].written.litres = 7
   expect not is_allowed("bo", db => put_copy(edit db, "open", "bo", invented))
   expect not is_allowed("bo", db => put_copy(edit db, "open", "bo", copy_with([1, 3])[..3]))
+}
+
+test "only its trainee marks a copy, until it's handed in" {
+  expect is_allowed("ann", db => put_tick(edit db, "ann", 1))
+  expect not is_allowed(each("cy", "morag"), db => put_tick(edit db, "ann", 1))
+  expect not is_allowed("bo", db => put_tick(edit db, "bo", 1))
+  expect not is_allowed("cy", db => put_tick(edit db, "cy", 2))
+  expect not is_allowed("cy", db => db.marks.remove(("open", "cy", 1)))
+}
+
+test "only its trainee hands in a copy, and for good" {
+  later = Moment.epoch() + 1h
+  expect is_allowed("ann", db => db.hand_ins.put(("open", "ann"), later))
+  expect not is_allowed(each("cy", "morag"), db => db.hand_ins.put(("open", "ann"), later))
+  expect not is_allowed("bo", db => db.hand_ins.put(("open", "bo"), later))
+  expect not is_allowed("cy", db => db.hand_ins.put(("open", "cy"), later))
+  expect not is_allowed("cy", db => db.hand_ins.remove(("open", "cy")))
 }

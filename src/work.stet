@@ -14,3 +14,6 @@ pub fn Line.of(entry: Entry, is_planted: Bool) -> Line {
 pub fn Line.is_planted(self) -> Bool { not @written.agrees_with(@slip) }
 
 pub data MarkedLine { line: Line, mark: Mark }
+
+// A copy, and all that its trainee has done with it.
+pub data Work { lines: List<MarkedLine>, handed_in: Moment? }
