@@ -32,6 +32,9 @@ pub fn Movement.alcohol(self) -> Litres {
   Litres.units((@litres.units * @strength.units + 500) / 1000)
 }
 
+// As in "From Still house".
+pub fn Movement.particulars(self) -> Text { "{@direction.preposition} {@party}" }
+
 // The parts of a movement that can be miscopied.
 pub table Part | label: Str {
   day          | "Day"

@@ -10,9 +10,20 @@
 .field-pair { display: grid; grid-template-columns: 1fr 1fr; gap: .75rem; align-items: start }
 .field-pair > * { min-width: 0 }
 .exercises { display: grid; grid-template-columns: repeat(auto-fill, minmax(min(20rem, 100%), 1fr)); gap: 1rem; padding: 0; list-style: none }
-.briefing { max-width: 48rem; white-space: pre-line; overflow-wrap: anywhere }
+h1 .badge { font-family: var(--font-sans); letter-spacing: 0 }
+.briefing { max-width: none; padding-inline-start: .75rem; border-inline-start: 3px solid var(--border); font: italic 1rem/1.5 var(--font-heading); white-space: pre-line; overflow-wrap: anywhere }
 .two-lines small { display: block; color: var(--muted-foreground) }
-.entry-dialog { width: 44rem }
+.entry-dialog { width: 48rem }
+
+/* A ledger, with a slip that stays beside it. On a narrow screen the slip goes on top. */
+.desk { display: grid; grid-template-columns: minmax(0, 1fr) 19rem; gap: 1.25rem; align-items: start }
+.desk > aside { --gap: .75rem; outline: none }
+#slip-pager { scroll-margin-block: 4rem }
+@media (width > 64rem) { .desk > aside { position: sticky; top: 4.5rem } }
+@media (width <= 64rem) {
+  .desk { grid-template-columns: minmax(0, 1fr) }
+  .desk > aside { order: -1 }
+}
 
 .sign-in { width: 100%; max-width: 24rem; margin-inline: auto }
 .signed-out { visibility: hidden }

@@ -44,6 +44,12 @@ pub fn entry(db: State, senior: Staff, id: Str, entry_id: Str) -> Entry {
 
 // ## Trainees
 
+// The open exercises, and any others that they have a copy of, newest first.
+pub fn exercises_for(db: State, user: User) -> List<(Text, Exercise)> {
+  newest_first = db.exercises.all().reversed().to_list()
+  newest_first.filter(((id, found)) => found.status is :open or has_copy(db, user, id))
+}
+
 // A draft gets the same answer as an exercise that doesn't exist.
 pub fn published(db: State, id: Str) -> Exercise {
   claim if succeeds { result.status is not :draft }

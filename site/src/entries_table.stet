@@ -62,7 +62,7 @@ pub view EntriesTable(summary: Summary, listed: List<KeyedEntry>) {
         "number" => "{row.number}"
         "day" => "{day_text(summary.details.period, slip.day)}"
         "party" => <div class="two-lines">
-          "{slip.direction.preposition} {slip.party} " <small>{slip.lot}</small>
+          "{slip.particulars()} " <small>{slip.lot}</small>
         </div>
         "litres" => "{litres_text(slip.litres)}"
         "strength" => "{slip.strength}%"

@@ -32,7 +32,7 @@ pub view Porch(children: view()) in Layout {
 pub view Shell(children: view()) in Layout {
   live name = await Server.account.my_name()
   live is_senior = await Server.account.is_staff()
-  live section = Text(router.segments().first() else "exercises")
+  live section = Text(router.segments().first() else "")
 
   task live { await Server.follow_changes() }
 
@@ -40,7 +40,7 @@ pub view Shell(children: view()) in Layout {
     <header>
       <a class="brand" href="/"><Icon name={icons.barrel}/>"Find the Planted Error"</a>
       <nav>
-        <a href="/" aria-current={if @section == "exercises" { "page" }}>
+        <a href="/" aria-current={if @section is "" | "exercises" | "ledgers" { "page" }}>
           <Icon name={icons.book_open}/>"Exercises"
         </a>
         if @is_senior {

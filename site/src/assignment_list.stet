@@ -1,0 +1,62 @@
+// A trainee's first screen.
+import icons { Icon }
+import router
+import ../../src/assignments { Assignment }
+import ../../src/desk
+
+pub view AssignmentList() {
+  live listed = Server.assignments.mine()
+
+  <hgroup>
+    <h1>"Your exercises"</h1>
+    <p>"Check each ledger against its slips. Your copy has its own set of planted errors."</p>
+  </hgroup>
+
+  mine = @listed else return
+
+  if mine.is_empty() {
+    <div class="empty">
+      <Icon name={icons.book_open}/>
+      <h2>"Nothing to check yet"</h2>
+      <p>"An exercise will appear here when a senior clerk publishes one."</p>
+    </div>
+  }
+  <ul class="exercises">
+    for assignment in mine { <AssignmentCard assignment={assignment}/> }
+  </ul>
+}
+
+view AssignmentCard(assignment: Assignment) {
+  live title = assignment.cover.title
+
+  fn start() {
+    await Server.desk.start(assignment.id)
+    router.push("/ledgers/{assignment.id}")
+  }
+
+  <li class="card stack exercise">
+    <hgroup>
+      <h2>{@title}</h2>
+      <p>{assignment.cover.period.label()}</p>
+    </hgroup>
+    <div class="row">
+      match assignment.progress {
+        :not_started => {
+          <span class="badge primary">"New"</span>
+          <button class="primary end" aria-label="Start {@title}" on.click={await start()}>
+            "Start"
+          </button>
+        }
+        :checking(checked) => {
+          <span class="badge warning">"{checked.done} of {checked.total} lines checked"</span>
+          <a class="button end" href="/ledgers/{assignment.id}" aria-label="Continue {@title}">
+            "Continue"
+          </a>
+        }
+        :handed_in(score) => {
+          <span class="badge">"Caught {score.caught} of {score.planted()}"</span>
+        }
+      }
+    </div>
+  </li>
+}

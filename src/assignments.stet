@@ -1,0 +1,35 @@
+// The exercises that a trainee can start, or has.
+import server/backend { User }
+import ../share/marks { Score }
+import ./access
+import ./marking
+import ./sheet { Cover }
+import ./state { State }
+import ./work { Work }
+
+pub data Checked { done: Int, total: Int }
+pub type Progress = not_started | checking(Checked) | handed_in(Score)
+
+pub fn progress_of(work: Work) -> Progress {
+  claim (result is :handed_in(_)) == (work.handed_in is not none)
+
+  if work.handed_in is not none { return :handed_in(marking.score(work.lines)) }
+  :checking(Checked {
+    done: work.lines.count(it => it.mark is not :unchecked),
+    total: work.lines.size,
+  })
+}
+
+pub data Assignment { key id: Text, cover: Cover, progress: Progress }
+
+export query mine(user: User, db: State) -> List<Assignment> {
+  access.exercises_for(db, user).map(((id, exercise)) => Assignment {
+    id,
+    cover: Cover(exercise.details),
+    progress: if access.has_copy(db, user, id) {
+      progress_of(access.own_work(db, user, id))
+    } else {
+      :not_started
+    },
+  })
+}
