@@ -1,11 +1,13 @@
 // What a trainee does with their own copy.
-import calls { Seen }
+import calls { Edit, Seen }
 import server/backend { After, Tx, User }
 import server/private_rows { Private }
 import ../share/marks { Mark }
+import ../share/movement { Movement }
 import ./access
 import ./sheet { Sheet }
 import ./state { SavedCopy, SavedMark, State }
+import ./work { MarkedLine }
 
 export query my_sheet(user: User, db: State, id: Text) -> Sheet {
   Sheet(access.published(db, id).details, access.own_work(db, user, id))
@@ -29,7 +31,7 @@ Start is backend.Change {
 }
 
 // `seen` is the mark that the line had on their screen, so that a late tick can't wipe out a newer
-// correction. No refusal depends on the slip, since that would say whether the line is planted.
+// correction.
 export mutation set_mark(
   user: User,
   edit db: State,
@@ -39,19 +41,46 @@ export mutation set_mark(
   seen: Seen<Mark>,
   mark: Mark,
 ) {
-  trainee_id = access.working_trainee(db, tx, id)
-  lines = access.own_work(db, user, id).lines
-  if not 1 <= number <= lines.size { fail calls.invalid("Your ledger has no line {number}.") }
-
-  current = lines[number - 1]
+  current = own_line(db, user, id, number)
   seen.check_unchanged(
     current.mark,
     message: "You've just marked this line somewhere else. Look at it again.",
   )
-  if mark is :corrected(correction) and correction.agrees_with(current.line.written) {
+  if mark is :corrected(correction) { check_alters(current.line.written, correction) }
+  save_mark(edit db, tx, id, number, mark)
+}
+
+// A correction's form begins from their last correction, or else from the line as it's written.
+export mutation correct(
+  user: User,
+  edit db: State,
+  edit tx: Tx,
+  id: Text,
+  number: Int,
+  change: Edit<Movement>,
+) -> Movement {
+  current = own_line(db, user, id, number)
+  correction = change.over(current.mark.correction() else current.line.written)
+  check_alters(current.line.written, correction)
+  save_mark(edit db, tx, id, number, :corrected(correction))
+  correction
+}
+
+fn own_line(db: State, user: User, id: Str, number: Int) -> MarkedLine {
+  lines = access.own_work(db, user, id).lines
+  if number < 1 or number > lines.size { fail calls.invalid("Your ledger has no line {number}.") }
+  lines[number - 1]
+}
+
+// This isn't given the slip, so its answer can't say whether the line is planted.
+fn check_alters(written: Movement, correction: Movement) {
+  if correction.agrees_with(written) {
     fail calls.invalid("That's what the ledger already says. Change the part that's wrong.")
   }
+}
 
+fn save_mark(edit db: State, tx: Tx, id: Str, number: Int, mark: Mark) {
+  trainee_id = access.working_trainee(db, tx, id)
   db.marks.put((id, trainee_id, number), Private(trainee_id, SavedMark { mark }))
 }
 

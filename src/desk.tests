@@ -145,6 +145,22 @@ test "a screen that's behind can't overwrite a mark, or hand in" {
   })
 }
 
+test "a correction doesn't overwrite one from another device, or come after hand-in" {
+  play(() => {
+    (ann, id) = (joined("ann"), published(signed_in("admin")))
+    _ = started(ann, id)
+    written = copy ann.send(Server.desk.my_sheet(id)).lines[0].written
+    (first, second) = (Movement { ..written, day: 3 }, Movement { ..written, day: 4 })
+    _ = ann.send(Server.desk.correct(id, 1, Edit.of(written, first)))
+    expect ann.send(Server.desk.correct(id, 1, Edit.of(written, second))) fails e
+      and e.code == "changed_elsewhere"
+    hand_in_now(ann, id)
+    expect ann.send(Server.desk.correct(id, 1, Edit.of(first, second))) fails e
+      and e.message.contains("already handed")
+    expect marks_now(ann, id)[0] == :corrected(first)
+  })
+}
+
 test "a copy can be finished after its exercise closes, but not changed after hand-in" {
   play(() => {
     (senior, ann) = (signed_in("admin"), joined("ann"))
