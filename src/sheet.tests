@@ -1,8 +1,8 @@
 // A trainee's copy, as they see and mark it in the page.
 import test_tabs { css }
-import server/scenarios
+import server/scenarios { wait }
 import ./account { joined, signed_in }
-import ./desk { started }
+import ./desk { marks_now, started }
 import ./fixtures { march, published, row_texts }
 import ./main { play }
 
@@ -68,5 +68,68 @@ test "a line's slip is the correct one, whether or not the line is planted" {
     expect tab.texts(css(".slip h3")) == ["Removal slip No. 004"] and tab.is_disabled("Next slip")
     expect tab.texts(css(".slip dd"))
       == ["31 March 2026", "Bottling hall", "C-31", "100.00", "50.0% vol"]
+  })
+}
+
+test "a trainee ticks, flags and corrects, and the ledger's own balances stay as they were" {
+  play(() => {
+    (ann, id) = (joined("ann"), published(signed_in("admin"), march(1)))
+    planted = started(ann, id)[0]
+    tab = ann.open_tab("/ledgers/{id}")
+    tab.click("Flag this line")
+    tab.click("Save correction")
+    expect tab.has_text(css("form"), "That's what the ledger already says.")
+
+    tab.type("Bulk litres", "1,000")
+    tab.click("Save correction")
+    tab.click("It agrees")
+    tab.click("Flag this line")
+    tab.reload()
+    expect tab.texts(css(".ledger td:last-child"))
+      == ["Corrected", "Agrees", "Needs a correction", ""]
+    expect tab.texts(css(".ledger ins")) == ["1,000.00"]
+    expect tab.is_visible("3 of 4 checked, 2 flagged")
+    expect tab.texts(css(".carried b"))[1] == "{closing_balances[planted - 1]} LPA"
+    corrected = ["1,490.00", "1,890.00", "1,364.00", "1,484.00"][planted - 1]
+    expect tab.is_visible("With your corrections, the month would close at {corrected} LPA.")
+
+    tab.click("Hand in")
+    expect tab.has_text(css("dialog"), "You haven't checked 1 line. 1 flag has no saved correction")
+    tab.click("Keep checking")
+    tab.click("Remove flag")
+    expect tab.is_visible("2 of 4 checked, 1 flagged")
+  })
+}
+
+test "the keys move among the lines and mark them, but don't undo a flag" {
+  play(() => {
+    (ann, id) = (joined("ann"), published(signed_in("admin")))
+    tab = ann.open_tab("/")
+    tab.click("Start Bond 1")
+    if each(false, true) { tab.reload() }
+    for key in ["t", "j", "j", "k", "f"] { tab.press(key) }
+    expect tab.is_focused("Day")
+    tab.press_in("Line 3", "t")
+    expect marks_now(ann, id) == [:ticked, :unchecked, :flagged, :unchecked]
+  })
+}
+
+test "a correction and a hand-in get through a bad connection" {
+  play(() => {
+    (ann, id) = (joined("ann"), published(signed_in("admin")))
+    _ = started(ann, id)
+    tab = ann.open_tab("/ledgers/{id}")
+    tab.click("Flag this line")
+    tab.type("Day", "7")
+    tab.set_network(each(:lost_request(1), :lost_reply(1)))
+    tab.click("Save correction")
+    wait(45s)
+    tab.click("Hand in")
+    tab.set_network(:lost_reply(1))
+    tab.click("Hand it in")
+    wait(45s)
+    saved = ann.send(Server.desk.my_sheet(id))
+    expect saved.handed_in is not none and saved.lines[0].mark.correction()?.day == 7
+    expect not tab.has_text(css("body"), "already") and not tab.is_visible("Hand in")
   })
 }

@@ -1,40 +1,108 @@
 // Where a trainee checks their copy of the ledger against the slips.
-import icons { Icon }
+import calls { Seen }
+import widgets/shortcuts { Command }
+import ../../share/ledger
+import ../../share/marks { Mark }
 import ../../src/desk
-import ../../src/sheet { Cover }
+import ../../src/sheet { Cover, Sheet }
+import ./figures { litres_text }
+import ./hand_in_button { HandInButton }
 import ./layout { Shell }
 import ./ledger_table { LedgerTable }
-import ./slip { Slip }
+import ./mark_controls { MarkControls, MarkIcon }
+import ./slip { SlipViewer }
 
 // `line` is kept in the address, so a reload comes back to the same place.
 view DeskScreen(id: Text, edit line: Int = 1) at "/ledgers/{id}" in Shell {
   live mine = await Server.desk.my_sheet(id)
-  live number = @line.clamp(1, @mine.lines.size)
-  live current = @mine.lines[@number - 1]
 
   <title>{@mine.cover.title}</title>
-  <header>
-    <Heading cover={@mine.cover}/>
-  </header>
-  if not @mine.cover.briefing.is_blank() { <p class="briefing">{@mine.cover.briefing}</p> }
-  <div class="desk">
-    <div class="stack">
-      <LedgerTable
-        sheet={@mine}
-        picked={@number}
-        on.pick={
-          @line = value
-          Window.scroll_into_view("slip-pager")
-        }
-      >
-        view margin(_line) {}
-      </LedgerTable>
+  if @mine.handed_in is none {
+    <Desk id={id} sheet={@mine} picked={edit @line}/>
+  } else {
+    <h1>"Handed in"</h1>
+  }
+}
+
+type Step = next | previous | tick | flag
+
+const commands = [
+  Command { id: Step.tick, label: "Tick", keys: "t" },
+  Command { id: Step.flag, label: "Flag", keys: "f" },
+  Command { id: Step.next, label: "Next", keys: "j" },
+  Command { id: Step.previous, label: "Previous", keys: "k" },
+]
+
+view Desk(id: Text, sheet: Sheet, edit picked: Int) {
+  live current = sheet.lines[@picked.clamp(1, sheet.lines.size) - 1]
+  var listener = shortcuts.Listener()
+
+  fn move_by(lines: Int) {
+    @picked = (@current.number + lines).clamp(1, sheet.lines.size)
+
+    // Where the slip is above the ledger, following the line would scroll the slip away.
+    if Window.matches_media("(width > 64rem)") { Window.scroll_into_view("line-{@picked}") }
+  }
+
+  action save_mark(mark: Mark) {
+    skip if running
+
+    number = @current.number
+    await Server.desk.set_mark(id, number, Seen.of(@current.mark), mark)
+    if @current.number != number { return }
+    if mark is :ticked { move_by(1) }
+    if mark is :flagged { Window.focus("movement-day") }
+  }
+
+  fn run(step: Step) {
+    match step {
+      :next => move_by(1)
+      :previous => move_by(-1)
+      :tick | :flag if @current.mark.is_flag() => {}  // A stray key mustn't wipe out a correction.
+      :tick => save_mark(:ticked)
+      :flag => save_mark(:flagged)
+    }
+  }
+
+  <div
+    class="stack screen"
+    on.keydown={if @listener.press(event, commands) is some(step) { run(step) }}
+  >
+    <header class="row">
+      <Heading cover={sheet.cover}/>
+      <HandInButton id={id} marks={sheet.lines.map(line => line.mark)}/>
+    </header>
+    if not sheet.cover.briefing.is_blank() { <p class="briefing">{sheet.cover.briefing}</p> }
+    <div class="desk">
+      <div class="stack">
+        <LedgerTable
+          sheet={sheet}
+          picked={@current.number}
+          on.pick={
+            @picked = value
+            Window.scroll_into_view("slip-pager")
+          }
+        >
+          view margin(line) { <MarkIcon mark={line.mark}/> }
+        </LedgerTable>
+        <CorrectedBalance sheet={sheet}/>
+      </div>
+      <aside class="stack" aria-label="The line's slip" tabindex="-1">
+        <SlipViewer sheet={sheet} line={@current} on.pick={move_by(value - @current.number)}/>
+        <MarkControls id={id} line={@current} on.mark={save_mark(value)} on.corrected={move_by(1)}/>
+        if not @current.mark.is_flag() { <shortcuts.Sheet commands={commands} class="wide-only"/> }
+      </aside>
     </div>
-    <aside class="stack" aria-label="The line's slip" tabindex="-1">
-      <SlipPager number={@number} count={@mine.lines.size} on.pick={@line = value}/>
-      <Slip number={@number} slip={@current.slip} period={@mine.cover.period}/>
-    </aside>
   </div>
+}
+
+view CorrectedBalance(sheet: Sheet) {
+  live corrected = sheet.lines.map(line => line.mark.correction() else line.written)
+
+  if sheet.lines.any(line => line.mark is :corrected(_)) {
+    closing = litres_text(ledger.closing_balance(sheet.opening_balance, @corrected))
+    <p class="muted">"With your corrections, the month would close at {closing} LPA."</p>
+  }
 }
 
 view Heading(cover: Cover) {
@@ -45,26 +113,4 @@ view Heading(cover: Cover) {
       if cover.error_count is some(count) { " · {count.with_noun("error", "errors")} to find" }
     </p>
   </hgroup>
-}
-
-view SlipPager(number: Int, count: Int, on.pick: Int) {
-  <div class="row" id="slip-pager">
-    <h2>"Slip {number} of {count}"</h2>
-    <button
-      class="icon end"
-      aria-label="Previous slip"
-      disabled={number == 1}
-      on.click={on.pick(number - 1)}
-    >
-      <Icon name={icons.chevron_left}/>
-    </button>
-    <button
-      class="icon"
-      aria-label="Next slip"
-      disabled={number == count}
-      on.click={on.pick(number + 1)}
-    >
-      <Icon name={icons.chevron_right}/>
-    </button>
-  </div>
 }

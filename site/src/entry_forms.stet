@@ -4,9 +4,9 @@ import widgets/dialog { AlertDialog }
 import widgets/toasts
 import ../../share/entry { Changes, Entry, KeyedEntry }
 import ../../share/mistakes { Mistake }
-import ../../share/movement { Direction, Movement, Part }
+import ../../share/movement { Direction, Movement }
 import ../../src/entries
-import ./layout { Field }
+import ./movement_fields { MovementFields }
 
 // This stays open after each entry, since a month has many.
 pub view NewEntryDialog(id: Text, on.close) {
@@ -20,7 +20,7 @@ pub view NewEntryDialog(id: Text, on.close) {
         await Server.entries.add(id, form)
         form.reset()
         toasts.show("Entry added", kind: :success)
-        Window.focus("slip-day")
+        Window.focus("movement-day")
       }
     >
       <h2>"New entry"</h2>
@@ -57,7 +57,10 @@ pub view EditEntryDialog(id: Text, listed: KeyedEntry, on.close) {
 
 view EntryFields(edit entry: Draft<Entry>) {
   <div class="field-pair">
-    <SlipFields slip={edit @entry.slip}/>
+    <div class="version right stack">
+      <h3>"Correct slip"</h3>
+      <MovementFields movement={edit @entry.slip}/>
+    </div>
     <ChangeFields changes={edit @entry.changes}/>
   </div>
   <Suggestions
@@ -73,32 +76,6 @@ view EntryFields(edit entry: Draft<Entry>) {
         placeholder="Why it's tempting, and how to spot it. Shown after hand-in."
       ></textarea>
     </label>
-  </div>
-}
-
-view SlipFields(edit slip: Draft<Movement>) {
-  <div class="version right stack">
-    <h3>"Correct slip"</h3>
-    <Field
-      label={Part.day.label}
-      id="slip-day"
-      inputmode="numeric"
-      value={edit @slip.day}
-      required
-      autofocus
-    />
-    <label>
-      {Part.direction.label}
-      <select value={edit @slip.direction}>
-        for direction in Direction.all {
-          <option value={direction.name}>{direction.label}</option>
-        }
-      </select>
-    </label>
-    <Field label={Part.party.label} value={edit @slip.party} required/>
-    <Field label={Part.lot.label} value={edit @slip.lot} required/>
-    <Field label={Part.litres.label} inputmode="decimal" value={edit @slip.litres} required/>
-    <Field label={Part.strength.label} inputmode="decimal" value={edit @slip.strength} required/>
   </div>
 }
 

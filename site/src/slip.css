@@ -13,3 +13,7 @@ dl { display: grid; grid-template-columns: auto 1fr; gap: 0; margin: 0 }
 dt, dd { margin: 0; padding-block: .45rem .15rem; border-bottom: 1px dotted var(--rule) }
 dt { padding-inline-end: .75rem; color: var(--muted-foreground); font-size: .8125rem; font-weight: normal }
 dd { font-family: ui-monospace, "Liberation Mono", monospace; text-align: end; overflow-wrap: anywhere }
+
+.ledger-says { max-width: none; padding: .5rem .75rem; border: 1px solid var(--border); border-inline-start: 5px solid var(--primary); border-radius: var(--radius); background: var(--card); overflow-wrap: anywhere }
+.ledger-says small { display: block; color: var(--muted-foreground) }
+@media (width > 64rem) { .ledger-says { display: none } }

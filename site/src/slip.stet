@@ -1,9 +1,48 @@
 // A source slip, drawn as the paper docket that it stands for.
+import icons { Icon }
 import ../../share/exercise { Period }
 import ../../share/movement { Movement }
-import ./figures { litres_text }
+import ../../src/sheet { Sheet, SheetLine }
+import ./figures { day_text, litres_text }
 
-pub view Slip(number: Int, slip: Movement, period: Period) {
+pub view SlipViewer(sheet: Sheet, line: SheetLine, on.pick: Int) {
+  live written = line.written
+
+  <SlipPager number={line.number} count={sheet.lines.size} on.pick={on.pick(value)}/>
+  <Slip number={line.number} slip={line.slip} period={sheet.cover.period}/>
+
+  // A narrow screen has no room for the ledger beside the slip, so it repeats the line here.
+  <p class="ledger-says">
+    <small>"The ledger says"</small>
+    "{day_text(sheet.cover.period, @written.day)} · {@written.particulars()} · {@written.lot}"
+    <br/>
+    "{@written.direction.label}: {litres_text(@written.litres)} litres at {@written.strength}%"
+  </p>
+}
+
+view SlipPager(number: Int, count: Int, on.pick: Int) {
+  <div class="row" id="slip-pager">
+    <h2>"Slip {number} of {count}"</h2>
+    <button
+      class="icon end"
+      aria-label="Previous slip"
+      disabled={number == 1}
+      on.click={on.pick(number - 1)}
+    >
+      <Icon name={icons.chevron_left}/>
+    </button>
+    <button
+      class="icon"
+      aria-label="Next slip"
+      disabled={number == count}
+      on.click={on.pick(number + 1)}
+    >
+      <Icon name={icons.chevron_right}/>
+    </button>
+  </div>
+}
+
+view Slip(number: Int, slip: Movement, period: Period) {
   live is_receipt = slip.direction is :receipt
 
   <article class="slip" aria-label="Slip {number}">

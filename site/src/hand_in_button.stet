@@ -1,0 +1,44 @@
+// A trainee's progress, and the button that ends their check.
+import calls { Seen }
+import widgets/dialog
+import ../../share/marks { Mark }
+import ../../src/desk
+
+pub view HandInButton(id: Text, marks: List<Mark>) {
+  live checked = marks.count(mark => mark is not :unchecked)
+
+  fn hand_in() {
+    seen = Seen.of(marks)
+    if await dialog.confirm(
+      "Hand in your ledger?",
+      detail: last_warning(marks),
+      accept: "Hand it in",
+      decline: "Keep checking",
+    ) {
+      await Server.desk.hand_in(id, seen)
+    }
+  }
+
+  <div class="row">
+    <label class="checked-so-far">
+      "{@checked} of {marks.size} checked, {marks.count(mark => mark.is_flag())} flagged"
+      <progress max={marks.size} value={@checked}></progress>
+    </label>
+    <button class.primary={@checked == marks.size} on.click={await hand_in()}>"Hand in"</button>
+  </div>
+}
+
+fn last_warning(marks: [Mark]) -> Text {
+  unchecked = marks.count(mark => mark is :unchecked)
+  bare_flags = marks.count(mark => mark is :flagged)
+  var warning = ""
+  if unchecked > 0 {
+    warning += "You haven't checked {unchecked.with_noun("line", "lines")}. "
+  }
+
+  if bare_flags > 0 {
+    warning += "{bare_flags.with_noun("flag has", "flags have")} no saved correction, and a catch needs one. "
+  }
+
+  warning + "You can't change anything afterwards."
+}
