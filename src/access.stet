@@ -102,3 +102,28 @@ pub fn deal(db: State, id: Str, seed: u64) -> List<Line> {
     )
   List.filled_by(answers.size, i => Line.of(answers[i].entry, planting[i]))
 }
+
+// ## After hand-in
+
+// `lessons` has the senior clerk's note for each planted line, and "" for each of the others.
+pub data HandedIn { work: Work, lessons: List<Text> }
+
+pub fn own_handed_in(db: State, user: User, id: Str) -> HandedIn {
+  claim if succeeds { db.hand_ins.has((id, user.id)) }
+
+  handed_in(db, id, user.id)
+}
+
+fn handed_in(db: State, id: Str, trainee_id: Str) -> HandedIn {
+  work =
+    db.work(id, private_rows.read_as(trainee_id)) else fail calls.not_found("There's no such copy.")
+  if work.handed_in is none { fail calls.forbidden("This copy hasn't been handed in yet.") }
+
+  answers = db.entries_in_order(private_rows.read_as(id))
+  var lessons = List.filled(work.lines.size, Text(""))
+  for i, marked in work.lines {
+    if marked.line.is_planted() { lessons[i] = answers[i].entry.lesson }
+  }
+
+  HandedIn { work, lessons }
+}

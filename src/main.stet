@@ -22,6 +22,7 @@ claim never uses private_rows.read_as except [
   access.entries,
   access.own_work,
   access.deal,
+  access.own_handed_in,
   state.State.rules,
 ]
 

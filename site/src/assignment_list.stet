@@ -54,7 +54,15 @@ view AssignmentCard(assignment: Assignment) {
           </a>
         }
         :handed_in(score) => {
-          <span class="badge">"Caught {score.caught} of {score.planted()}"</span>
+          <span class="badge" class.success={score.missed + score.false_alarms == 0}>
+            "Caught {score.caught} of {score.planted()}"
+            if score.false_alarms > 0 {
+              ", with {score.false_alarms.with_noun("false alarm", "false alarms")}"
+            }
+          </span>
+          <a class="button end" href="/ledgers/{assignment.id}" aria-label="See result of {@title}">
+            "See result"
+          </a>
         }
       }
     </div>

@@ -4,12 +4,14 @@ import widgets/shortcuts { Command }
 import ../../share/ledger
 import ../../share/marks { Mark }
 import ../../src/desk
+import ../../src/reviews
 import ../../src/sheet { Cover, Sheet }
 import ./figures { litres_text }
 import ./hand_in_button { HandInButton }
 import ./layout { Shell }
 import ./ledger_table { LedgerTable }
 import ./mark_controls { MarkControls, MarkIcon }
+import ./review { ReviewBody }
 import ./slip { SlipViewer }
 
 // `line` is kept in the address, so a reload comes back to the same place.
@@ -20,8 +22,15 @@ view DeskScreen(id: Text, edit line: Int = 1) at "/ledgers/{id}" in Shell {
   if @mine.handed_in is none {
     <Desk id={id} sheet={@mine} picked={edit @line}/>
   } else {
-    <h1>"Handed in"</h1>
+    <OwnReview id={id} cover={@mine.cover}/>
   }
+}
+
+view OwnReview(id: Text, cover: Cover) {
+  live marked = Server.reviews.mine(id)
+
+  <header><Heading cover={cover}/><span class="badge success">"Handed in"</span></header>
+  if @marked is some(review) { <ReviewBody review={review}/> }
 }
 
 type Step = next | previous | tick | flag
@@ -110,7 +119,7 @@ view Heading(cover: Cover) {
     <h1>{cover.title}</h1>
     <p>
       "Stock ledger for {cover.period.label()}, in litres of pure alcohol (LPA)"
-      if cover.error_count is some(count) { " · {count.with_noun("error", "errors")} to find" }
+      if cover.error_count is some(count) { " · {count.with_noun("error", "errors")} planted" }
     </p>
   </hgroup>
 }

@@ -1,0 +1,134 @@
+// A marked copy: its score, what was caught and missed, and the ledger as it was handed in.
+import icons { Icon }
+import ../../share/marks { Verdict }
+import ../../share/mistakes
+import ../../share/movement { Movement }
+import ../../src/reviews { Finding, Review }
+import ../../src/sheet { SheetLine }
+import ./figures { litres_text }
+import ./layout { Symbol }
+import ./ledger_table { LedgerTable }
+import ./slip { SlipViewer }
+
+pub view ReviewBody(review: Review) {
+  <Totals review={review}/>
+  <div class="columns">
+    <FindingGroup title="Caught" review={review} verdicts={[:caught]}/>
+    <FindingGroup title="Missed" review={review} verdicts={[:overlooked, :miscorrected]}/>
+    <FindingGroup title="False alarms" review={review} verdicts={[:false_alarm]}/>
+  </div>
+  <MarkedLedger review={review}/>
+}
+
+view Totals(review: Review) {
+  live score = review.score
+  live excess = (review.sheet.lines.last()?.balance else review.true_closing) - review.true_closing
+
+  <dl class="stats">
+    <div>
+      <dt>"Errors caught"</dt>
+      <dd class.success={@score.caught > 0}>"{@score.caught} of {@score.planted()}"</dd>
+    </div>
+    <div><dt>"Errors missed"</dt><dd class.danger={@score.missed > 0}>"{@score.missed}"</dd></div>
+    <div>
+      <dt>"False alarms"</dt>
+      <dd class.warning={@score.false_alarms > 0}>"{@score.false_alarms}"</dd>
+    </div>
+    <div>
+      <dt>"True closing balance (LPA)"</dt>
+      <dd>{litres_text(review.true_closing)}</dd>
+      <dd>
+        if @excess == 0 {
+          "This copy came to the same"
+        } else {
+          "This copy was {litres_text(@excess.abs())} {if @excess > 0 { "over" } else { "under" }}"
+        }
+      </dd>
+    </div>
+  </dl>
+}
+
+view FindingGroup(title: Str, review: Review, verdicts: List<Verdict>) {
+  live found = review.findings.filter(finding => verdicts.has(finding.verdict))
+
+  <section aria-label={title}>
+    <h2>{title}</h2>
+    if @found.is_empty() { <p class="muted">"None."</p> }
+    for finding in @found {
+      <FindingCard finding={finding} line={review.sheet.lines[finding.number - 1]}/>
+    }
+  </section>
+}
+
+view FindingCard(finding: Finding, line: SheetLine) {
+  live mistake = mistakes.classify(line.slip, line.written)
+
+  <article class="card stack finding {finding.verdict.name}">
+    <h3>"Line {line.number}: {@mistake?.label else "Nothing wrong"}"</h3>
+    <small class="muted">"{line.slip.particulars()} · {line.slip.lot}"</small>
+    <Differences source="the ledger had" version={line.written} slip={line.slip}/>
+    if line.mark.correction() is some(correction) {
+      <Differences source="the correction had" version={correction} slip={line.slip}/>
+    } else if line.mark is :flagged {
+      <p>"It was flagged, with no correction."</p>
+    }
+    if @mistake is some(kind) {
+      <p class="lesson">
+        if finding.lesson.is_blank() { "{kind.advice}" } else { "{finding.lesson}" }
+      </p>
+    }
+  </article>
+}
+
+view Differences(source: Str, version: Movement, slip: Movement) {
+  for part in slip.differences(version) {
+    <p>
+      "{part.label}: {source} " <b class="danger">{version.text_of(part)}</b>
+      ", but the slip says " <b class="success">{slip.text_of(part)}</b> "."
+    </p>
+  }
+}
+
+view MarkedLedger(review: Review) {
+  var picked = review.findings.first_where(finding => finding.verdict.is_miss)?.number else 1
+
+  <section>
+    <h2>"The ledger as it was handed in"</h2>
+    <div class="desk">
+      <LedgerTable
+        sheet={review.sheet}
+        picked={@picked}
+        on.pick={
+          @picked = value
+          Window.scroll_into_view("slip-pager")
+        }
+      >
+        view margin(line) {
+          <VerdictIcon verdict={review.findings[line.number - 1].verdict}/>
+        }
+      </LedgerTable>
+      <aside class="stack" aria-label="The line's slip">
+        <SlipViewer
+          sheet={review.sheet}
+          line={review.sheet.lines[@picked - 1]}
+          on.pick={@picked = value}
+        />
+      </aside>
+    </div>
+  </section>
+}
+
+view VerdictIcon(verdict: Verdict) {
+  match verdict {
+    :sound => {}
+    :caught => <Symbol label={verdict.label} class="success">
+      <Icon name={icons.circle_check}/>
+    </Symbol>
+    :overlooked | :miscorrected => <Symbol label={verdict.label} class="danger">
+      <Icon name={icons.circle_x}/>
+    </Symbol>
+    :false_alarm => <Symbol label={verdict.label} class="warning">
+      <Icon name={icons.bell_ring}/>
+    </Symbol>
+  }
+}
