@@ -42,6 +42,16 @@ pub fn entry(db: State, senior: Staff, id: Str, entry_id: Str) -> Entry {
     else fail calls.not_found("That entry has been removed.")
 }
 
+// Every copy of an exercise, by its trainee's id.
+pub fn all_work(db: State, _senior: Staff, id: Str) -> Map<Text, Work> {
+  var copies = Map<Text, Work>()
+  for trainee_id in db.trainees_in(id) {
+    if db.work(id, private_rows.read_as(trainee_id)) is some(found) { copies[trainee_id] = found }
+  }
+
+  copies
+}
+
 // ## Trainees
 
 // The open exercises, and any others that they have a copy of, newest first.
@@ -112,6 +122,12 @@ pub fn own_handed_in(db: State, user: User, id: Str) -> HandedIn {
   claim if succeeds { db.hand_ins.has((id, user.id)) }
 
   handed_in(db, id, user.id)
+}
+
+pub fn trainee_handed_in(db: State, _senior: Staff, id: Str, trainee_id: Str) -> HandedIn {
+  claim if succeeds { db.hand_ins.has((id, trainee_id)) }
+
+  handed_in(db, id, trainee_id)
 }
 
 fn handed_in(db: State, id: Str, trainee_id: Str) -> HandedIn {

@@ -23,6 +23,8 @@ claim never uses private_rows.read_as except [
   access.own_work,
   access.deal,
   access.own_handed_in,
+  access.all_work,
+  access.trainee_handed_in,
   state.State.rules,
 ]
 

@@ -1,0 +1,60 @@
+// What senior clerks learn from the copies. Only those that have been handed in are counted.
+import server/backend { Staff }
+import ../share/marks { Score }
+import ./access
+import ./account
+import ./assignments { Progress }
+import ./marking
+import ./reviews { Review }
+import ./state { State }
+import ./tallies { Tally }
+import ./work { Work }
+
+pub data Overview { handed_in: Int, score: Score, tallies: List<Tally> }
+
+fn Overview.new(handed_in: [Work]) -> Overview {
+  lines = handed_in.flat_map(work => work.lines)
+  Overview {
+    handed_in: handed_in.size,
+    score: marking.score(lines),
+    tallies: tallies.by_mistake(lines),
+  }
+}
+
+fn only_handed_in(copies: Map<Text, Work>) -> List<Work> {
+  copies.values().filter(work => work.handed_in is not none)
+}
+
+export query overall(senior: Staff, db: State) -> Overview {
+  exercises = access.all_exercises(db, senior)
+  Overview(exercises.flat_map(((id, _)) => only_handed_in(access.all_work(db, senior, id))))
+}
+
+pub data Trainee { key id: Text, name: Text, progress: Progress, handed_in: Moment? }
+
+// `by_line` has a score for each entry, in the ledger's order.
+pub data Report { overview: Overview, by_line: List<Score>, trainees: List<Trainee> }
+
+export query of_exercise(senior: Staff, db: State, id: Text) -> Report {
+  copies = access.all_work(db, senior, id)
+  handed_in = only_handed_in(copies)
+  line_count = handed_in.first()?.lines.size else 0
+  Report {
+    overview: Overview(handed_in),
+    by_line: List.filled_by(line_count, i => marking.score(handed_in.map(work => work.lines[i]))),
+    trainees: copies.map((trainee_id, work) => Trainee {
+      id: trainee_id,
+      name: account.name_of(db, trainee_id),
+      progress: assignments.progress_of(work),
+      handed_in: work.handed_in,
+    }),
+  }
+}
+
+pub data NamedReview { name: Text, review: Review }
+
+export query of_trainee(senior: Staff, db: State, id: Text, trainee_id: Text) -> NamedReview {
+  details = access.exercise(db, senior, id).details
+  review = Review(details, access.trainee_handed_in(db, senior, id, trainee_id))
+  NamedReview { name: account.name_of(db, trainee_id), review }
+}

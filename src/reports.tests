@@ -1,0 +1,53 @@
+import server/scenarios { TestClient }
+import ./account { joined, signed_in }
+import ./desk { hand_in_now, mark_line, started }
+import ./fixtures { four_entries, march, published }
+import ./main { play }
+
+with scenarios
+
+// Four trainees take the four copies that have three errors, so each copy has a different sound
+// line. All of them correct line 1, flag line 3 and leave the rest. The one whose sound line is 2
+// doesn't hand in. Returns the exercise's id, and the names in order of their sound line.
+fn run_class(senior: TestClient) -> (Text, List<Text>) {
+  id = published(senior, march(3))
+  var names = List.filled(4, Text(""))
+  for name in ["ann", "bo", "cy", "di"] {
+    trainee = joined(name)
+    sound_line = 1 + 2 + 3 + 4 - started(trainee, id).sum()
+    names[sound_line - 1] = name
+    if sound_line != 1 {
+      mark_line(trainee, id, 1, :corrected(four_entries()[0].slip))
+    }
+
+    mark_line(trainee, id, 3, :flagged)
+    if sound_line != 2 { hand_in_now(trainee, id) }
+  }
+
+  (id, names)
+}
+
+test "a report counts the copies that have been handed in, and no others" {
+  play(() => {
+    senior = signed_in("admin")
+    report = senior.send(Server.reports.of_exercise(run_class(senior).0))
+    expect report.trainees.size == 4 and report.overview.handed_in == 3
+    expect report.overview.score == Score { caught: 2, missed: 7, false_alarms: 1 }
+    expect report.by_line.map(score => score.missed) == [0, 3, 2, 2]
+  })
+}
+
+test "only a senior clerk reads another's copy, and only once it's handed in" {
+  play(() => {
+    senior = signed_in("admin")
+    (id, names) = run_class(senior)
+    ann = signed_in("ann")
+    expect ann.send(Server.reports.overall()) fails e and e.kind is :forbidden
+    expect ann.send(Server.reports.of_exercise(id)) fails e and e.kind is :forbidden
+    for trainee in senior.send(Server.reports.of_exercise(id)).trainees {
+      reading = Server.reports.of_trainee(id, trainee.id)
+      expect (senior.send(reading) fails _) == (trainee.name == names[1])
+      expect ann.send(reading) fails e and e.kind is :forbidden
+    }
+  })
+}
