@@ -1,3 +1,4 @@
+import test_tabs { css }
 import server/scenarios { TestClient }
 import ./account { joined, signed_in }
 import ./desk { hand_in_now, mark_line, started }
@@ -48,6 +49,39 @@ test "only a senior clerk reads another's copy, and only once it's handed in" {
       reading = Server.reports.of_trainee(id, trainee.id)
       expect (senior.send(reading) fails _) == (trainee.name == names[1])
       expect ann.send(reading) fails e and e.kind is :forbidden
+    }
+  })
+}
+
+// ## Through the page
+
+test "the chart ranks the kinds of mistake over all of the exercises" with test_tabs {
+  play(() => {
+    senior = signed_in("admin")
+    tab = senior.open_tab("/mistakes")
+    expect tab.is_visible("Nothing has been handed in yet")
+
+    // In a second exercise each mistake is planted once, and overlooked.
+    (_, names) = run_class(senior)
+    second = published(senior, march(1))
+    for name in names {
+      trainee = signed_in(name)
+      _ = started(trainee, second)
+      hand_in_now(trainee, second)
+    }
+
+    tab.reload()
+    expect tab.texts(css(".stats dd")) == ["7", "2 of 13", "11", "1"]
+    expect tab.texts(css(".chart b"))
+      == ["Wrong column", "Slipped decimal", "Wrong strength", "Swapped digits"]
+    expect tab.texts(css(".chart span")) == [
+      "100% missed (4 of 4)",
+      "100% missed (3 of 3)",
+      "100% missed (3 of 3)",
+      "33% missed (1 of 3)",
+    ]
+    for (part, width) in [("overlooked", "33%"), ("miscorrected", "67%")] {
+      expect tab.attribute(css(".chart li:nth-child(2) .{part}"), "style")?.contains(width) == true
     }
   })
 }

@@ -7,6 +7,7 @@ import ./account_screen
 import ./desk_screen
 import ./exercise_screen
 import ./home_screen
+import ./mistakes_screen
 import ./people_screen
 import ./reset_screens
 import ./sign_in { SignInForm }

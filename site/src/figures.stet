@@ -15,3 +15,8 @@ expect litres_text(1250.5) == "1,250.50" and litres_text(-0.05) == "−0.05"
 pub fn day_text(period: Period, day: Day) -> Text {
   "{day} {month_name(period.month).first_bytes(3)}"
 }
+
+// To the nearest whole number.
+pub fn percent(part: Int, whole: Int) -> Int { (part * 200 + whole) / (whole * 2) }
+
+expect percent(1, 3) == 33 and percent(2, 3) == 67

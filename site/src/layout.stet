@@ -44,6 +44,9 @@ pub view Shell(children: view()) in Layout {
           <Icon name={icons.book_open}/>"Exercises"
         </a>
         if @is_senior {
+          <a href="/mistakes" aria-current={if @section == "mistakes" { "page" }}>
+            <Icon name={icons.chart_bar}/>"Mistakes"
+          </a>
           <a href="/people" aria-current={if @section == "people" { "page" }}>
             <Icon name={icons.users}/>"People"
           </a>
