@@ -13,6 +13,9 @@
 h1 .badge { font-family: var(--font-sans); letter-spacing: 0 }
 .briefing { max-width: none; padding-inline-start: .75rem; border-inline-start: 3px solid var(--border); font: italic 1rem/1.5 var(--font-heading); white-space: pre-line; overflow-wrap: anywhere }
 .two-lines small { display: block; color: var(--muted-foreground) }
+.report { gap: 2rem }
+.report > section { display: grid; grid-template-columns: minmax(0, 1fr); gap: .75rem }
+.report header { display: flex; flex-wrap: wrap; gap: .5rem; justify-content: space-between }
 .entry-dialog { width: 48rem }
 
 /* A ledger, with a slip that stays beside it. On a narrow screen the slip goes on top. */

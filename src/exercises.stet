@@ -14,8 +14,15 @@ pub fn Summary.new(id: Str, saved: Exercise) -> Summary {
   Summary { id, details: saved.details, status: saved.status, revision: saved.revision }
 }
 
-export query list(senior: Staff, db: State) -> List<Summary> {
-  access.all_exercises(db, senior).map(((id, saved)) => Summary(id, saved))
+pub data Listed { summary: Summary, entries: Int, started: Int, handed_in: Int }
+
+export query list(senior: Staff, db: State) -> List<Listed> {
+  access.all_exercises(db, senior).map(((id, saved)) => Listed {
+    summary: Summary(id, saved),
+    entries: db.entries.count_under(id),
+    started: db.copies.count_under(id),
+    handed_in: db.hand_ins.count_under(id),
+  })
 }
 
 export query summary(senior: Staff, db: State, id: Text) -> Summary {

@@ -1,8 +1,8 @@
 import test_tabs { css }
-import server/scenarios { TestClient }
+import server/scenarios { TestClient, becomes_true }
 import ./account { joined, signed_in }
 import ./desk { hand_in_now, mark_line, started }
-import ./fixtures { four_entries, march, published }
+import ./fixtures { four_entries, march, published, row_texts }
 import ./main { play }
 
 with scenarios
@@ -83,5 +83,47 @@ test "the chart ranks the kinds of mistake over all of the exercises" with test_
     for (part, width) in [("overlooked", "33%"), ("miscorrected", "67%")] {
       expect tab.attribute(css(".chart li:nth-child(2) .{part}"), "style")?.contains(width) == true
     }
+  })
+}
+
+test "an exercise's results have a row for each trainee and each entry" with test_tabs {
+  play(() => {
+    senior = signed_in("admin")
+    (_, names) = run_class(senior)
+    tab = senior.open_tab("/")
+    expect tab.is_visible("4 entries · 3 of 4 handed in")
+    tab.click("Bond 1")
+    expect tab.texts(css(".stats dd")) == ["3", "2 of 9", "7", "1"]
+    trainees: List<Text> = [
+      "{names[0]}|Handed in Mar 1, 2027|0|3|0",
+      "{names[1]}|2 of 4 lines checked|||",
+      "{names[2]}|Handed in Mar 1, 2027|1|2|1",
+      "{names[3]}|Handed in Mar 1, 2027|1|2|0",
+    ]
+    expect row_texts(tab, "trainees") == trainees.sorted()
+    expect row_texts(tab, "by-line") == [
+      "2|To Bottling hall|Wrong column In for Out|3|3|100%|0",
+      "3|From Still house|Slipped decimal 20.00 for 200.00|2|2|100%|1",
+      "4|To Bottling hall|Wrong strength 56.0 for 50.0|2|2|100%|0",
+      "1|From Still house|Swapped digits 1520.00 for 1250.00|2|0|0%|0",
+    ]
+
+    tab.click(names[2])
+    expect tab.title() == "{names[2]}'s copy"
+    expect tab.texts(css(".ledger td:last-child")) == ["Caught", "Missed", "False alarm", "Missed"]
+  })
+}
+
+test "the results follow a trainee's work without a reload" with test_tabs {
+  play(() => {
+    (senior, ann) = (signed_in("admin"), joined("ann"))
+    id = published(senior)
+    tab = senior.open_tab("/exercises/{id}")
+    expect tab.is_visible("Nobody has started yet")
+    _ = started(ann, id)
+    expect becomes_true(15s, () => tab.is_visible("0 of 4 lines checked"))
+    hand_in_now(ann, id)
+    expect becomes_true(15s, () => tab.texts(css(".stats dd")) == ["1", "0 of 2", "2", "0"])
+    expect tab.texts(css(".by-line td:nth-child(6)")) == ["100%", "100%", "", ""]
   })
 }

@@ -16,7 +16,7 @@ pub view StatusBadge(status: Status) {
   </span>
 }
 
-pub view ExerciseActions(summary: Summary) {
+pub view ExerciseActions(summary: Summary, has_copies: Bool) {
   live decision = calls.deciding_on(summary)
 
   fn duplicate() {
@@ -50,7 +50,7 @@ pub view ExerciseActions(summary: Summary) {
       <MenuItem on.click={await duplicate()}>"Duplicate as a new draft"</MenuItem>
       if summary.status is :draft {
         <MenuItem on.click={await delete()}>"Delete this draft"</MenuItem>
-      } else {
+      } else if not has_copies {
         <MenuItem on.click={await Server.publishing.withdraw(@decision.seen)}>
           "Withdraw to edit"
         </MenuItem>

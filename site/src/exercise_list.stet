@@ -1,12 +1,12 @@
 // A senior clerk's first screen, which has every exercise.
 import icons { Icon }
 import router
-import ../../src/exercises { Summary }
+import ../../src/exercises { Listed }
 import ./details_forms { NewExerciseDialog }
 import ./exercise_actions { StatusBadge }
 
 pub view ExerciseList() {
-  live listed = Server.exercises.list()
+  live loaded = Server.exercises.list()
   var is_adding = false
 
   fn load_sample() {
@@ -26,9 +26,9 @@ pub view ExerciseList() {
   </header>
   if @is_adding { <NewExerciseDialog on.close={@is_adding = false}/> }
 
-  summaries = @listed else return
+  all = @loaded else return
 
-  if summaries.is_empty() {
+  if all.is_empty() {
     <div class="empty">
       <Icon name={icons.book_open}/>
       <h2>"No exercises yet"</h2>
@@ -36,16 +36,24 @@ pub view ExerciseList() {
     </div>
   }
   <ul class="exercises">
-    for summary in summaries { <ExerciseCard summary={summary}/> }
+    for listed in all key listed.summary.id { <ExerciseCard listed={listed}/> }
   </ul>
 }
 
-view ExerciseCard(summary: Summary) {
+view ExerciseCard(listed: Listed) {
+  live summary = listed.summary
+
   <li class="card stack exercise">
     <hgroup>
-      <h2><a href="/exercises/{summary.id}">{summary.details.title}</a></h2>
-      <p>{summary.details.period.label()}</p>
+      <h2><a href="/exercises/{@summary.id}">{@summary.details.title}</a></h2>
+      <p>{@summary.details.period.label()}</p>
     </hgroup>
-    <div class="row"><StatusBadge status={summary.status}/></div>
+    <div class="row">
+      <StatusBadge status={@summary.status}/>
+      <small class="muted end">
+        "{listed.entries.with_noun("entry", "entries")}"
+        if listed.started > 0 { " · {listed.handed_in} of {listed.started} handed in" }
+      </small>
+    </div>
   </li>
 }
