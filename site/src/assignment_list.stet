@@ -3,6 +3,7 @@ import icons { Icon }
 import router
 import ../../src/assignments { Assignment }
 import ../../src/desk
+import ./welcome { HowItWorks }
 
 pub view AssignmentList() {
   live listed = Server.assignments.mine()
@@ -24,6 +25,7 @@ pub view AssignmentList() {
   <ul class="exercises">
     for assignment in mine { <AssignmentCard assignment={assignment}/> }
   </ul>
+  <HowItWorks/>
 }
 
 view AssignmentCard(assignment: Assignment) {
