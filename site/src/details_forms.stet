@@ -82,7 +82,7 @@ view DetailsFields(edit details: Draft<Details>) {
   <small class="muted">"The ledger is kept in LPA, or litres of pure alcohol."</small>
   <label>
     <input type="checkbox" checked={edit @details.tells_error_count}/>
-    "Tell trainees how many there are"
+    "Tell trainees how many errors there are"
   </label>
   <div>
     <label>"Briefing (optional)" <textarea value={edit @details.briefing}></textarea></label>

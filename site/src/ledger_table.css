@@ -9,3 +9,8 @@
 .carried span { font-family: var(--font-heading); font-size: 1rem; font-style: italic }
 .inked del { color: var(--muted-foreground); text-decoration-color: var(--destructive) }
 .inked ins { display: block; color: var(--destructive); font-weight: 600; text-decoration: none }
+
+/* A phone has room for the particulars, the balance and the mark. The rest of the picked line is under its slip. */
+@media (width <= 40rem) {
+  .book :global(tr > :is(:nth-child(2), :nth-child(n + 4):nth-child(-n + 8))) { display: none }
+}

@@ -12,11 +12,9 @@ import ./slip { SlipViewer }
 
 pub view ReviewBody(review: Review) {
   <Totals review={review}/>
-  <div class="columns">
-    <FindingGroup title="Caught" review={review} verdicts={[:caught]}/>
-    <FindingGroup title="Missed" review={review} verdicts={[:overlooked, :miscorrected]}/>
-    <FindingGroup title="False alarms" review={review} verdicts={[:false_alarm]}/>
-  </div>
+  <FindingGroup title="Caught" review={review} verdicts={[:caught]}/>
+  <FindingGroup title="Missed" review={review} verdicts={[:overlooked, :miscorrected]}/>
+  <FindingGroup title="False alarms" review={review} verdicts={[:false_alarm]}/>
   <MarkedLedger review={review}/>
 }
 
@@ -54,9 +52,11 @@ view FindingGroup(title: Str, review: Review, verdicts: List<Verdict>) {
   <section aria-label={title}>
     <h2>{title}</h2>
     if @found.is_empty() { <p class="muted">"None."</p> }
-    for finding in @found {
-      <FindingCard finding={finding} line={review.sheet.lines[finding.number - 1]}/>
-    }
+    <div class="findings">
+      for finding in @found {
+        <FindingCard finding={finding} line={review.sheet.lines[finding.number - 1]}/>
+      }
+    </div>
   </section>
 }
 
@@ -67,9 +67,10 @@ view FindingCard(finding: Finding, line: SheetLine) {
     <h3>"Line {line.number}: {@mistake?.label else "Nothing wrong"}"</h3>
     <small class="muted">"{line.slip.particulars()} · {line.slip.lot}"</small>
     <Differences source="the ledger had" version={line.written} slip={line.slip}/>
+    if finding.verdict is :false_alarm { <p>"The line agreed with its slip."</p> }
     if line.mark.correction() is some(correction) {
       <Differences source="the correction had" version={correction} slip={line.slip}/>
-    } else if line.mark is :flagged {
+    } else if finding.verdict is :miscorrected {
       <p>"It was flagged, with no correction."</p>
     }
     if @mistake is some(kind) {

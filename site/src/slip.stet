@@ -17,6 +17,7 @@ pub view SlipViewer(sheet: Sheet, line: SheetLine, on.pick: Int) {
     "{day_text(sheet.cover.period, @written.day)} · {@written.particulars()} · {@written.lot}"
     <br/>
     "{@written.direction.label}: {litres_text(@written.litres)} litres at {@written.strength}%"
+    " = {litres_text(@written.alcohol())} LPA"
   </p>
 }
 
