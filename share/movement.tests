@@ -17,3 +17,8 @@ test "each part that differs is listed" {
   expect filling().differences(other) == [:lot, :strength]
   expect not filling().agrees_with(other)
 }
+
+test "a pasted name agrees with the same name as it's typed" {
+  pasted = Movement { ..filling(), party: "Baird's\u{a0}Store\u{200b}", lot: "C–101" }
+  expect filling().agrees_with(pasted)
+}
