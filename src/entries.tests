@@ -64,7 +64,7 @@ test "the entries are listed with the true balances, and can be edited and remov
     senior = signed_in("admin")
     tab = senior.open_tab("/exercises/{drafted(senior)}")
     expect row_texts(tab, "entries") == [
-      "1|2 Mar|From Still house C-2|1,250.00|60.0%|1,750.00|Swapped digits 1520.00 for 1250.00|",
+      "1|2 Mar|From Still house C-2|1250.00|60.0%|1,750.00|Swapped digits 1520.00 for 1250.00|",
       "2|9 Mar|To Bottling hall C-9|400.00|50.0%|1,550.00|Wrong column In for Out|",
       "3|16 Mar|From Still house C-16|200.00|70.0%|1,690.00|Slipped decimal 20.00 for 200.00|",
       "4|31 Mar|To Bottling hall C-31|100.00|50.0%|1,640.00|Wrong strength 56.0 for 50.0|",
@@ -79,7 +79,7 @@ test "the entries are listed with the true balances, and can be edited and remov
     tab.type("Opening balance (LPA)", "900")
     tab.click("Save")
     expect row_texts(tab, "entries")[0]
-      == "1|9 Mar|To Bottling hall C-9|1,600.00|50.0%|100.00|Wrong column In for Out|"
+      == "1|9 Mar|To Bottling hall C-9|1600.00|50.0%|100.00|Wrong column In for Out|"
   })
 }
 

@@ -93,6 +93,7 @@ test "an exercise's results have a row for each trainee and each entry" with tes
     tab = senior.open_tab("/")
     expect tab.is_visible("4 entries · 3 of 4 handed in")
     tab.click("Bond 1")
+    expect tab.has_text(css(".alert"), "Every different copy has been taken.")
     expect tab.texts(css(".stats dd")) == ["3", "2 of 9", "7", "1"]
     trainees: List<Text> = [
       "{names[0]}|Handed in Mar 1, 2027|0|3|0",
@@ -125,5 +126,6 @@ test "the results follow a trainee's work without a reload" with test_tabs {
     hand_in_now(ann, id)
     expect becomes_true(15s, () => tab.texts(css(".stats dd")) == ["1", "0 of 2", "2", "0"])
     expect tab.texts(css(".by-line td:nth-child(6)")) == ["100%", "100%", "", ""]
+    expect tab.count(css(".alert")) == 0
   })
 }

@@ -1,7 +1,7 @@
 // A trainee's copy, as they see and mark it in the page.
 import test_tabs { css }
 import server/scenarios { wait }
-import ./account { joined, signed_in }
+import ./account { joined, sign_in_by_form, signed_in }
 import ./desk { marks_now, started }
 import ./fixtures { march, published, row_texts }
 import ./main { play }
@@ -11,25 +11,25 @@ with scenarios, test_tabs
 // The whole ledger for each line that can be the only one planted, worked out by hand.
 const ledgers: List<List<Text>> = [
   [
-    "1|2 Mar|From Still house|C-2|1,520.00|60.0|912.00||1,912.00|",
+    "1|2 Mar|From Still house|C-2|1520.00|60.0|912.00||1,912.00|",
     "2|9 Mar|To Bottling hall|C-9|400.00|50.0||200.00|1,712.00|",
     "3|16 Mar|From Still house|C-16|200.00|70.0|140.00||1,852.00|",
     "4|31 Mar|To Bottling hall|C-31|100.00|50.0||50.00|1,802.00|",
   ],
   [
-    "1|2 Mar|From Still house|C-2|1,250.00|60.0|750.00||1,750.00|",
+    "1|2 Mar|From Still house|C-2|1250.00|60.0|750.00||1,750.00|",
     "2|9 Mar|From Bottling hall|C-9|400.00|50.0|200.00||1,950.00|",
     "3|16 Mar|From Still house|C-16|200.00|70.0|140.00||2,090.00|",
     "4|31 Mar|To Bottling hall|C-31|100.00|50.0||50.00|2,040.00|",
   ],
   [
-    "1|2 Mar|From Still house|C-2|1,250.00|60.0|750.00||1,750.00|",
+    "1|2 Mar|From Still house|C-2|1250.00|60.0|750.00||1,750.00|",
     "2|9 Mar|To Bottling hall|C-9|400.00|50.0||200.00|1,550.00|",
     "3|16 Mar|From Still house|C-16|20.00|70.0|14.00||1,564.00|",
     "4|31 Mar|To Bottling hall|C-31|100.00|50.0||50.00|1,514.00|",
   ],
   [
-    "1|2 Mar|From Still house|C-2|1,250.00|60.0|750.00||1,750.00|",
+    "1|2 Mar|From Still house|C-2|1250.00|60.0|750.00||1,750.00|",
     "2|9 Mar|To Bottling hall|C-9|400.00|50.0||200.00|1,550.00|",
     "3|16 Mar|From Still house|C-16|200.00|70.0|140.00||1,690.00|",
     "4|31 Mar|To Bottling hall|C-31|100.00|56.0||56.00|1,634.00|",
@@ -61,7 +61,7 @@ test "a line's slip is the correct one, whether or not the line is planted" {
     expect tab.texts(css(".slip h3")) == ["Receipt slip No. 001"]
       and tab.is_disabled("Previous slip")
     expect tab.texts(css(".slip dd"))
-      == ["2 March 2026", "Still house", "C-2", "1,250.00", "60.0% vol"]
+      == ["2 March 2026", "Still house", "C-2", "1250.00", "60.0% vol"]
     tab.click("Line 3")
     tab.click("Next slip")
     tab.reload()
@@ -87,7 +87,7 @@ test "a trainee ticks, flags and corrects, and the ledger's own balances stay as
     tab.reload()
     expect tab.texts(css(".ledger td:last-child"))
       == ["Corrected", "Agrees", "Needs a correction", ""]
-    expect tab.texts(css(".ledger ins")) == ["1,000.00"]
+    expect tab.texts(css(".ledger ins")) == ["1000.00"]
     expect tab.is_visible("3 of 4 checked, 2 flagged")
     expect tab.texts(css(".carried b"))[1] == "{closing_balances[planted - 1]} LPA"
     corrected = ["1,490.00", "1,890.00", "1,364.00", "1,484.00"][planted - 1]
@@ -131,5 +131,33 @@ test "a correction and a hand-in get through a bad connection" {
     saved = ann.send(Server.desk.my_sheet(id))
     expect saved.handed_in is not none and saved.lines[0].mark.correction()?.day == 7
     expect not tab.has_text(css("body"), "already") and not tab.is_visible("Hand in")
+  })
+}
+
+test "a correction that's typed but not saved holds up the hand-in" {
+  play(() => {
+    _ = published(signed_in("admin"))
+    tab = joined("ann").open_tab("/")
+    for step in ["Start Bond 1", "Line 4", "Flag this line"] { tab.click(step) }
+    tab.type("Day", "7")
+    tab.click("Hand in")
+    expect tab.has_text(css("body"), "Save the correction") and not tab.is_visible("Hand it in")
+    for step in ["Save correction", "Hand in", "Hand it in"] { tab.click(step) }
+    expect tab.is_visible("Handed in")
+  })
+}
+
+test "a figure can be typed as its slip has it, whatever the browser's language" {
+  play(() => {
+    (ann, id) = (joined("ann"), published(signed_in("admin")))
+    tab = test_tabs.open_blank_tab()
+    tab.set_language("de-DE")
+    tab.visit("/")
+    sign_in_by_form(tab, "ann", "a-password")
+    for step in ["Start Bond 1", "Flag this line"] { tab.click(step) }
+    tab.type("Day", "7")
+    tab.type("Bulk litres", tab.texts(css(".slip dd"))[3])
+    tab.click("Save correction")
+    expect marks_now(ann, id)[0].correction()?.litres == 1250
   })
 }

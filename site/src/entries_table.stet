@@ -64,7 +64,7 @@ pub view EntriesTable(summary: Summary, listed: List<KeyedEntry>) {
         "party" => <div class="two-lines">
           "{slip.particulars()} " <small>{slip.lot}</small>
         </div>
-        "litres" => "{litres_text(slip.litres)}"
+        "litres" => "{slip.litres}"
         "strength" => "{slip.strength}%"
         "balance" => <span class.danger={row.balance < 0}>{litres_text(row.balance)}</span>
         "wrong" => <WrongVersion entry={row.entry}/>

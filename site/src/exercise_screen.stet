@@ -2,6 +2,7 @@
 import icons { Icon }
 import widgets/tabs
 import ../../share/entry { KeyedEntry }
+import ../../share/readiness
 import ../../src/entries
 import ../../src/exercises { Summary }
 import ../../src/reports
@@ -39,6 +40,11 @@ view ExerciseScreen(id: Text, edit show: Tab = :results) at "/exercises/{id}" in
   if @summary.status is :draft {
     <DraftEditor summary={@summary} listed={@listed}/>
   } else {
+    if @report.trainees.size == readiness.different_copies(@listed.size, @details.errors_per_copy) {
+      <p class="alert warning">
+        "Every different copy has been taken. For more trainees, duplicate this exercise."
+      </p>
+    }
     <tabs.Tabs
       id="exercise"
       aria-label="What to show"

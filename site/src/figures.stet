@@ -3,7 +3,8 @@
 import ../../share/exercise { Litres, Period, month_name }
 import ../../share/movement { Day }
 
-// As in "1,250.00".
+// As in "1,250.00". This is for pure alcohol. Bulk litres get typed back in, and a field refuses
+// that comma in some languages, so they're printed plainly.
 pub fn litres_text(litres: Litres) -> Text {
   (sign, hundredths) = (if litres < 0 { "−" } else { "" }, litres.units.abs())
   "{sign}{(hundredths / 100).with_commas()}.{(hundredths % 100).zero_pad(2)}"

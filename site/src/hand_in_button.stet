@@ -1,5 +1,6 @@
 // A trainee's progress, and the button that ends their check.
 import calls { Seen }
+import form_state
 import widgets/dialog
 import ../../share/marks { Mark }
 import ../../src/desk
@@ -8,6 +9,10 @@ pub view HandInButton(id: Text, marks: List<Mark>) {
   live checked = marks.count(mark => mark is not :unchecked)
 
   fn hand_in() {
+    if form_state.is_dirty("correction") {
+      fail calls.invalid("Save the correction that you've typed before you hand in.")
+    }
+
     seen = Seen.of(marks)
     if await dialog.confirm(
       "Hand in your ledger?",

@@ -63,7 +63,7 @@ view LedgerCell(line: SheetLine, field: Str, period: Period) {
     "day" => <Inked written={day_text(period, written.day)} typed={day_text(period, typed.day)}/>
     "party" => <Inked written={written.particulars()} typed={typed.particulars()}/>
     "lot" => <Inked written={written.lot} typed={typed.lot}/>
-    "litres" => <Inked written={litres_text(written.litres)} typed={litres_text(typed.litres)}/>
+    "litres" => <Inked written="{written.litres}" typed="{typed.litres}"/>
     "strength" => <Inked written="{written.strength}" typed="{typed.strength}"/>
     "in" => if written.direction is :receipt { "{litres_text(written.alcohol())}" }
     "out" => if written.direction is :removal { "{litres_text(written.alcohol())}" }

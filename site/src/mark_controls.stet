@@ -34,6 +34,7 @@ view CorrectionForm(id: Text, line: SheetLine, on.unflag, on.corrected) {
   var draft = Draft.of(line.mark.correction() else line.written)
 
   <form
+    id="correction"
     class="correction"
     edits={edit @draft}
     key={line.number}

@@ -16,7 +16,7 @@ pub view SlipViewer(sheet: Sheet, line: SheetLine, on.pick: Int) {
     <small>"The ledger says"</small>
     "{day_text(sheet.cover.period, @written.day)} · {@written.particulars()} · {@written.lot}"
     <br/>
-    "{@written.direction.label}: {litres_text(@written.litres)} litres at {@written.strength}%"
+    "{@written.direction.label}: {@written.litres} litres at {@written.strength}%"
     " = {litres_text(@written.alcohol())} LPA"
   </p>
 }
@@ -58,7 +58,7 @@ view Slip(number: Int, slip: Movement, period: Period) {
       </dt>
       <dd>{slip.party}</dd>
       <dt>"Cask or lot"</dt><dd>{slip.lot}</dd>
-      <dt>"Bulk litres"</dt><dd>{litres_text(slip.litres)}</dd>
+      <dt>"Bulk litres"</dt><dd>"{slip.litres}"</dd>
       <dt>"Strength"</dt><dd>"{slip.strength}% vol"</dd>
     </dl>
   </article>
