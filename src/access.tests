@@ -1,9 +1,17 @@
+import calls { Edit, Seen }
 import server/access_test { Customer }
 import server/scenarios { anonymous }
 import server/two_worlds
+import ../share/entry { Entry }
+import ../share/movement { Movement }
 import ./account { joined, signed_in }
+import ./desk { hand_in_now, mark_line, started }
+import ./entries
+import ./exercises
+import ./fixtures { drafted, four_entries, march, seen_now }
 import ./main { play }
 import ./people { invited }
+import ./publishing
 
 // This fails if a user can see or change what's another's, or use what's only for staff. It finds
 // each export by itself.
@@ -12,6 +20,9 @@ test "each route keeps users apart" with scenarios {
   access_test.run(play, set_up_users, [
     :shared("/_calls/account/join"),
     :shared("/_calls/reset/*"),
+    :shared_input("POST /_calls/desk/start", "id"),  // Any trainee may start an open exercise.
+    // Every trainee sees the open exercises. A test below checks that progress is kept apart.
+    :shared_reply("POST /_calls/assignments/mine"),
   ])
 }
 
@@ -30,6 +41,56 @@ test "only staff can tell what a member's email address is" with scenarios {
   })
 }
 
+test "a trainee can't tell that a draft exists" with scenarios {
+  set_time_limit(5m)
+  two_worlds.run(play, worlds => {
+    (senior, ann) = (signed_in("admin"), joined("ann"))
+    _ = worlds.secretly(
+      owner: senior,
+      outsiders: [ann, anonymous()],
+      () => senior.post_call(Server.exercises.load_sample()),
+    )
+  })
+}
+
+test "a trainee can't tell how another has marked their copy" with scenarios {
+  set_time_limit(5m)
+  two_worlds.run(play, worlds => {
+    (ann, bo, id) = (joined("ann"), joined("bo"), fixtures.published(signed_in("admin")))
+    _ = (started(ann, id), started(bo, id))
+    flagging = Server.desk.set_mark(id, 1, Seen.of(:unchecked), :flagged)
+    _ = worlds.secretly(owner: ann, outsiders: [bo, anonymous()], () => ann.post_call(flagging))
+    hand_in_now(ann, id)
+    mark_line(bo, id, 1, :ticked)
+    hand_in_now(bo, id)
+  })
+}
+
+test "before hand-in, a trainee can't read the note on a planted line" with scenarios {
+  set_time_limit(5m)
+  two_worlds.run(play, worlds => {
+    (senior, ann, bo) = (signed_in("admin"), joined("ann"), joined("bo"))
+    id = senior.send(Server.exercises.create(march(1)))
+    senior.send(Server.entries.add(id, four_entries()[0]))
+    _ = worlds.secretly_either(
+      owner: senior,
+      outsiders: [ann, bo],
+      () => senior.post_call(Server.entries.add(id, Entry {
+        ..four_entries()[1],
+        lesson: "One note",
+      })),
+      () => senior.post_call(Server.entries.add(id, Entry {
+        ..four_entries()[1],
+        lesson: "Another",
+      })),
+    )
+
+    // There are two different copies, so one of them has that line planted.
+    senior.send(Server.publishing.open(seen_now(senior, id)))
+    _ = (started(ann, id), started(bo, id))
+  })
+}
+
 // List what a lower role may use after `except`, so that a route that's added later is refused too.
 const only_for_admins = """
   /_calls/people/* except /_calls/people/list /_calls/people/invite /_calls/people/withdraw
@@ -43,6 +104,14 @@ fn set_up_users(name: Str) -> Customer {
   expect signed_out.post("/_calls/sign_out", "").status() == 204
   ((clerk, _), (leaver, leaver_id)) =
     (invited("clerk-{name}", :staff), invited("left-{name}", :staff))
+  id = fixtures.published(admin)
+  _ = started(user, id)
+  written = copy user.send(Server.desk.my_sheet(id)).lines[0].written
+  mark_line(user, id, 1, :flagged)
+  _ = user.send(Server.desk.correct(id, 1, Edit.of(written, Movement { ..written, party: name })))
+  hand_in_now(user, id)
+  _ = started(user, fixtures.published(admin))
+  _ = drafted(admin)
   Customer {
     people: [user],
     staff: [copy admin, copy clerk],  // They may see every user's data.

@@ -10,6 +10,10 @@ import ./state { SavedCopy, SavedMark, State }
 import ./work { MarkedLine }
 
 export query my_sheet(user: User, db: State, id: Text) -> Sheet {
+  // This never reads the answers, or asks whether a line is planted.
+  claim never uses State.entries_in_order
+  claim never uses work.Line.is_planted
+
   Sheet(access.published(db, id).details, access.own_work(db, user, id))
 }
 

@@ -131,6 +131,19 @@ test "a mark needs a line that exists, and a correction has to change something"
   })
 }
 
+test "a right correction and a wrong one change nothing but the mark" {
+  play(() => {
+    (ann, id) = (joined("ann"), published(signed_in("admin")))
+    number = started(ann, id)[0]
+    var expected = ann.send(Server.desk.my_sheet(id))
+    slip = copy expected.lines[number - 1].slip
+    mark: Mark = :corrected(each(slip, Movement { ..slip, litres: 7 }))
+    mark_line(ann, id, number, mark)
+    expected.lines[number - 1].mark = mark
+    expect ann.send(Server.desk.my_sheet(id)) == expected
+  })
+}
+
 test "a screen that's behind can't overwrite a mark, or hand in" {
   play(() => {
     (ann, id) = (joined("ann"), published(signed_in("admin")))
