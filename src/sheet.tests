@@ -1,10 +1,14 @@
 // A trainee's copy, as they see and mark it in the page.
 import test_tabs { css }
 import server/scenarios { wait }
+import ../share/entry { Changes, Entry }
 import ./account { joined, sign_in_by_form, signed_in }
 import ./desk { marks_now, started }
-import ./fixtures { march, published, row_texts }
+import ./entries
+import ./exercises
+import ./fixtures { march, published, row_texts, seen_now, slip }
 import ./main { play }
+import ./publishing
 
 with scenarios, test_tabs
 
@@ -159,5 +163,26 @@ test "a figure can be typed as its slip has it, whatever the browser's language"
     tab.type("Bulk litres", tab.texts(css(".slip dd"))[3])
     tab.click("Save correction")
     expect marks_now(ann, id)[0].correction()?.litres == 1250
+  })
+}
+
+test "the largest exercise is dealt, shown in full and marked" {
+  set_time_limit(2m)
+  play(() => {
+    senior = signed_in("admin")
+    id = senior.send(Server.exercises.create(march(20)))
+    entry = Entry { slip: slip(1, :receipt, 1_000_000, 100), changes: Changes { day: 2 } }
+    for _ in 0..200 { senior.send(Server.entries.add(id, entry)) }
+    expect senior.send(Server.entries.add(id, entry)) fails e and e.message.contains("up to 200")
+    senior.send(Server.publishing.open(seen_now(senior, id)))
+
+    tab = joined("ann").open_tab("/")
+    for step in ["Start Bond 1", "Line 200", "It agrees", "Hand in", "Hand it in"] {
+      tab.click(step)
+    }
+
+    expect tab.count(css(".ledger tbody tr")) == 200
+    expect tab.texts(css(".stats dd"))
+      == ["0 of 20", "20", "0", "200,001,000.00", "This copy came to the same"]
   })
 }
