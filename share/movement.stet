@@ -86,15 +86,7 @@ pub fn Movement.agrees_with(self, other: Movement) -> Bool {
 // Names are compared by this, so that nobody loses a catch to a capital letter, a space, or the
 // curly quotes, long dashes and hidden characters that phones and pasted text bring.
 pub fn spelling(name: Str) -> Text {
-  var plain = ""
-  for letter in unicode.name_key(name).chars {
-    match letter {
-      ' ' | '\t' | '\u{a0}' | '\u{ad}' | '\u{2000}'..='\u{200f}' | '\u{202f}' => {}
-      '‘' | '’' => plain.add("'")
-      '‐'..='—' => plain.add("-")
-      else => plain.push_char(letter)
-    }
-  }
-
-  plain
+  unspaced = unicode.name_key(name).replace(" ", "").replace("\t", "").replace("\u{a0}", "")
+  visible = unspaced.replace("\u{ad}", "").replace("\u{200b}", "")
+  visible.replace("‘", "'").replace("’", "'").replace("–", "-").replace("—", "-")
 }
