@@ -3,7 +3,7 @@ import test_tabs { css }
 import server/scenarios { wait }
 import ../share/entry { Changes, Entry }
 import ./account { joined, sign_in_by_form, signed_in }
-import ./desk { marks_now, started }
+import ./desk { mark_line, marks_now, started }
 import ./entries
 import ./exercises
 import ./fixtures { march, published, row_texts, seen_now, slip }
@@ -184,5 +184,23 @@ test "the largest exercise is dealt, shown in full and marked" {
     expect tab.count(css(".ledger tbody tr")) == 200
     expect tab.texts(css(".stats dd"))
       == ["0 of 20", "20", "0", "200,001,000.00", "This copy came to the same"]
+  })
+}
+
+test "a hand-in is stopped once if another device has changed a mark meanwhile" {
+  play(() => {
+    (ann, id) = (joined("ann"), published(signed_in("admin")))
+    tab = ann.open_tab("/")
+    for step in ["Start Bond 1", "It agrees", "Line 1", "Remove tick", "Hand in"] {
+      tab.click(step)
+    }
+
+    mark_line(ann, id, 2, :flagged)
+    wait(15s)
+    tab.click("Hand it in")
+    expect tab.has_text(css("body"), "has changed since") and not tab.is_visible("Handed in")
+    for step in ["Hand in", "Hand it in"] { tab.click(step) }
+    expect tab.is_visible("Handed in")
+    expect marks_now(ann, id) == [:unchecked, :flagged, :unchecked, :unchecked]
   })
 }

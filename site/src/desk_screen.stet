@@ -1,5 +1,5 @@
 // Where a trainee checks their copy of the ledger against the slips.
-import calls { Seen }
+import calls
 import widgets/shortcuts { Command }
 import ../../share/ledger
 import ../../share/marks { Mark }
@@ -44,6 +44,7 @@ const commands = [
 
 view Desk(id: Text, sheet: Sheet, edit picked: Int) {
   live current = sheet.lines[@picked.clamp(1, sheet.lines.size) - 1]
+  live decision = calls.deciding_on(@current.mark)
   var listener = shortcuts.Listener()
 
   fn move_by(lines: Int) {
@@ -57,7 +58,7 @@ view Desk(id: Text, sheet: Sheet, edit picked: Int) {
     skip if running
 
     number = @current.number
-    await Server.desk.set_mark(id, number, Seen.of(@current.mark), mark)
+    await Server.desk.set_mark(id, number, @decision.seen, mark)
     if @current.number != number { return }
     if mark is :ticked { move_by(1) }
     if mark is :flagged { Window.focus("movement-day") }

@@ -1,11 +1,12 @@
 // A trainee's progress, and the button that ends their check.
-import calls { Seen }
+import calls
 import form_state
 import widgets/dialog
 import ../../share/marks { Mark }
 import ../../src/desk
 
 pub view HandInButton(id: Text, marks: List<Mark>) {
+  live decision = calls.deciding_on(marks)
   live checked = marks.count(mark => mark is not :unchecked)
 
   fn hand_in() {
@@ -13,14 +14,13 @@ pub view HandInButton(id: Text, marks: List<Mark>) {
       fail calls.invalid("Save the correction that you've typed before you hand in.")
     }
 
-    seen = Seen.of(marks)
     if await dialog.confirm(
       "Hand in your ledger?",
       detail: last_warning(marks),
       accept: "Hand it in",
       decline: "Keep checking",
     ) {
-      await Server.desk.hand_in(id, seen)
+      await Server.desk.hand_in(id, @decision.seen)
     }
   }
 
