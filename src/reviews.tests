@@ -10,7 +10,7 @@ with scenarios
 
 // Has trainees join and start until one gets these lines planted, as one must, since no two copies
 // are alike.
-fn dealt(id: Str, planted: List<Int>) -> TestClient {
+pub fn dealt(id: Str, planted: List<Int>) -> TestClient {
   for name in ["ann", "bo", "cy", "di"] {
     trainee = joined(name)
     if started(trainee, id) == planted { return trainee }

@@ -9,6 +9,7 @@ import ./exercises
 import ./fixtures { march, published, row_texts, seen_now, slip }
 import ./main { play }
 import ./publishing
+import ./reviews { dealt }
 
 with scenarios, test_tabs
 
@@ -202,5 +203,15 @@ test "a hand-in is stopped once if another device has changed a mark meanwhile" 
     for step in ["Hand in", "Hand it in"] { tab.click(step) }
     expect tab.is_visible("Handed in")
     expect marks_now(ann, id) == [:unchecked, :flagged, :unchecked, :unchecked]
+  })
+}
+
+test "a phone repeats the line under its slip, as the ledger has it" {
+  play(() => {
+    id = published(signed_in("admin"), march(1))
+    tab = dealt(id, [1]).open_tab("/ledgers/{id}")
+    tab.resize(390, 800)
+    expect tab.has_text(css(".ledger-says"), "2 Mar · From Still house · C-2")
+    expect tab.has_text(css(".ledger-says"), "In: 1520.00 litres at 60.0% = 912.00 LPA")
   })
 }
