@@ -4,6 +4,8 @@
 .book :global(td) { height: auto; padding-block: .45rem }
 .book :global(tr) { --row-background: var(--paper) }
 .book :global(tr:has([aria-current])) { --row-background: light-dark(#fcedc4, #3b321e) }
+/* A mark sits above the link that covers its row, so that its tooltip can show. */
+.book :global([data-tip]) { position: relative; z-index: 1 }
 .row-link { scroll-margin-block: 6rem }
 .carried { display: flex; justify-content: space-between; max-width: none; margin: 0; padding: .6rem .75rem; font-variant-numeric: tabular-nums }
 .carried span { font-family: var(--font-heading); font-size: 1rem; font-style: italic }
