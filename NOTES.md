@@ -8,7 +8,7 @@
 ## Rules that always hold
 Who may see and do what:
 - A visitor sees nothing but the forms for signing in and joining.
-- A trainee sees the published exercises, their own copies and their own results. They never see a draft, another trainee's work, or a wrong version that isn't in their own copy.
+- A trainee sees the open exercises, their own copies and their own results. They never see a draft, another trainee's work, or a wrong version that isn't in their own copy.
 - Only a senior clerk writes, publishes or closes an exercise, and sees the reports. Any of them may work on any exercise. An admin is a senior clerk who also gives out roles.
 - Only a trainee takes a copy, and only they can mark it or hand it in. A senior clerk can read it once it's handed in.
 
@@ -17,7 +17,7 @@ Copies:
 - My copy has exactly as many wrong versions as the senior clerk asked for, and every other line is as on its slip.
 - Nobody else's copy has the same set of errors as mine.
 - Nothing tells me which lines were planted, or whether a flag is right, until I hand in.
-- Each running balance is the opening balance plus the lines above it, as they're written in that copy.
+- Each running balance is the opening balance plus the lines down to its own, as they're written in that copy.
 - A wrong version always differs from its slip.
 - A published exercise can't be edited, and once someone has a copy it can't be withdrawn or deleted.
 
@@ -26,3 +26,18 @@ Marking:
 - Every planted error is either caught or missed. A flag on a sound line is a false alarm.
 - Once I've handed in, nobody can change my marks or take the hand-in back.
 - The reports count only copies that have been handed in.
+
+## Other rules
+- A ledger is kept in litres of pure alcohol (LPA). That's bulk litres times strength, rounded on each line to the nearest hundredth, with halves going up.
+- Lines are in the order of their slips' days, with a day's receipts before its removals, and otherwise as they were entered. Slips are numbered in that order.
+- An exercise has up to 200 entries, and plants from 1 to 20 in each copy. Trainees are told how many only if the senior clerk chooses that.
+- To be published, an exercise needs more entries than it plants, and its true balance may never go below nothing. A copy's balance may, if its errors take it there.
+- Both versions of an entry need a day that its month has. The month can be in the past or the future, and there are no deadlines.
+- A closed exercise gives out no more copies, but those who have one can still finish it. It can be reopened.
+- The errors that have been planted least are dealt first. Two copies can share some errors, but not all.
+- For a second try, or to mend an exercise that's in use, a senior clerk duplicates it.
+- Names and cask marks are compared without regard to capitals, spaces, or the shape of an apostrophe or a dash. Figures have to be exact.
+- A correction has to differ from what the ledger says. It doesn't move the ledger's balances, and the closing balance that it would give is shown separately.
+- A tick is only the trainee's own note, and makes no difference to the score. A copy can be handed in with lines unchecked, or with flags that have no correction.
+- A mistake's kind is worked out from how the wrong version differs from its slip. Kinds are ranked by the share that was missed, and then by the number.
+- A trainee who is made a senior clerk can't go on with an unfinished copy.
