@@ -10,7 +10,7 @@ import ./figures { litres_text }
 import ./hand_in_button { HandInButton }
 import ./layout { Shell }
 import ./ledger_table { LedgerTable }
-import ./mark_controls { MarkControls, MarkIcon }
+import ./mark_controls { MarkControls }
 import ./review { ReviewBody }
 import ./slip { SlipViewer }
 
@@ -92,9 +92,7 @@ view Desk(id: Text, sheet: Sheet, edit picked: Int) {
             @picked = value
             Window.scroll_into_view("slip-pager")
           }
-        >
-          view margin(line) { <MarkIcon mark={line.mark}/> }
-        </LedgerTable>
+        />
         <CorrectedBalance sheet={sheet}/>
       </div>
       <aside class="stack" aria-label="The line's slip" tabindex="-1">

@@ -75,8 +75,3 @@ pub view Shell(children: view()) in Layout {
 // An input and its label. If what's typed is refused, Stet puts the reason after the label, inside
 // the div.
 pub view Field(label: Str, ...input) {<div><label>{label} <input .../></label></div>}
-
-// An icon that stands for a word.
-pub view Symbol(label: Str, children: view(), ...span) {
-  <span data-tip={label} ...>children()<span class="sr-only">{label}</span></span>
-}

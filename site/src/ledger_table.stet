@@ -2,15 +2,17 @@
 import fields
 import extra/data_table
 import ../../share/exercise { Period }
+import ../../share/marks { Verdict }
 import ../../src/sheet { Sheet, SheetLine }
 import ./figures { day_text, litres_text }
+import ./mark_icons { MarkIcon, VerdictIcon }
 import ./tables { figure_column, one_page, plain_column, wrapping_column }
 
 data LedgerRow { line: SheetLine }
 LedgerRow is fields.Fields
 
-// `margin` draws the last column.
-pub view LedgerTable(sheet: Sheet, picked: Int, on.pick: Int, margin: view(SheetLine)) {
+// The last column has the trainee's marks, or each line's verdict once there are `verdicts`.
+pub view LedgerTable(sheet: Sheet, picked: Int, on.pick: Int, verdicts: List<Verdict> = []) {
   live columns = [
     plain_column("number", "Slip"),
     plain_column("day", "Date"),
@@ -44,7 +46,11 @@ pub view LedgerTable(sheet: Sheet, picked: Int, on.pick: Int, margin: view(Sheet
           >
             "{number}"
           </button>
-          "margin" => margin(row.line)
+          "margin" => if verdicts.get(number - 1) is some(verdict) {
+            <VerdictIcon verdict={verdict}/>
+          } else {
+            <MarkIcon mark={row.line.mark}/>
+          }
           else => <LedgerCell line={row.line} field={field} period={sheet.cover.period}/>
         }
       }

@@ -4,7 +4,6 @@ import icons { Icon }
 import ../../share/marks { Mark }
 import ../../src/desk
 import ../../src/sheet { SheetLine }
-import ./layout { Symbol }
 import ./movement_fields { MovementFields }
 
 pub view MarkControls(id: Text, line: SheetLine, on.mark: Mark, on.corrected) {
@@ -50,15 +49,4 @@ view CorrectionForm(id: Text, line: SheetLine, on.unflag, on.corrected) {
       <button class="primary">"Save correction"</button>
     </div>
   </form>
-}
-
-pub view MarkIcon(mark: Mark) {
-  match mark {
-    :unchecked => {}
-    :ticked => <Symbol label="Agrees" class="success"><Icon name={icons.check}/></Symbol>
-    :flagged => <Symbol label="Needs a correction" class="warning">
-      <Icon name={icons.flag}/>
-    </Symbol>
-    :corrected(_) => <Symbol label="Corrected" class="danger"><Icon name={icons.pen_line}/></Symbol>
-  }
 }

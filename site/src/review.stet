@@ -1,12 +1,10 @@
 // A marked copy: its score, what was caught and missed, and the ledger as it was handed in.
-import icons { Icon }
 import ../../share/marks { Verdict }
 import ../../share/mistakes
 import ../../share/movement { Movement }
 import ../../src/reviews { Finding, Review }
 import ../../src/sheet { SheetLine }
 import ./figures { litres_text }
-import ./layout { Symbol }
 import ./ledger_table { LedgerTable }
 import ./slip { SlipViewer }
 
@@ -103,11 +101,8 @@ view MarkedLedger(review: Review) {
           @picked = value
           Window.scroll_into_view("slip-pager")
         }
-      >
-        view margin(line) {
-          <VerdictIcon verdict={review.findings[line.number - 1].verdict}/>
-        }
-      </LedgerTable>
+        verdicts={review.findings.map(finding => finding.verdict)}
+      />
       <aside class="stack" aria-label="The line's slip">
         <SlipViewer
           sheet={review.sheet}
@@ -117,19 +112,4 @@ view MarkedLedger(review: Review) {
       </aside>
     </div>
   </section>
-}
-
-view VerdictIcon(verdict: Verdict) {
-  match verdict {
-    :sound => {}
-    :caught => <Symbol label={verdict.label} class="success">
-      <Icon name={icons.circle_check}/>
-    </Symbol>
-    :overlooked | :miscorrected => <Symbol label={verdict.label} class="danger">
-      <Icon name={icons.circle_x}/>
-    </Symbol>
-    :false_alarm => <Symbol label={verdict.label} class="warning">
-      <Icon name={icons.bell_ring}/>
-    </Symbol>
-  }
 }
