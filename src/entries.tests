@@ -1,11 +1,14 @@
 import test_tabs { css }
-import server/scenarios
+import server/scenarios { TestClient, kill }
 import ../share/entry { Changes }
 import ../share/exercise { Details }
+import ../share/movement { Day, Direction, Movement, Name }
 import ./account { joined, signed_in }
+import ./desk
 import ./exercises
-import ./fixtures { drafted, four_entries, march, row_texts, slip }
+import ./fixtures { drafted, four_entries, march, row_texts, seen_now, slip }
 import ./main { play }
+import ./publishing
 
 with scenarios
 
@@ -18,6 +21,78 @@ test "entries are in order of day, with a day's receipts before its removals" {
     listed = senior.send(Server.entries.list(id))
     expect listed.map(it => "{it.entry.slip.litres}")
       == ["1250.00", "5.00", "400.00", "200.00", "100.00"]
+  })
+}
+
+// Its wrong version is on the first of the month, which mustn't move it.
+fn cask(lot: Name, day: Day, direction: Direction = :receipt) -> Entry {
+  Entry { slip: Movement { ..slip(day, direction, 5, 40), lot }, changes: Changes { day: 1 } }
+}
+
+fn draft_of(senior: TestClient, casks: [Entry]) -> Text {
+  id = senior.send(Server.exercises.create(march()))
+  for entry in casks { senior.send(Server.entries.add(id, entry)) }
+  id
+}
+
+fn lots(senior: TestClient, id: Str) -> Text {
+  senior.send(Server.entries.list(id)).map(it => it.entry.slip.lot).join(" ")
+}
+
+// Replaces the entry that has the same cask mark.
+fn rewrite(senior: TestClient, id: Str, entry: Entry) {
+  listed = senior.send(Server.entries.list(id))
+  saved = listed.first_where(it => it.entry.slip.lot == entry.slip.lot) else panic("no such cask")
+  _ = senior.send(Server.entries.update(id, saved.id, Edit.of(saved.entry, entry)))
+}
+
+// A short list is sorted in another way, so this one is long.
+test "lines with the same day and direction stay as entered, in a duplicate and in a copy" {
+  play(() => {
+    (senior, ann) = (signed_in("admin"), joined("ann"))
+    casks = List.filled_by(30, i => {
+      cask("C-{i * 7 % 30}", 9, if i % 3 == 0 { :removal } else { :receipt })
+    })
+
+    receipts = casks.filter(it => it.slip.direction is :receipt)
+    removals = casks.filter(it => it.slip.direction is :removal)
+    expected = (receipts + removals).map(it => it.slip.lot).join(" ")
+
+    original = draft_of(senior, casks)
+    for id in [copy original, senior.send(Server.exercises.duplicate(original))] {
+      expect lots(senior, id) == expected
+      senior.send(Server.publishing.open(seen_now(senior, id)))
+      ann.send(Server.desk.start(id))
+      lines = ann.send(Server.desk.my_sheet(id)).lines
+      expect lines.map(line => line.written.lot).join(" ") == expected
+    }
+  })
+}
+
+test "an edited entry goes by when it was first entered, in a duplicate too" {
+  play(() => {
+    senior = signed_in("admin")
+    var id = draft_of(senior, [cask("M", 9), cask("Z", 20), cask("A", 9), cask("K", 3)])
+    if each(false, true) { id = senior.send(Server.exercises.duplicate(id)) }
+
+    rewrite(senior, id, Entry { ..cask("M", 9), lesson: "Edited" })
+    expect lots(senior, id) == "K M A Z"
+    rewrite(senior, id, cask("M", 9, :removal))
+    expect lots(senior, id) == "K A M Z"
+    for lot in ["K", "Z", "M"] { rewrite(senior, id, cask(lot, 9)) }
+    expect lots(senior, id) == "M Z A K"
+  })
+}
+
+test "a later entry comes after an earlier one, even if the clock went back during a restart" {
+  play(() => {
+    senior = signed_in("admin")
+    id = draft_of(senior, [cask("M", 9), cask("Z", 9)])
+    kill()
+    scenarios.main_host().move_clock(-1h)
+    scenarios.start([])
+    senior.send(Server.entries.add(id, cask("A", 9)))
+    expect lots(senior, id) == "M Z A"
   })
 }
 

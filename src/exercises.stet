@@ -40,7 +40,9 @@ export mutation load_sample(_senior: Staff, edit db: State, edit tx: Tx) -> Text
 export mutation duplicate(senior: Staff, edit db: State, edit tx: Tx, id: Text) -> Text {
   var details = access.exercise(db, senior, id).details
   if Title.of("{details.title} (copy)") is some(title) { details.title = title }
-  entries = access.entries(db, senior, id).map(it => it.entry)
+
+  // Ids are in the order of entry, which settles a tie if an entry is later moved to another's day.
+  entries = access.entries(db, senior, id).sorted_by(it => it.id).map(it => it.entry)
   add_draft(edit db, edit tx, details, entries)
 }
 
