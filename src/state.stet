@@ -64,15 +64,41 @@ pub fn State.is_published(self, id: Str) -> Bool {
 // The entries of the exercise that `reader` is for, in the ledger's order. Within a day receipts
 // come first, so that spirit doesn't leave before it has arrived.
 pub fn State.entries_in_order(self, reader: Reader) -> List<KeyedEntry> {
-  var found = List<KeyedEntry>()
-  for row in @entries.all().under(reader.owner) {
-    stored = row.value()
-    entry = stored.read(reader)?.entry else panic("an entry is owned by its exercise")
-    found.push(KeyedEntry { id: row.key().1, entry })
+  claim result.size == @entries.count_in(:under(reader.owner))
+  claim every id: Text {
+    if @entries.has((reader.owner, id)) { any listed in result { listed.id == id } }
   }
 
-  found.sort_by(it => (it.entry.slip.day, it.entry.slip.direction is :removal))
+  claim every listed in result {
+    @entries.row((reader.owner, listed.id)) is some(stored)
+      and stored.read(reader)?.entry == listed.entry
+  }
+
+  claim every i in 1..result.size { goes_before(result[i - 1], result[i]) }
+
+  rows = @entries.all().under(reader.owner).to_list()
+  var found = rows.map(((key, stored)) => KeyedEntry {
+    id: key.1,
+    entry: stored.read(reader)?.entry else panic("an entry is owned by its exercise"),
+  })
+
+  prove every id: Text {
+    if @entries.has((reader.owner, id)) { any row in rows { row.0.1 == id } }
+  }
+  prove every i, row in rows { found[i].id == row.0.1 }
+  prove every id: Text {
+    if @entries.has((reader.owner, id)) { any listed in found { listed.id == id } }
+  }
+  found.sort_by(it => (it.entry.slip.day, it.entry.slip.direction is :removal, it.id[..]))
   found
+}
+
+// An entry that was entered later has a greater id.
+spec fn goes_before(first: KeyedEntry, second: KeyedEntry) -> Bool {
+  (a, b) = (first.entry.slip, second.entry.slip)
+  if a.day != b.day { return a.day < b.day }
+  if a.direction != b.direction { return a.direction is :receipt }
+  first.id <= second.id
 }
 
 // The ids of everyone who has a copy of this exercise.
