@@ -9,6 +9,8 @@ pub fn balances(opening: Stock, lines: [Movement]) -> List<Litres> {
     follows(if i == 0 { opening } else { result[i - 1] }, line, result[i])
   }
 
+  claim every i, balance in result { balance.units == stock_after(opening, lines[..i + 1]) }
+
   var running = List<Litres>(), balance: Litres = opening
   for line in lines {
     balance += if line.direction is :receipt { line.alcohol() } else { -line.alcohol() }
@@ -19,6 +21,8 @@ pub fn balances(opening: Stock, lines: [Movement]) -> List<Litres> {
 }
 
 pub fn closing_balance(opening: Stock, lines: [Movement]) -> Litres {
+  claim result.units == stock_after(opening, lines)
+
   balances(opening, lines).last() else opening
 }
 
@@ -27,4 +31,11 @@ pub spec fn follows(above: Litres, line: Movement, balance: Litres) -> Bool {
     :receipt => balance.units == above.units + line.alcohol().units
     :removal => balance.units == above.units - line.alcohol().units
   }
+}
+
+// The opening stock, plus all that came in and less all that went out, in hundredths of a litre.
+pub spec fn stock_after(opening: Stock, lines: [Movement]) -> Int {
+  received = lines.sum(line => if line.direction is :receipt { line.alcohol().units } else { 0 })
+  removed = lines.sum(line => if line.direction is :removal { line.alcohol().units } else { 0 })
+  opening.units + received - removed
 }

@@ -5,6 +5,11 @@ import ./movement { Movement }
 
 // Returns what has to be put right first, if anything.
 pub fn obstacle(details: Details, slips: [Movement]) -> Text? {
+  claim (result is none)
+    == (slips.size > details.errors_per_copy and every done in 1..=slips.size {
+      ledger.stock_after(details.opening_balance, slips[..done]) >= 0
+    })
+
   // If every line were planted, every copy would be the same.
   if slips.size <= details.errors_per_copy {
     return "It needs at least {details.errors_per_copy + 1} entries, so that each copy has some sound lines."

@@ -1,9 +1,11 @@
 import test_tabs { css }
 import server/scenarios
+import ../share/entry { Changes, Entry }
 import ../share/exercise { Details }
+import ../share/movement { Movement }
 import ./account { joined, signed_in }
 import ./entries
-import ./fixtures { drafted, four_entries, march, published, row_texts, seen_now }
+import ./fixtures { drafted, four_entries, march, published, row_texts, seen_now, slip }
 import ./main { play }
 
 with scenarios
@@ -26,6 +28,37 @@ test "a draft with too few entries, or too little stock, can't be published" wit
     tab.type("Opening balance (LPA)", "250")
     tab.click("Save")
     expect tab.has_text(css(".alert"), "enough entries for 2 trainees")
+  })
+}
+
+// Tries to publish these slips, entered in this order, with 100 LPA brought forward.
+fn publish_slips(slips: [Movement]) {
+  senior = signed_in("admin")
+  id = senior.send(Server.exercises.create(Details { ..march(1), opening_balance: 100 }))
+  for movement in slips {
+    senior.send(Server.entries.add(id, Entry { slip: movement, changes: Changes { litres: 9000 } }))
+  }
+
+  senior.send(Server.publishing.open(seen_now(senior, id)))
+}
+
+test "stock that runs out in mid-month isn't covered by a later receipt, even one entered first" {
+  play(() => {
+    (later, earlier) = (slip(20, :receipt, 500, 100), slip(3, :receipt, 50, 100))
+    expect publish_slips([later, earlier, slip(10, :removal, 150.01, 100)]) fails e
+      and e.message == "Slip 2 removes more spirit than the warehouse holds."
+
+    // The warehouse may be emptied, and a wrong version may remove more than it holds.
+    expect publish_slips([later, earlier, slip(10, :removal, 150, 100)]) succeeds
+  })
+}
+
+test "a removal is covered by a receipt on its own day, but not on the next" {
+  play(() => {
+    removal = slip(10, :removal, 300, 100)
+    expect publish_slips([removal, slip(10, :receipt, 200, 100)]) succeeds
+    expect publish_slips([removal, slip(11, :receipt, 200, 100)]) fails e
+      and e.message == "Slip 1 removes more spirit than the warehouse holds."
   })
 }
 

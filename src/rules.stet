@@ -24,6 +24,14 @@ pub State is saved_state.Stored {
       tx.keeps_rule("a published exercise can't be edited", edits_only_drafts(before, after))
     proved require kept_published
 
+    publishes_fit = exercises.all_changes(before.exercises, (id, _, _) => {
+      before.is_published(id) or not after.is_published(id) or is_fit_to_publish(after, id)
+    })
+
+    kept_fit =
+      tx.keeps_rule("an exercise needs enough entries and stock to be published", publishes_fit)
+    proved require kept_fit
+
     stays_published = exercises.all_changes(before.exercises, (id, _, _) => {
       after.is_published(id) or not before.is_published(id) or copies.count_under(id) == 0
     })
@@ -76,6 +84,12 @@ fn edits_only_drafts(before: State, after: State) -> Bool {
 
   keeps_details
     and after.entries.all_changes(before.entries, (key, _, _) => not before.is_published(key.0))
+}
+
+fn is_fit_to_publish(db: State, id: Str) -> Bool {
+  exercise = db.exercises.get(id) else return false
+  slips = db.entries_in_order(private_rows.read_as(id)).map(it => it.entry.slip)
+  readiness.obstacle(exercise.details, slips) is none
 }
 
 fn is_fairly_dealt(db: State, key: CopyKey) -> Bool {

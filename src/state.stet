@@ -9,6 +9,7 @@ import server/store
 import ../share/entry { Entry, KeyedEntry }
 import ../share/exercise { Details, Status }
 import ../share/marks { Mark }
+import ../share/readiness
 import ./roles { Role }
 import ./work { Line, MarkedLine, Work }
 
@@ -66,7 +67,9 @@ pub fn State.is_published(self, id: Str) -> Bool {
 pub fn State.entries_in_order(self, reader: Reader) -> List<KeyedEntry> {
   claim result.size == @entries.count_in(:under(reader.owner))
   claim every id: Text {
-    if @entries.has((reader.owner, id)) { any listed in result { listed.id == id } }
+    if @entries.has((reader.owner, id)) {
+      any listed in result { listed.id == id }
+    }
   }
 
   claim every listed in result {
@@ -83,12 +86,18 @@ pub fn State.entries_in_order(self, reader: Reader) -> List<KeyedEntry> {
   })
 
   prove every id: Text {
-    if @entries.has((reader.owner, id)) { any row in rows { row.0.1 == id } }
+    if @entries.has((reader.owner, id)) {
+      any row in rows { row.0.1 == id }
+    }
   }
+
   prove every i, row in rows { found[i].id == row.0.1 }
   prove every id: Text {
-    if @entries.has((reader.owner, id)) { any listed in found { listed.id == id } }
+    if @entries.has((reader.owner, id)) {
+      any listed in found { listed.id == id }
+    }
   }
+
   found.sort_by(it => (it.entry.slip.day, it.entry.slip.direction is :removal, it.id[..]))
   found
 }

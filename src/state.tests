@@ -69,6 +69,25 @@ test "a published exercise can't be edited" {
   }))
 }
 
+// In pure alcohol its three slips are -200, +140 and -50.
+fn publish_three(edit db: State, details: Details, status: Status) {
+  for i in 1..4 { put_entry(edit db, "draft", "{i}", four_entries()[i]) }
+  db.exercises.put("draft", Exercise { details, status })
+}
+
+test "an exercise needs enough entries and stock to be published" {
+  status: Status = each(:open, :closed)
+  (enough, short) =
+    (Details { ..march(), opening_balance: 200 }, Details { ..march(), opening_balance: 199.99 })
+  expect is_allowed("morag", db => publish_three(edit db, enough, status))
+  expect not is_allowed("morag", db => publish_three(edit db, short, status))
+  expect not is_allowed("morag", db => publish_three(edit db, march(3), status))
+  expect not is_allowed("morag", db => db.exercises.put("new", Exercise {
+    details: march(),
+    status,
+  }))
+}
+
 test "an exercise that has copies can't be withdrawn" {
   expect not is_allowed("morag", db => db.exercises.put("open", Exercise { details: march() }))
   expect not is_allowed("morag", db => db.exercises.remove("open"))
