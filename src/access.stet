@@ -62,7 +62,9 @@ pub fn exercises_for(db: State, user: User) -> List<(Text, Exercise)> {
 
 // A draft gets the same answer as an exercise that doesn't exist.
 pub fn published(db: State, id: Str) -> Exercise {
-  claim if succeeds { result.status is not :draft }
+  claim if succeeds {
+    result.status is not :draft and db.exercises.row(id) == result
+  }
 
   if db.exercises.get(id) is some(found) and found.status is not :draft { return found }
   fail calls.not_found(no_such_exercise)
@@ -97,6 +99,11 @@ pub fn working_trainee(db: State, tx: Tx, id: Str) -> Text {
 // Returns the lines for a new copy. It reads the answers and the other copies, and gives away no
 // more of them than that.
 pub fn deal(db: State, id: Str, seed: u64) -> List<Line> {
+  claim if succeeds and state.is_fair_copy(db, id, result) returns is_fair { is_fair }
+  claim if succeeds {
+    every other in db.trainees_in(id) { db.lines(id, private_rows.read_as(other)) != result }
+  }
+
   found = published(db, id)
   if found.status is :closed {
     fail calls.invalid("This exercise has been closed to new trainees.")
@@ -110,7 +117,18 @@ pub fn deal(db: State, id: Str, seed: u64) -> List<Line> {
     else fail calls.invalid(
       "Every different copy of this exercise has been taken. Ask a senior clerk to duplicate it."
     )
-  List.filled_by(answers.size, i => Line.of(answers[i].entry, planting[i]))
+  dealt = List.filled_by(answers.size, i => Line.of(answers[i].entry, planting[i]))
+  prove dealt.map(line => line.is_planted()) == planting
+  prove dealt.count(line => line.is_planted()) == planting.count(it => it)
+  prove dealt.count(line => line.is_planted()) == found.details.errors_per_copy
+  prove every i, line in dealt {
+    line.slip == answers[i].entry.slip
+      and line.written
+        == if line.is_planted() { answers[i].entry.wrong() } else { answers[i].entry.slip }
+  }
+
+  prove not earlier.has(dealt)
+  dealt
 }
 
 // ## After hand-in

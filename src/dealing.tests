@@ -1,3 +1,5 @@
+import ../share/readiness
+
 fn deal_all(lines: Size, errors: Size, seed: u64) -> List<Planting> {
   var dealt = List<Planting>()
   while choose(lines, errors, dealt, seed +% u64(dealt.size)) is some(planting) {
@@ -12,6 +14,11 @@ test "every different copy is dealt before a trainee is turned away" (seed: u64)
     dealt = deal_all(lines, errors, seed)
     expect dealt.size == expected and Set.of(dealt).size == expected
   }
+}
+
+test "as many copies can be dealt as the senior clerk is told" {
+  (lines, errors) = (each(2..=8), each(1..=8))
+  expect deal_all(lines, errors, 7).size == readiness.different_copies(lines, errors)
 }
 
 test "no error is planted twice until each has been planted once" (seed: u64) {

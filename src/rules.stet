@@ -54,8 +54,18 @@ pub State is saved_state.Stored {
       tx.keeps_rule("a trainee takes their own copy, of an open exercise", takes_own_copy)
     proved require kept_takers
 
-    is_fair = copies.all_changes(before.copies, (key, _, _) => is_fairly_dealt(after, key))
-    tx.guard_rule("a copy has the right number of wrong versions, and a set of its own", is_fair)
+    is_fair = copies.all_changes(before.copies, (key, _, _) => {
+      after.lines(key.0, private_rows.read_as(key.1)) is some(lines)
+        and is_fair_copy(before, key.0, lines)
+    })
+
+    kept_fair =
+      tx.keeps_rule("a copy has the right number of wrong versions, and no other errors", is_fair)
+    proved require kept_fair
+
+    is_new = copies.all_changes(before.copies, (key, _, _) => is_unlike_earlier(before, after, key))
+    kept_apart = tx.keeps_rule("no two copies have the same set of errors", is_new)
+    proved require kept_apart
 
     marks_own_copy = marks.all_changes(before.marks, (key, _, _) => {
       not is_senior and key.1 == tx.user_id and before.is_in_progress((key.0, key.1))
@@ -92,17 +102,22 @@ fn is_fit_to_publish(db: State, id: Str) -> Bool {
   readiness.obstacle(exercise.details, slips) is none
 }
 
-fn is_fairly_dealt(db: State, key: CopyKey) -> Bool {
-  (id, trainee_id) = key
-  exercise = db.exercises.get(id) else return false
-  lines = db.lines(id, private_rows.read_as(trainee_id)) else return false
-  entries = db.entries_in_order(private_rows.read_as(id)).map(it => it.entry)
-  if lines.size != entries.size { return false }
-  for i, line in lines {
-    if line != Line.of(entries[i], line.is_planted()) { return false }
-  }
+// Each line is its slip or that slip's wrong version, and the right number are wrong. This doesn't
+// call `Line.of`, or a mistake there would change the rule along with the code.
+pub fn is_fair_copy(db: State, id: Str, lines: [Line]) -> Bool {
+  errors = db.exercises.get(id)?.details.errors_per_copy else return false
+  entries = db.entries_in_order(private_rows.read_as(id))
+  lines.size == entries.size
+    and lines.count(line => line.is_planted()) == errors
+    and every i, line in lines {
+      entry = entries[i].entry
+      line.slip == entry.slip
+        and line.written == if line.is_planted() { entry.wrong() } else { entry.slip }
+    }
+}
 
-  same_copies =
-    db.trainees_in(id).count(other => db.lines(id, private_rows.read_as(other)) == lines)
-  same_copies == 1 and lines.count(line => line.is_planted()) == exercise.details.errors_per_copy
+fn is_unlike_earlier(before: State, after: State, key: CopyKey) -> Bool {
+  (id, trainee_id) = key
+  lines = after.lines(id, private_rows.read_as(trainee_id)) else return false
+  before.trainees_in(id).all(other => before.lines(id, private_rows.read_as(other)) != lines)
 }

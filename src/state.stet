@@ -112,6 +112,8 @@ spec fn goes_before(first: KeyedEntry, second: KeyedEntry) -> Bool {
 
 // The ids of everyone who has a copy of this exercise.
 pub fn State.trainees_in(self, id: Str) -> List<Text> {
+  claim every trainee_id: Text { result.has(trainee_id) == @copies.has((id, trainee_id)) }
+
   @copies.all().under(id).keys().map(key => key.1)
 }
 

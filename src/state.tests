@@ -108,14 +108,26 @@ test "a trainee takes their own copy, of an open exercise" {
   expect not is_allowed("bo", db => put_copy(edit db, "closed", "bo", lines))
 }
 
-test "a copy has the right number of wrong versions, and a set of its own" {
-  planted: List<Int> = each([3], [2, 3, 4], [1, 2])
+test "a copy has the right number of wrong versions, and no other errors" {
+  planted: List<Int> = each([3], [2, 3, 4])
   expect not is_allowed("bo", db => put_copy(edit db, "open", "bo", copy_with(planted)))
 
   var invented = copy_with([3])
   invented[0].written.litres = 7
   expect not is_allowed("bo", db => put_copy(edit db, "open", "bo", invented))
   expect not is_allowed("bo", db => put_copy(edit db, "open", "bo", copy_with([1, 3])[..3]))
+  expect not is_allowed("bo", db => put_copy(edit db, "open", "bo", copy_with([1, 3]).reversed()))
+
+  var respelled = copy_with([1, 3]), forged = copy_with([1, 3])
+  respelled[1].written.party = "BOTTLING HALL"
+  forged[0].slip.litres = 7
+  expect not is_allowed("bo", db => put_copy(edit db, "open", "bo", respelled))
+  expect not is_allowed("bo", db => put_copy(edit db, "open", "bo", forged))
+}
+
+test "no two copies have the same set of errors" {
+  planted: List<Int> = each([1, 2], [2, 4])
+  expect not is_allowed("bo", db => put_copy(edit db, "open", "bo", copy_with(planted)))
 }
 
 test "only its trainee marks a copy, until it's handed in" {

@@ -8,6 +8,9 @@ import ../share/movement { Movement }
 pub data Line { slip: Movement, written: Movement }
 
 pub fn Line.of(entry: Entry, is_planted: Bool) -> Line {
+  claim result.slip == entry.slip and result.is_planted() == is_planted
+  claim result.written == if is_planted { entry.changes.applied_to(entry.slip) } else { entry.slip }
+
   Line { slip: entry.slip, written: if is_planted { entry.wrong() } else { entry.slip } }
 }
 
