@@ -12,6 +12,11 @@ import ./work { Line, Work }
 const no_such_exercise = "That exercise isn't here. It may have been withdrawn or deleted."
 const not_started = "You haven't started this exercise."
 
+// What's saved of a trainee's work, for claims about what a reply is made from.
+pub spec fn saved_work(db: State, id: Str, trainee_id: Str) -> Work? {
+  db.work(id, private_rows.read_as(trainee_id))
+}
+
 // ## Senior clerks
 
 // Every exercise and its id, newest first.
@@ -149,6 +154,11 @@ pub fn trainee_handed_in(db: State, _senior: Staff, id: Str, trainee_id: Str) ->
 }
 
 fn handed_in(db: State, id: Str, trainee_id: Str) -> HandedIn {
+  // The note on a sound line would describe a wrong version that's in someone else's copy.
+  claim if succeeds {
+    every i, marked in result.work.lines { marked.line.is_planted() or result.lessons[i] == "" }
+  }
+
   work =
     db.work(id, private_rows.read_as(trainee_id)) else fail calls.not_found("There's no such copy.")
   if work.handed_in is none { fail calls.forbidden("This copy hasn't been handed in yet.") }

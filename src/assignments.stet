@@ -12,6 +12,7 @@ pub type Progress = not_started | checking(Checked) | handed_in(Score)
 
 pub fn progress_of(work: Work) -> Progress {
   claim (result is :handed_in(_)) == (work.handed_in is not none)
+  claim if result is :handed_in(score) { score == marking.score(work.lines) }
 
   if work.handed_in is not none { return :handed_in(marking.score(work.lines)) }
   :checking(Checked {
@@ -23,6 +24,17 @@ pub fn progress_of(work: Work) -> Progress {
 pub data Assignment { key id: Text, cover: Cover, progress: Progress }
 
 export query mine(user: User, db: State) -> List<Assignment> {
+  claim if succeeds {
+    every listed in result {
+      listed.progress
+        == if access.saved_work(db, listed.id, user.id) is some(own) {
+          progress_of(own)
+        } else {
+          :not_started
+        }
+    }
+  }
+
   access.exercises_for(db, user).map(((id, exercise)) => Assignment {
     id,
     cover: Cover(exercise.details),

@@ -14,6 +14,12 @@ export query my_sheet(user: User, db: State, id: Text) -> Sheet {
   claim never uses State.entries_in_order
   claim never uses work.Line.is_planted
 
+  claim if succeeds {
+    db.exercises.row(id) is some(saved)
+      and access.saved_work(db, id, user.id) is some(own)
+      and result == Sheet(saved.details, own)
+  }
+
   Sheet(access.published(db, id).details, access.own_work(db, user, id))
 }
 

@@ -9,6 +9,9 @@ import ./work { Work }
 pub data Cover { title: Text, period: Period, briefing: Text, error_count: Int? }
 
 pub fn Cover.new(details: Details) -> Cover {
+  claim result.error_count
+    == if details.tells_error_count { some(details.errors_per_copy) } else { none }
+
   Details { title, period, briefing, errors_per_copy, tells_error_count, .. } = details
   Cover {
     title,
@@ -33,6 +36,9 @@ pub fn Sheet.new(details: Details, work: Work) -> Sheet {
   claim every i, line in result.lines {
     line.written == work.lines[i].line.written and line.slip == work.lines[i].line.slip
   }
+
+  claim every i, line in result.lines { line.number == i + 1 and line.mark == work.lines[i].mark }
+  claim result.cover == Cover(details) and result.handed_in == work.handed_in
 
   // Each balance follows from the one above it and from what's written on its own line.
   claim every i, line in result.lines {

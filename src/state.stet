@@ -124,6 +124,19 @@ pub fn State.lines(self, id: Str, reader: Reader) -> List<Line>? {
 }
 
 pub fn State.work(self, id: Str, reader: Reader) -> Work? {
+  claim (result is none) == (@lines(id, reader) is none)
+  claim if result is some(found) {
+    found.handed_in == @hand_ins.row((id, reader.owner))
+      and @lines(id, reader) == found.lines.map(it => it.line)
+      and every i, marked in found.lines {
+        if @marks.row((id, reader.owner, i + 1)) is some(stored) {
+          stored.read(reader)?.mark == marked.mark
+        } else {
+          marked.mark is :unchecked
+        }
+      }
+  }
+
   lines = try @lines(id, reader)
   Work {
     lines: List.filled_by(lines.size, i => MarkedLine {
