@@ -17,6 +17,8 @@ pub table Mistake | label: Str          | advice: Str {
 
 // Returns none if the two agree.
 pub fn classify(slip: Movement, written: Movement) -> Mistake? {
+  claim (result is none) == written.agrees_with(slip)
+
   match slip.differences(written) {
     [] => none
     [:day] => :wrong_day

@@ -4,13 +4,35 @@ import ../share/mistakes { Mistake }
 import ./marking
 import ./work { MarkedLine }
 
-pub data Tally { key mistake: Mistake, planted: Int, overlooked: Int, miscorrected: Int }
+pub data Tally { key mistake: Mistake, planted: Size, overlooked: Size, miscorrected: Size }
 
 // Returns a tally for each kind that was planted in these lines. The one with the largest share
 // missed is first, and of two with the same share, the one that was missed more often.
 pub fn by_mistake(lines: [MarkedLine]) -> List<Tally> {
+  claim every tally in result { tally.planted > 0 and tally.counts(lines) }
+
+  // No kind that was planted is left out, or listed twice.
+  claim every mistake: Mistake {
+    verdicts_on(lines, mistake).is_empty() or any tally in result { tally.mistake == mistake }
+  }
+
+  claim every j in 0..result.size {
+    every i in 0..j { result[i].mistake != result[j].mistake }
+  }
+
+  claim every i in 1..result.size { may_rank_above(result[i - 1], result[i]) }
+
   var verdicts = Map<Mistake, List<Verdict>>()
-  for marked in lines {
+  for done, marked in lines {
+    invariant every mistake: Mistake {
+      found = verdicts_on(lines[..done], mistake)
+      if verdicts.get(mistake) is some(kept) {
+        kept == found and kept.size > 0
+      } else {
+        found.size == 0
+      }
+    }
+
     mistake = mistakes.classify(marked.line.slip, marked.line.written) else continue
     verdicts.get_or_insert(mistake, []).push(marking.verdict(marked.line, marked.mark))
   }
@@ -22,12 +44,65 @@ pub fn by_mistake(lines: [MarkedLine]) -> List<Tally> {
     miscorrected: found.count(verdict => verdict is :miscorrected),
   })
 
+  prove every tally in tallies { tally.planted > 0 and tally.counts(lines) }
+  prove every mistake: Mistake {
+    if verdicts.has(mistake) {
+      any tally in tallies { tally.mistake == mistake }
+    }
+  }
+
+  prove every j in 0..tallies.size {
+    every i in 0..j { tallies[i].mistake != tallies[j].mistake }
+  }
+
+  proof can_be_ranked(tallies)
   tallies.sort_with((a, b) => slips_through_more(a, b))
   tallies
 }
 
 fn slips_through_more(a: Tally, b: Tally) -> Bool {
-  (a_missed, b_missed) = (a.overlooked + a.miscorrected, b.overlooked + b.miscorrected)
+  (a_missed, b_missed) = (i128(a.overlooked + a.miscorrected), i128(b.overlooked + b.miscorrected))
   (a_missed * b.planted, a_missed, Int(b.mistake))
     > (b_missed * a.planted, b_missed, Int(a.mistake))
+}
+
+// The verdict on each line that has this kind of mistake.
+spec fn verdicts_on(lines: [MarkedLine], mistake: Mistake) -> [Verdict] {
+  of_kind = lines.filter(it => mistakes.classify(it.line.slip, it.line.written) == mistake)
+  of_kind.map(it => marking.verdict(it.line, it.mark))
+}
+
+spec fn Tally.counts(self, lines: [MarkedLine]) -> Bool {
+  found = verdicts_on(lines, @mistake)
+  @planted == found.size
+    and @overlooked == found.count(it => it is :overlooked)
+    and @miscorrected == found.count(it => it is :miscorrected)
+}
+
+spec fn may_rank_above(upper: Tally, lower: Tally) -> Bool {
+  upper_missed = upper.overlooked + upper.miscorrected
+  lower_missed = lower.overlooked + lower.miscorrected
+  lead = upper_missed * lower.planted - lower_missed * upper.planted
+  lead > 0 or (lead == 0 and upper_missed >= lower_missed)
+}
+
+// A sort is only right if its comparison never contradicts itself.
+proof fn can_be_ranked(tallies: [Tally]) {
+  require every tally in tallies { tally.planted > 0 }
+  claim is_strict_weak_order(tallies, (a, b) => slips_through_more(a, b))
+
+  prove every a in tallies {
+    every b in tallies {
+      every c in tallies {
+        if slips_through_more(a, c) { slips_through_more(a, b) or slips_through_more(b, c) }
+      }
+    }
+  } by {
+    ranks_three(a, b, c)
+  }
+}
+
+proof fn ranks_three(a: Tally, b: Tally, c: Tally) {
+  require a.planted > 0 and b.planted > 0 and c.planted > 0
+  claim if slips_through_more(a, c) { slips_through_more(a, b) or slips_through_more(b, c) }
 }
