@@ -21,6 +21,8 @@ pub spec fn saved_work(db: State, id: Str, trainee_id: Str) -> Work? {
 
 // Every exercise and its id, newest first.
 pub fn all_exercises(db: State, _senior: Staff) -> List<(Text, Exercise)> {
+  claim result.size == db.exercises.size()
+
   db.exercises.all().reversed().to_list()
 }
 
@@ -49,6 +51,8 @@ pub fn entry(db: State, senior: Staff, id: Str, entry_id: Str) -> Entry {
 
 // Every copy of an exercise, by its trainee's id.
 pub fn all_work(db: State, _senior: Staff, id: Str) -> Map<Text, Work> {
+  claim every trainee_id: Text { result.get(trainee_id) == saved_work(db, id, trainee_id) }
+
   var copies = Map<Text, Work>()
   for trainee_id in db.trainees_in(id) {
     if db.work(id, private_rows.read_as(trainee_id)) is some(found) { copies[trainee_id] = found }
