@@ -65,6 +65,10 @@ pub fn all_work(db: State, _senior: Staff, id: Str) -> Map<Text, Work> {
 
 // The open exercises, and any others that they have a copy of, newest first.
 pub fn exercises_for(db: State, user: User) -> List<(Text, Exercise)> {
+  claim result == db.exercises.all().reversed().to_list().filter(((id, found)) => {
+    found.status is :open or db.copies.row((id, user.id)) is not none
+  })
+
   newest_first = db.exercises.all().reversed().to_list()
   newest_first.filter(((id, found)) => found.status is :open or has_copy(db, user, id))
 }
@@ -90,8 +94,14 @@ pub fn acting_trainee(tx: Tx) -> Text {
 
 pub fn has_copy(db: State, user: User, id: Str) -> Bool { db.copies.has((id, user.id)) }
 
+pub fn find_own_work(db: State, user: User, id: Str) -> Work? {
+  claim result == saved_work(db, id, user.id)
+
+  db.work(id, private_rows.read_as(user.id))
+}
+
 pub fn own_work(db: State, user: User, id: Str) -> Work {
-  db.work(id, private_rows.read_as(user.id)) else fail calls.not_found(not_started)
+  find_own_work(db, user, id) else fail calls.not_found(not_started)
 }
 
 // Returns the trainee's id, if they have a copy that they can still work on.

@@ -38,8 +38,8 @@ export query mine(user: User, db: State) -> List<Assignment> {
   access.exercises_for(db, user).map(((id, exercise)) => Assignment {
     id,
     cover: Cover(exercise.details),
-    progress: if access.has_copy(db, user, id) {
-      progress_of(access.own_work(db, user, id))
+    progress: if access.find_own_work(db, user, id) is some(own) {
+      progress_of(own)
     } else {
       :not_started
     },

@@ -15,12 +15,13 @@ import server/saved_state
 import ./access
 import ./people
 import ./routes
+import ./secrecy
 import ./state { database }
 
 // Only these functions can look inside a private row.
 claim never uses private_rows.read_as except [
   access.entries,
-  access.own_work,
+  access.find_own_work,
   access.deal,
   access.own_handed_in,
   access.all_work,

@@ -1,0 +1,174 @@
+// Proves that before hand-in, no reply or refusal tells a trainee which lines are planted, or
+// whether a correction is right. Nothing calls this code. Add a proof for each new export that a
+// trainee can call.
+//
+// A trainee has to be sent both the ledger and the slips. So each proof compares two States in
+// which the ledger reads the same, but the slips may be anything. Any line can then be planted in
+// one and sound in the other, and any correction right in one and wrong in the other.
+import calls { Edit, Seen }
+import server/backend { Tx, User }
+import server/private_rows
+import ../share/marks { Mark }
+import ../share/movement { Movement }
+import ./access
+import ./assignments
+import ./desk
+import ./reviews
+import ./sheet { Sheet, SheetLine }
+import ./state { State }
+import ./work { Line, Work }
+
+// They may differ in the entries, in other people's copies, and in the slips of each copy that this
+// trainee hasn't handed in.
+pub spec fn are_twins(a: State, b: State, trainee_id: Str) -> Bool {
+  reader = private_rows.read_as(trainee_id)
+  differ_only_in_answers(a, b) and every id: Text {
+    a.copies.has((id, trainee_id)) == b.copies.has((id, trainee_id))
+      and read_alike(a.lines(id, reader), b.lines(id, reader))
+      and if a.hand_ins.has((id, trainee_id)) { a.lines(id, reader) == b.lines(id, reader) }
+  }
+}
+
+spec fn differ_only_in_answers(a: State, b: State) -> Bool {
+  identical(a, State { ..b, entries: a.entries, copies: a.copies })
+}
+
+spec fn read_alike(a: List<Line>?, b: List<Line>?) -> Bool {
+  (some(ours), some(theirs)) = (a, b) else return a is none and b is none
+  ours.size == theirs.size and every i, line in ours { line.written == theirs[i].written }
+}
+
+type Outcome<T, E> = replied(T) | refused(E)
+
+fn outcome<T, E>(call: fn() -> T fails E) -> Outcome<T, E> {
+  :replied(call() catch refusal { return :refused(refusal) })
+}
+
+pub fn sheet_tells_nothing(a: State, b: State, user: User, id: Text) -> ProofOnly<Bool>
+    fails nothing {
+  proved require are_twins(a, b, user.id)
+  claim result
+
+  (first, second) =
+    (outcome(() => desk.my_sheet(user, a, id)), outcome(() => desk.my_sheet(user, b, id)))
+  if first is :replied(ours) and second is :replied(theirs) {
+    return proof_only(differ_only_in_slips(ours, theirs))
+  }
+
+  proof_only(identical(first, second))
+}
+
+spec fn differ_only_in_slips(a: Sheet, b: Sheet) -> Bool {
+  identical(a, Sheet { ..b, lines: a.lines })
+    and a.lines.size == b.lines.size
+    and every i, line in a.lines { line == SheetLine { ..b.lines[i], slip: line.slip } }
+}
+
+pub fn list_tells_nothing(a: State, b: State, user: User) -> ProofOnly<Bool> fails nothing {
+  proved require are_twins(a, b, user.id)
+  claim result
+
+  listed = a.exercises.all().reversed().to_list()
+  prove listed == b.exercises.all().reversed().to_list()
+  prove listed.filter(
+    ((id, found)) => found.status is :open or a.copies.row((id, user.id)) is not none
+  )
+    == listed.filter(
+      ((id, found)) => found.status is :open or b.copies.row((id, user.id)) is not none
+    )
+  prove access.exercises_for(a, user) == access.exercises_for(b, user)
+
+  first = outcome(() => assignments.mine(user, a))
+  second = outcome(() => assignments.mine(user, b))
+  prove first is :replied(_) and second is :replied(_)
+  if first is :replied(ours) and second is :replied(theirs) {
+    prove ours.size == theirs.size
+    prove every i, it in ours { it.id == theirs[i].id and it.cover == theirs[i].cover }
+    prove every i, it in ours { it.progress == theirs[i].progress } by {
+      spec (in_a, in_b) =
+        (access.find_own_work(a, user, it.id), access.find_own_work(b, user, it.id))
+      prove (in_a is none) == (in_b is none)
+      if in_a is some(work) and in_b is some(twin) {
+        prove it.progress == assignments.progress_of(work)
+        prove theirs[i].progress == assignments.progress_of(twin)
+        progress_tells_nothing(work, twin)
+      }
+    }
+
+    prove identical(ours, theirs)
+  }
+
+  proof_only(identical(first, second))
+}
+
+proof fn progress_tells_nothing(work: Work, twin: Work) {
+  require work.lines.size == twin.lines.size
+  require every i, it in work.lines { it.mark == twin.lines[i].mark }
+  require (work.handed_in is none and twin.handed_in is none) or work == twin
+  claim assignments.progress_of(work) == assignments.progress_of(twin)
+
+  prove work.lines.map(it => it.mark) == twin.lines.map(it => it.mark)
+}
+
+pub fn early_review_tells_nothing(a: State, b: State, user: User, id: Text) -> ProofOnly<Bool>
+    fails nothing {
+  proved require are_twins(a, b, user.id) and not a.hand_ins.has((id, user.id))
+  claim result
+
+  first = outcome(() => reviews.mine(user, a, id))
+  second = outcome(() => reviews.mine(user, b, id))
+  proof_only(identical(first, second))
+}
+
+// A write leaves the two as twins, so no series of calls tells more than one does.
+pub fn marking_tells_nothing(
+  edit a: State,
+  edit b: State,
+  user: User,
+  edit tx: Tx,
+  id: Text,
+  number: Int,
+  seen: Seen<Mark>,
+  mark: Mark,
+) -> ProofOnly<Bool> fails nothing {
+  proved require are_twins(a, b, user.id) and tx.user_id == user.id
+  claim result
+
+  first = outcome(() => desk.set_mark(user, edit a, edit tx, id, number, seen, mark))
+  second = outcome(() => desk.set_mark(user, edit b, edit tx, id, number, seen, mark))
+  proof_only(identical(first, second) and are_twins(a, b, user.id))
+}
+
+pub fn correcting_tells_nothing(
+  edit a: State,
+  edit b: State,
+  user: User,
+  edit tx: Tx,
+  id: Text,
+  number: Int,
+  change: Edit<Movement>,
+) -> ProofOnly<Bool> fails nothing {
+  proved require are_twins(a, b, user.id) and tx.user_id == user.id
+  claim result
+
+  first = outcome(() => desk.correct(user, edit a, edit tx, id, number, change))
+  second = outcome(() => desk.correct(user, edit b, edit tx, id, number, change))
+  proof_only(identical(first, second) and are_twins(a, b, user.id))
+}
+
+// A hand-in is never refused because errors are left.
+pub fn handing_in_tells_nothing(
+  edit a: State,
+  edit b: State,
+  user: User,
+  edit tx: Tx,
+  id: Text,
+  seen: Seen<List<Mark>>,
+) -> ProofOnly<Bool> fails nothing {
+  proved require are_twins(a, b, user.id) and tx.user_id == user.id
+  claim result
+
+  first = outcome(() => desk.hand_in(user, edit a, edit tx, id, seen))
+  second = outcome(() => desk.hand_in(user, edit b, edit tx, id, seen))
+  proof_only(identical(first, second))
+}
