@@ -9,10 +9,10 @@ import ./main { play }
 with scenarios
 
 // Has trainees join and start until one gets these lines planted, as one must, since no two copies
-// are alike.
-pub fn dealt(id: Str, planted: List<Int>) -> TestClient {
+// are alike. `class` keeps their names apart from those of an earlier call.
+pub fn dealt(id: Str, planted: List<Int>, class: Str = "") -> TestClient {
   for name in ["ann", "bo", "cy", "di"] {
-    trainee = joined(name)
+    trainee = joined("{name}{class}")
     if started(trainee, id) == planted { return trainee }
   }
 
