@@ -1,6 +1,6 @@
 import calls { Edit, Seen }
 import server/access_test { Customer }
-import server/scenarios { anonymous }
+import server/scenarios { TestClient, anonymous }
 import server/two_worlds
 import ../share/entry { Entry }
 import ../share/movement { Movement }
@@ -61,7 +61,7 @@ test "a trainee can't tell how another has marked their copy" with scenarios {
     flagging = Server.desk.set_mark(id, 1, Seen.of(:unchecked), :flagged)
     _ = worlds.secretly(owner: ann, outsiders: [bo, anonymous()], () => ann.post_call(flagging))
     hand_in_now(ann, id)
-    mark_line(bo, id, 1, :ticked)
+    work_on(bo, id, 1)
     hand_in_now(bo, id)
   })
 }
@@ -88,7 +88,18 @@ test "before hand-in, a trainee can't read the note on a planted line" with scen
     // There are two different copies, so one of them has that line planted.
     senior.send(Server.publishing.open(seen_now(senior, id)))
     _ = (started(ann, id), started(bo, id))
+    for trainee in [ann, bo] { work_on(trainee, id, 2) }
   })
+}
+
+// `two_worlds` can't make up the arguments for these writes, so a scene has to send them.
+fn work_on(trainee: TestClient, id: Str, number: Int) {
+  mark_line(trainee, id, number, :ticked)
+  written = copy trainee.send(Server.desk.my_sheet(id)).lines[number - 1].written
+  _ = trainee.send(Server.desk.correct(id, number, Edit.of(written, Movement {
+    ..written,
+    litres: 7,
+  })))
 }
 
 // List what a lower role may use after `except`, so that a route that's added later is refused too.

@@ -6,7 +6,7 @@ import test_tabs { BrowserTab, css }
 import server/scenarios { Reply, TestClient }
 import ../share/entry { Changes, Entry }
 import ./account { joined, signed_in }
-import ./desk { marks_now }
+import ./desk { mark_line, marks_now }
 import ./entries
 import ./exercises
 import ./fixtures { march, seen_now, slip }
@@ -95,12 +95,14 @@ test "no reply or refusal singles out a planted line, or tells a right correctio
       }
     }
 
+    // One hands in a perfect copy, and the other has everything wrong.
+    for number in 2..=4 { mark_line(trainee, id, number, :unchecked) }
     handing_in = Server.desk.hand_in(id, Seen.of(marks_now(trainee, id)))
     noticed.push(twin.text_of(trainee.post_call(handing_in)))
 
     // Only now do they learn that they were different.
     score = trainee.send(Server.reviews.mine(id)).score
-    expect (score.caught, score.false_alarms) is (1, 3) | (3, 1)
+    expect (score.caught, score.missed, score.false_alarms) is (1, 0, 0) | (0, 3, 1)
     noticed
   })
 }
