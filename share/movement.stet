@@ -86,7 +86,33 @@ pub fn Movement.agrees_with(self, other: Movement) -> Bool {
 // Names are compared by this, so that nobody loses a catch to a capital letter, a space, or the
 // curly quotes, long dashes and hidden characters that phones and pasted text bring.
 pub fn spelling(name: Str) -> Text {
+  // It drops, changes and reorders nothing else, so names that really differ are kept apart.
+  claim significant(result) == significant(unicode.name_key(name))
+
+  prove significant(" ") == [] and significant("\t") == [] and significant("") == []
+  prove significant("\u{a0}") == []
+    and significant("\u{ad}") == []
+    and significant("\u{200b}") == []
+  prove significant("‘") == [] and significant("’") == [] and significant("'") == []
+  prove significant("–") == [] and significant("—") == [] and significant("-") == []
   unspaced = unicode.name_key(name).replace(" ", "").replace("\t", "").replace("\u{a0}", "")
   visible = unspaced.replace("\u{ad}", "").replace("\u{200b}", "")
   visible.replace("‘", "'").replace("’", "'").replace("–", "-").replace("—", "-")
+}
+
+// Every character of a name, in order, apart from its spaces, apostrophes and dashes.
+pub spec fn significant(name: Str) -> [Int] { utf8_chars(name).filter(is_significant) }
+
+spec fn is_significant(c: Int) -> Bool {
+  c is not ' ' | '\t' | 0xa0 | 0xad | 0x200b | '\'' | 0x2018 | 0x2019 | '-' | 0x2013 | 0x2014
+}
+
+proof fn replacing_keeps_significant(name: Str, part: Str, by: Str) {
+  about significant(name.replace(part, by))
+
+  require significant(part) == significant(by)
+
+  claim significant(name.replace(part, by)) == significant(name)
+
+  utf8_chars_replaced(name, part, by, is_significant)
 }

@@ -22,3 +22,72 @@ test "a pasted name agrees with the same name as it's typed" {
   pasted = Movement { ..filling(), party: "Baird's\u{a0}Store\u{200b}", lot: "C–101" }
   expect filling().agrees_with(pasted)
 }
+
+test "names and cask marks that really differ are kept apart" {
+  names: List<Name> = [
+    "C-101",
+    "C-110",
+    "C-1O1",
+    "C-l01",
+    "C-I01",
+    "C-0101",
+    "C-1010",
+    "C-1001",
+    "C-10",
+    "C-101A",
+    "G-101",
+    "C101",
+    "C--101",
+    "C1-01",
+    "C/101",
+    "C.101",
+    "C_101",
+    "C-10.1",
+    "C-10,1",
+    "101-C",
+    "Baird's Store",
+    "Bairds Store",
+    "Bairds' Store",
+    "Braid's Store",
+    "Baird's Stores",
+    "Store Baird's",
+    "Baird & Son",
+    "Baird and Son",
+    "Baird Son",
+    "McLeod",
+    "MacLeod",
+    "Mor",
+    "Mòr",
+    "Mór",
+    "余市",
+    "山崎",
+    "{"Long ".repeat(9)}No. 1",
+    "{"Long ".repeat(9)}No. 2",
+  ]
+
+  for a in names {
+    for b in names {
+      if a == b { continue }
+      (slip, written) =
+        (Movement { ..filling(), party: a, lot: a }, Movement { ..filling(), party: b, lot: b })
+      expect slip.differences(written) == [:party, :lot]
+    }
+  }
+}
+
+type Printable = u8 where '!' <= it <= '~'
+
+test "plain letters, digits and punctuation lose nothing but their capitals" (
+  typed: List<Printable>,
+) {
+  name = typed.map(c => u8(c)).utf8_lossy()
+  expect spelling(name) == name.lower_ascii()
+}
+
+test spelling {
+  " C\t1 0\u{a0}1 "        => "c101"
+  "Glen\u{ad}more\u{200b}" => "glenmore"
+  "‘A’–B—C"                => "'a'-b-c"
+  "MÒR"                    => "mòr"
+  "Mo\u{300}r"             => "mòr"
+}

@@ -1,5 +1,7 @@
 // Judges a copy that has been handed in.
+import unicode
 import ../share/marks { Mark, Score, Verdict }
+import ../share/movement
 import ./work { Line, MarkedLine }
 
 pub fn verdict(line: Line, mark: Mark) -> Verdict {
@@ -16,6 +18,11 @@ pub fn verdict(line: Line, mark: Mark) -> Verdict {
     typed.direction == line.slip.direction and typed.alcohol() == line.slip.alcohol()
   }
 
+  // Nor by naming another cask or another firm.
+  claim if result is :caught and mark is :corrected(typed) {
+    has_same_letters(typed.lot, line.slip.lot) and has_same_letters(typed.party, line.slip.party)
+  }
+
   // No line that differs from its slip is passed as sound, or called a false alarm.
   claim (result is :sound | :false_alarm) == line.written.agrees_with(line.slip)
 
@@ -24,6 +31,10 @@ pub fn verdict(line: Line, mark: Mark) -> Verdict {
 
   is_put_right = mark is :corrected(correction) and correction.agrees_with(line.slip)
   judge(is_planted: line.is_planted(), is_flagged: mark.is_flag(), is_put_right: is_put_right)
+}
+
+spec fn has_same_letters(a: Str, b: Str) -> Bool {
+  movement.significant(unicode.name_key(a)) == movement.significant(unicode.name_key(b))
 }
 
 table judge(is_planted: Bool, is_flagged: Bool, is_put_right: Bool) -> Verdict {

@@ -27,3 +27,11 @@ test "flagging every line catches nothing" {
   marked = copy_with([2]).map(line => MarkedLine { line, mark: :flagged })
   expect score(marked) == Score { caught: 0, missed: 1, false_alarms: 3 }
 }
+
+test "a wrong cask mark is caught only by the slip's own" {
+  slip = copy copy_with([])[2].slip
+  line = Line { slip, written: Movement { ..slip, lot: "C-61" } }
+  expect verdict(line, :corrected(Movement { ..slip, lot: "c – 16" })) is :caught
+  expect verdict(line, :corrected(Movement { ..slip, lot: each("C-l6", "C-016", "C-1", "C16") }))
+    is :miscorrected
+}
