@@ -29,7 +29,7 @@ Marking:
 
 ## Other rules
 - A ledger is kept in litres of pure alcohol (LPA). That's bulk litres times strength, rounded on each line to the nearest hundredth, with halves going up.
-- Lines are in the order of their slips' days, with a day's receipts before its removals, and otherwise as they were entered. Slips are numbered in that order.
+- Lines are in the order of their slips' days, with a day's receipts before its removals, and otherwise as they were first entered, even after an edit or in a duplicate. Slips are numbered in that order.
 - An exercise has up to 200 entries, and plants from 1 to 20 in each copy. Trainees are told how many only if the senior clerk chooses that.
 - To be published, an exercise needs more entries than it plants, and its true balance may never go below nothing. A copy's balance may, if its errors take it there.
 - Both versions of an entry need a day that its month has. The month can be in the past or the future, and there are no deadlines.
@@ -37,6 +37,7 @@ Marking:
 - The errors that have been planted least are dealt first. Two copies can share some errors, but not all.
 - For a second try, or to mend an exercise that's in use, a senior clerk duplicates it.
 - Names and cask marks are compared without regard to capitals, spaces, or the shape of an apostrophe or a dash. Figures have to be exact.
+- An entry or a correction that has a rare space, dash or apostrophe, such as a non-breaking hyphen, is sent back to be typed again. A correction may keep one that its line already has.
 - A correction has to differ from what the ledger says. It doesn't move the ledger's balances, and the closing balance that it would give is shown separately.
 - A tick is only the trainee's own note, and makes no difference to the score. A copy can be handed in with lines unchecked, or with flags that have no correction.
 - A mistake's kind is worked out from how the wrong version differs from its slip. Kinds are ranked by the share that was missed, and then by the number.

@@ -2,6 +2,7 @@
 import calls { Edit, Seen }
 import server/backend { After, Tx, User }
 import server/private_rows { Private }
+import ../share/lookalikes
 import ../share/marks { Mark }
 import ../share/movement { Movement }
 import ./access
@@ -56,7 +57,7 @@ export mutation set_mark(
     current.mark,
     message: "You've just marked this line somewhere else. Look at it again.",
   )
-  if mark is :corrected(correction) { check_alters(current.line.written, correction) }
+  if mark is :corrected(correction) { check_correction(current.line.written, correction) }
   save_mark(edit db, tx, id, number, mark)
 }
 
@@ -71,7 +72,7 @@ export mutation correct(
 ) -> Movement {
   current = own_line(db, user, id, number)
   correction = change.over(current.mark.correction() else current.line.written)
-  check_alters(current.line.written, correction)
+  check_correction(current.line.written, correction)
   save_mark(edit db, tx, id, number, :corrected(correction))
   correction
 }
@@ -83,9 +84,15 @@ fn own_line(db: State, user: User, id: Str, number: Int) -> MarkedLine {
 }
 
 // This isn't given the slip, so its answer can't say whether the line is planted.
-fn check_alters(written: Movement, correction: Movement) {
+fn check_correction(written: Movement, correction: Movement) {
   if correction.agrees_with(written) {
     fail calls.invalid("That's what the ledger already says. Change the part that's wrong.")
+  }
+
+  // An older exercise may have some in its own lines, which a correction starts from.
+  in_ledger = lookalikes.found_in(written)
+  if lookalikes.found_in(correction).any(c => not in_ledger.has(c)) {
+    fail calls.invalid(lookalikes.advice)
   }
 }
 

@@ -131,6 +131,25 @@ test "a mark needs a line that exists, and a correction has to change something"
   })
 }
 
+test "a correction that would lose its catch to an unusual dash is sent back to be typed again" {
+  play(() => {
+    (ann, id) = (joined("ann"), published(signed_in("admin")))
+    _ = started(ann, id)
+    for line in ann.send(Server.desk.my_sheet(id)).lines {
+      pasted = Movement { ..line.slip, lot: "C\u{2011}{line.slip.day}" }
+      correcting = Server.desk.correct(id, line.number, Edit.of(line.written, pasted))
+      expect ann.send(correcting) fails e and e.message.contains("unusual")
+      expect mark_line(ann, id, line.number, :corrected(pasted)) fails e
+        and e.message.contains("unusual")
+    }
+  })
+}
+
+test "a line that was saved with an unusual dash can still be corrected" {
+  written = Movement { ..fixtures.slip(2, :receipt, 1520, 60), lot: "C\u{2011}2" }
+  expect check_correction(written, Movement { ..written, litres: 1250 }) succeeds
+}
+
 test "a right correction and a wrong one change nothing but the mark" {
   play(() => {
     (ann, id) = (joined("ann"), published(signed_in("admin")))

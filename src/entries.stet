@@ -4,6 +4,7 @@ import server/backend { Staff, Tx }
 import server/private_rows { Private }
 import ../share/entry { Entry, KeyedEntry }
 import ../share/exercise { Period }
+import ../share/lookalikes
 import ./access
 import ./state { SavedEntry, State }
 
@@ -16,6 +17,7 @@ export query list(senior: Staff, db: State, id: Text) -> List<KeyedEntry> {
 
 export mutation add(senior: Staff, edit db: State, edit tx: Tx, id: Text, entry: Entry) {
   check_date(access.draft(db, senior, id).details.period, entry)
+  check_names(entry)
   if db.entries.count_under(id) >= max_entries {
     fail calls.invalid("An exercise can have up to {max_entries} entries.")
   }
@@ -34,6 +36,7 @@ export mutation update(
   draft = access.draft(db, senior, id)
   entry = change.over(access.entry(db, senior, id, entry_id))
   check_date(draft.details.period, entry)
+  check_names(entry)
   db.entries.put((id, entry_id), Private(id, SavedEntry { entry }))
   db.count_revision(id)
   entry
@@ -50,5 +53,11 @@ export mutation remove(senior: Staff, edit db: State, id: Text, seen: Seen<Keyed
 fn check_date(period: Period, entry: Entry) {
   if entry.day_outside(period) is some(day) {
     fail calls.invalid("{period.label()} has no day {day}.")
+  }
+}
+
+fn check_names(entry: Entry) {
+  for version in [entry.slip, entry.wrong()] {
+    if not lookalikes.found_in(version).is_empty() { fail calls.invalid(lookalikes.advice) }
   }
 }

@@ -111,6 +111,22 @@ test "neither version of an entry can have a day that the month lacks" {
   })
 }
 
+test "neither version of an entry can have a character that only looks plain" {
+  play(() => {
+    senior = signed_in("admin")
+    id = draft_of(senior, [cask("C–1\u{a0}Mòr’s", 9)])
+    saved = copy senior.send(Server.entries.list(id))[0]
+    names: List<Name> = ["C\u{2011}1", "C\u{2212}1", "C-\u{202f}1", "C-\u{feff}1", "Baird\u{2bc}s"]
+    for name in names {
+      for entry in [cask(name, 9), Entry { ..cask("C-1", 9), changes: Changes { party: name } }] {
+        expect senior.send(Server.entries.add(id, entry)) fails e and e.message.contains("unusual")
+        updating = Server.entries.update(id, saved.id, Edit.of(saved.entry, entry))
+        expect senior.send(updating) fails e and e.message.contains("unusual")
+      }
+    }
+  })
+}
+
 test "an entry that someone has just edited isn't overwritten or removed" {
   play(() => {
     senior = signed_in("admin")
