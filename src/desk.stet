@@ -52,6 +52,8 @@ export mutation set_mark(
   seen: Seen<Mark>,
   mark: Mark,
 ) {
+  claim if succeeds { saves_just(old db, db, (id, tx.user_id, number), mark) }
+
   current = own_line(db, user, id, number)
   seen.check_unchanged(
     current.mark,
@@ -70,11 +72,21 @@ export mutation correct(
   number: Int,
   change: Edit<Movement>,
 ) -> Movement {
+  claim if succeeds {
+    saves_just(old db, db, (id, tx.user_id, number), :corrected(result))
+  }
+
   current = own_line(db, user, id, number)
   correction = change.over(current.mark.correction() else current.line.written)
   check_correction(current.line.written, correction)
   save_mark(edit db, tx, id, number, :corrected(correction))
   correction
+}
+
+// This line now has this mark, and no other line's has changed.
+spec fn saves_just(before: State, after: State, key: (Text, Text, Int), mark: Mark) -> Bool {
+  after.marks.row(key) == Private(key.1, SavedMark { mark })
+    and after.marks.differs_only_at(before.marks, key)
 }
 
 fn own_line(db: State, user: User, id: Str, number: Int) -> MarkedLine {

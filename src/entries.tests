@@ -106,6 +106,9 @@ test "neither version of an entry can have a day that the month lacks" {
     expect senior.send(Server.entries.add(id, entry)) fails e
       and e.message == "February 2026 has no day 29."
 
+    senior.send(Server.entries.add(id, cask(entry.slip.lot, 9)))
+    expect rewrite(senior, id, entry) fails e and e.message == "February 2026 has no day 29."
+
     moving = Server.exercises.update(drafted(senior), Edit.of(march(), february))
     expect senior.send(moving) fails e and e.message.contains("has no day 31")
   })
