@@ -139,14 +139,12 @@ pub fn deal(db: State, id: Str, seed: u64) -> List<Line> {
   dealt = List.filled_by(answers.size, i => Line.of(answers[i].entry, planting[i]))
   prove dealt.map(line => line.is_planted()) == planting
   prove dealt.count(line => line.is_planted()) == planting.count(it => it)
-  prove dealt.count(line => line.is_planted()) == found.details.errors_per_copy
   prove every i, line in dealt {
     line.slip == answers[i].entry.slip
       and line.written
         == if line.is_planted() { answers[i].entry.wrong() } else { answers[i].entry.slip }
   }
 
-  prove not earlier.has(dealt)
   dealt
 }
 

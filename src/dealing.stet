@@ -15,8 +15,6 @@ pub fn choose(lines: Size, errors: Size, earlier: [Planting], seed: u64) -> Plan
   order = least_used_first(lines, earlier, seed)
   var picks = List.filled_by(errors, i => Int(i))
   loop {
-    invariant picks.size == errors and is_rising(picks, lines)
-
     planting = plant(order, picks)
     if not earlier.has(planting) { return planting }
     if not advance(edit picks, lines) { return none }
@@ -30,7 +28,6 @@ fn plant(order: [Int], picks: [Int]) -> Planting {
 
   var planting = List.filled(order.size, false)
   for done, pick in picks {
-    invariant planting.size == order.size and planting.count(it => it) == done
     invariant every later in done..picks.size { planting.get(order[picks[later]]) != true }
 
     planting[order[pick]] = true

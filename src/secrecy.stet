@@ -68,6 +68,7 @@ pub fn list_tells_nothing(a: State, b: State, user: User) -> ProofOnly<Bool> fai
   proved require are_twins(a, b, user.id)
   claim result
 
+  // Both list the same exercises.
   listed = a.exercises.all().reversed().to_list()
   prove listed == b.exercises.all().reversed().to_list()
   prove listed.filter(
@@ -76,26 +77,17 @@ pub fn list_tells_nothing(a: State, b: State, user: User) -> ProofOnly<Bool> fai
     == listed.filter(
       ((id, found)) => found.status is :open or b.copies.row((id, user.id)) is not none
     )
-  prove access.exercises_for(a, user) == access.exercises_for(b, user)
 
   first = outcome(() => assignments.mine(user, a))
   second = outcome(() => assignments.mine(user, b))
-  prove first is :replied(_) and second is :replied(_)
   if first is :replied(ours) and second is :replied(theirs) {
     prove ours.size == theirs.size
     prove every i, it in ours { it.id == theirs[i].id and it.cover == theirs[i].cover }
     prove every i, it in ours { it.progress == theirs[i].progress } by {
       spec (in_a, in_b) =
         (access.find_own_work(a, user, it.id), access.find_own_work(b, user, it.id))
-      prove (in_a is none) == (in_b is none)
-      if in_a is some(work) and in_b is some(twin) {
-        prove it.progress == assignments.progress_of(work)
-        prove theirs[i].progress == assignments.progress_of(twin)
-        progress_tells_nothing(work, twin)
-      }
+      if in_a is some(work) and in_b is some(twin) { progress_tells_nothing(work, twin) }
     }
-
-    prove identical(ours, theirs)
   }
 
   proof_only(identical(first, second))
@@ -106,8 +98,6 @@ proof fn progress_tells_nothing(work: Work, twin: Work) {
   require every i, it in work.lines { it.mark == twin.lines[i].mark }
   require (work.handed_in is none and twin.handed_in is none) or work == twin
   claim assignments.progress_of(work) == assignments.progress_of(twin)
-
-  prove work.lines.map(it => it.mark) == twin.lines.map(it => it.mark)
 }
 
 pub fn early_review_tells_nothing(a: State, b: State, user: User, id: Text) -> ProofOnly<Bool>

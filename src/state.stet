@@ -98,6 +98,11 @@ pub fn State.entries_in_order(self, reader: Reader) -> List<KeyedEntry> {
     }
   }
 
+  prove every listed in found {
+    @entries.row((reader.owner, listed.id)) is some(stored)
+      and stored.read(reader)?.entry == listed.entry
+  }
+
   found.sort_by(it => (it.entry.slip.day, it.entry.slip.direction is :removal, it.id[..]))
   found
 }

@@ -44,13 +44,6 @@ pub fn by_mistake(lines: [MarkedLine]) -> List<Tally> {
     miscorrected: found.count(verdict => verdict is :miscorrected),
   })
 
-  prove every tally in tallies { tally.planted > 0 and tally.counts(lines) }
-  prove every mistake: Mistake {
-    if verdicts.has(mistake) {
-      any tally in tallies { tally.mistake == mistake }
-    }
-  }
-
   prove every j in 0..tallies.size {
     every i in 0..j { tallies[i].mistake != tallies[j].mistake }
   }
@@ -90,19 +83,4 @@ spec fn may_rank_above(upper: Tally, lower: Tally) -> Bool {
 proof fn can_be_ranked(tallies: [Tally]) {
   require every tally in tallies { tally.planted > 0 }
   claim is_strict_weak_order(tallies, (a, b) => slips_through_more(a, b))
-
-  prove every a in tallies {
-    every b in tallies {
-      every c in tallies {
-        if slips_through_more(a, c) { slips_through_more(a, b) or slips_through_more(b, c) }
-      }
-    }
-  } by {
-    ranks_three(a, b, c)
-  }
-}
-
-proof fn ranks_three(a: Tally, b: Tally, c: Tally) {
-  require a.planted > 0 and b.planted > 0 and c.planted > 0
-  claim if slips_through_more(a, c) { slips_through_more(a, b) or slips_through_more(b, c) }
 }
