@@ -22,6 +22,11 @@ pub spec fn saved_work(db: State, id: Str, trainee_id: Str) -> Work? {
 // Every exercise and its id, newest first.
 pub fn all_exercises(db: State, _senior: Staff) -> List<(Text, Exercise)> {
   claim result.size == db.exercises.size()
+  claim every id: Text {
+    if db.exercises.has(id) {
+      any listed in result { listed.0 == id }
+    }
+  }
 
   db.exercises.all().reversed().to_list()
 }

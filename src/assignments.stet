@@ -24,6 +24,7 @@ pub fn progress_of(work: Work) -> Progress {
 pub data Assignment { key id: Text, cover: Cover, progress: Progress }
 
 export query mine(user: User, db: State) -> List<Assignment> {
+  claim succeeds and result.map(it => it.id) == access.exercises_for(db, user).map(it => it.0)
   claim if succeeds {
     every listed in result {
       listed.progress

@@ -15,6 +15,7 @@ export query my_sheet(user: User, db: State, id: Text) -> Sheet {
   claim never uses State.entries_in_order
   claim never uses work.Line.is_planted
 
+  claim succeeds == (db.is_published(id) and access.saved_work(db, id, user.id) is not none)
   claim if succeeds {
     db.exercises.row(id) is some(saved)
       and access.saved_work(db, id, user.id) is some(own)

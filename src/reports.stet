@@ -59,7 +59,7 @@ export query of_exercise(senior: Staff, db: State, id: Text) -> Report {
     score == marking.score(finished.map(work => work.lines[i]))
   }
 
-  claim succeeds and result.trainees.size == access.all_work(db, senior, id).size
+  claim succeeds and result.trainees.map(it => it.id) == access.all_work(db, senior, id).keys()
   claim succeeds and every trainee in result.trainees {
     access.saved_work(db, id, trainee.id) is some(work)
       and trainee.progress == assignments.progress_of(work)
