@@ -4,6 +4,7 @@
 - **Is the right line with the wrong correction a miss or a false alarm?** It counts as one miss, and as no false alarm. The result and the reports show it apart from an error that was never flagged.
 - **What if there are more trainees than different copies?** The next trainee is refused, since the brief says that each copy differs. The senior clerk is told how many copies an exercise can make before publishing it.
 - **Should anyone be able to join?** For now anyone can, as a trainee, since the ledgers are invented. share/joining.stet turns that off.
+- **Should a rare space, dash or apostrophe be ignored, and not sent back?** For now it's sent back, since ignoring it could leave a saved entry with no error in it, and change results that are already given. An entry that was saved with one keeps it, and a catch there has to have it too.
 
 ## Rules that always hold
 Who may see and do what:

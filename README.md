@@ -15,22 +15,35 @@ An admin makes senior clerks on the People screen, and can demote or disable any
     stet prove --thorough
     stet test --thorough --scripts
 
-**Proved for every change that the server can make** (src/rules.stet):
+The proofs cover calls that return. They trust Stet's store and its sign-in, and they stop at the server's reply.
+
+**Proved for every change that the server can make,** and checked again before it's saved (src/rules.stet). Rows that an earlier release saved aren't looked at again.
+- A new copy has exactly the number of wrong versions that was asked for, and every other line is as on its slip.
+- No two copies of an exercise have the same errors. That holds because each deal checks its choice against the earlier copies.
 - A copy never changes once it's dealt, and is never removed.
 - Only a trainee takes a copy, for themselves, of an open exercise. Only they mark it or hand it in, and after hand-in neither can be changed.
+- An exercise is published only if it has more entries than it plants, and its true stock isn't below nothing after any line. That one which is fit gets published is only tested.
 - Only a senior clerk writes an exercise. A published one can't be edited, and one that has copies can't be withdrawn.
 
-**Proved of the functions that work out the answers.** That these are given the right copy and marks is only tested.
-- Each running balance is the one above it, plus or minus the pure alcohol on that line as the copy has it (src/sheet.stet).
-- A line is caught exactly when it's planted and its correction agrees with its slip in every part. Every planted error is caught or missed, and a false alarm is a flag on a sound line (src/marking.stet). Which spellings of a name count as the same is only tested.
-- The two functions that fetch a result refuse until that copy is handed in (src/access.stet).
+**Proved of the secret** (src/secrecy.stet). Until a copy is handed in, its slips could be swapped for any others, so that other lines were planted and other corrections right, and its trainee would be sent nothing different but those slips. That covers their ledger, their list of exercises, marking and correcting a line, asking for the result early, and whether a hand-in is accepted, with every refusal. It says nothing of how long a reply takes.
 
-**Checked each time that a copy is dealt:** it has the right number of wrong versions, and no other copy has the same set.
+**Proved of what people are sent:**
+- A trainee's ledger has the lines of their own saved copy, numbered from 1, each with the mark that's saved for it. A mark is saved on its own line and no other (src/desk.stet, src/sheet.stet).
+- Each running balance is the one above it, plus or minus the pure alcohol on that line as the copy has it (src/sheet.stet).
+- A line is caught exactly when it's planted and its correction agrees with its slip in every part. Every planted error is caught or missed, and a false alarm is a flag on a sound line (src/marking.stet).
+- Names that agree have the same characters in the same order, apart from spaces, dashes and apostrophes, once Stet's library has taken away their capitals (share/movement.stet). What that library does, and which spaces, dashes and apostrophes count, is only tested.
+- A result is refused until that copy is handed in. It then has each line's verdict, totals that agree with those, and the balance that the slips come to, for the trainee and the senior clerk alike (src/reviews.stet, src/reports.stet). Which note goes with a planted line is only tested.
+- The reports count every copy that's handed in and no other, in all, by entry and by trainee (src/reports.stet).
+- Each kind of mistake that was planted is listed once, with the right counts, and ranked by the share missed and then the number (src/tallies.stet). Which kind a wrong version is, is only tested.
+- Entries are listed by day, then receipts before removals, and then by id, with none left out (src/state.stet). That ids keep the order of entry, through an edit, a restart or a duplicate, is only tested.
+
+**Checked on each call, and tested:** that an entry's days are in its month, that there are at most 200, and that a name has no lookalike space, dash or apostrophe.
 
 **Only tested:**
-- That nothing else gives away a planted line, a draft or another trainee's marks. The compiler does check that the query for a trainee's ledger never calls the function that reads the answers, or the one that says whether a line is planted.
-- The reports, the kinds of mistake, and that every different copy is dealt before anyone is turned away.
-- Everything that the page shows, and what happens with stale screens, races, lost replies and crashes.
+- That the page, and starting a copy, give away no planted line. Two trainees whose ledgers read the same, with opposite lines planted, get the same replies, words and styling (src/secrecy.tests). A test there also fails if trainees are given a new export, outside those for accounts.
+- That nothing gives away a draft or another trainee's marks.
+- That every different copy is dealt before anyone is turned away, and the least used errors first.
+- Everything else that the page shows, and what happens with stale screens, races, lost replies and crashes.
 
 A trainee's browser has the slips and the ledger, as their desk would, so a script could compare the two for them.
 
