@@ -4,8 +4,10 @@ import ../share/exercise { Details }
 import ./account { joined, signed_in }
 import ./fixtures { drafted, march, published, seen_now }
 import ./main { play }
+import ./marking
 import ./people { invited }
 import ./publishing
+import ./work { Line }
 
 with scenarios
 
@@ -148,6 +150,14 @@ test "a correction that would lose its catch to an unusual dash is sent back to 
 test "a line that was saved with an unusual dash can still be corrected" {
   written = Movement { ..fixtures.slip(2, :receipt, 1520, 60), lot: "C\u{2011}2" }
   expect check_correction(written, Movement { ..written, litres: 1250 }) succeeds
+}
+
+test "an error can be caught when only its slip has an unusual dash" {
+  slip = Movement { ..fixtures.slip(2, :receipt, 1250, 60), lot: "C\u{2011}21" }
+  line = Line { slip, written: Movement { ..slip, lot: "C-12" } }
+  correction = Movement { ..slip, lot: each("C\u{2011}21", "C-21") }
+  expect check_correction(line.written, correction) succeeds
+  expect marking.verdict(line, :corrected(correction)) is :caught
 }
 
 test "a right correction and a wrong one change nothing but the mark" {

@@ -1,10 +1,14 @@
 import test_tabs { css }
 import server/scenarios { TestClient }
+import ../share/entry { Changes, Entry }
 import ../share/movement { Movement }
 import ./account { joined, signed_in }
 import ./desk { hand_in_now, mark_line, started }
-import ./fixtures { four_entries, march, published }
+import ./entries
+import ./exercises
+import ./fixtures { four_entries, march, published, seen_now }
 import ./main { play }
+import ./publishing
 
 with scenarios
 
@@ -74,5 +78,23 @@ test "there's no result before hand-in, even when someone else has handed in" {
     expect ann.send(Server.reviews.mine(id)) fails e and e.kind is :not_found
     _ = started(ann, id)
     expect ann.send(Server.reviews.mine(id)) fails e and e.message.contains("hasn't been handed in")
+  })
+}
+
+test "a name that's typed with a phone's curly quotes is a catch" with test_tabs {
+  play(() => {
+    senior = signed_in("admin")
+    id = senior.send(Server.exercises.create(march(1)))
+    slip = Movement { ..four_entries()[0].slip, party: `The "Old" Store` }
+    senior.send(Server.entries.add(id, Entry { slip, changes: Changes { party: "The Store" } }))
+    senior.send(Server.entries.add(id, four_entries()[1]))
+    senior.send(Server.publishing.open(seen_now(senior, id)))
+
+    tab = dealt(id, [1]).open_tab("/ledgers/{id}")
+    tab.click("Flag this line")
+    tab.type("From or to", "The “Old” Store")
+    for step in ["Save correction", "Hand in", "Hand it in"] { tab.click(step) }
+    expect tab.texts(css("[aria-label=Caught] h3")) == ["Line 1: Wrong name"]
+    expect not tab.has_text(css(".finding"), "the correction had")
   })
 }
