@@ -98,6 +98,9 @@ fn own_line(db: State, user: User, id: Str, number: Int) -> MarkedLine {
 
 // This isn't given the slip, so its answer can't say whether the line is planted.
 fn check_correction(written: Movement, correction: Movement) {
+  // Any other could be what the slip says, so refusing it could put a catch out of reach.
+  claim succeeds or correction.agrees_with(written)
+
   if correction.agrees_with(written) {
     fail calls.invalid("That's what the ledger already says. Change the part that's wrong.")
   }

@@ -11,6 +11,9 @@ pub fn verdict(line: Line, mark: Mark) -> Verdict {
   claim (result is :overlooked) == (line.is_planted() and mark is :unchecked | :ticked)
   claim (result is :false_alarm) == (not line.is_planted() and mark is not :unchecked | :ticked)
 
+  // Every planted error can be caught, by copying out its slip.
+  claim if line.is_planted() and mark == :corrected(line.slip) { result is :caught }
+
   // Nobody scores by flagging lines and leaving them as they were, or with a correction that
   // would leave the stock wrong.
   claim if mark == :corrected(line.written) { result is not :caught }

@@ -1,3 +1,4 @@
+import ../share/lookalikes
 import ../share/movement { Movement }
 import ./fixtures { copy_with }
 
@@ -34,4 +35,14 @@ test "a wrong cask mark is caught only by the slip's own" {
   expect verdict(line, :corrected(Movement { ..slip, lot: "c – 16" })) is :caught
   expect verdict(line, :corrected(Movement { ..slip, lot: each("C-l6", "C-016", "C-1", "C16") }))
     is :miscorrected
+}
+
+test "a correction that reads as its slip is a catch, whichever of them has the rare character" {
+  plain = copy copy_with([])[0].slip
+  for (usual, rare) in lookalikes.alike_names() {
+    for (on_slip, typed) in [(usual, rare), (rare, usual)] {
+      line = Line { slip: Movement { ..plain, party: on_slip, lot: on_slip }, written: plain }
+      expect verdict(line, :corrected(Movement { ..plain, party: typed, lot: typed })) is :caught
+    }
+  }
 }
