@@ -4,7 +4,6 @@
 - **Is the right line with the wrong correction a miss or a false alarm?** It counts as one miss, and as no false alarm. The result and the reports show it apart from an error that was never flagged.
 - **What if there are more trainees than different copies?** The next trainee is refused, since the brief says that each copy differs. The senior clerk is told how many copies an exercise can make before publishing it.
 - **Should anyone be able to join?** For now anyone can, as a trainee, since the ledgers are invented. share/joining.stet turns that off.
-- **Should a rare space, dash or apostrophe be ignored, and not sent back?** For now it's sent back, since ignoring it could leave a saved entry with no error in it, and change results that are already given. An entry that was saved with one keeps it, and a catch there has to have it too.
 
 ## Rules that always hold
 Who may see and do what:
@@ -24,6 +23,7 @@ Copies:
 
 Marking:
 - A catch counts only if I flagged a planted line, and my correction agrees with its slip in every part.
+- Every planted error can be caught, by copying out its slip.
 - Every planted error is either caught or missed. A flag on a sound line is a false alarm.
 - Once I've handed in, nobody can change my marks or take the hand-in back.
 - The reports count only copies that have been handed in.
@@ -37,8 +37,8 @@ Marking:
 - A closed exercise gives out no more copies, but those who have one can still finish it. It can be reopened.
 - The errors that have been planted least are dealt first. Two copies can share some errors, but not all.
 - For a second try, or to mend an exercise that's in use, a senior clerk duplicates it.
-- Names and cask marks are compared without regard to capitals, spaces, or the shape of an apostrophe or a dash. Figures have to be exact.
-- An entry or a correction that has a rare space, dash or apostrophe, such as a non-breaking hyphen, is sent back to be typed again. A correction may keep one that its line already has.
+- Names and cask marks are compared without regard to capitals, spaces, hidden characters, or the shape of a dash, an apostrophe or a quote. Figures have to be exact.
+- An entry that has a rare space, dash or apostrophe, such as a non-breaking hyphen, is sent back to be typed again.
 - A correction has to differ from what the ledger says. It doesn't move the ledger's balances, and the closing balance that it would give is shown separately.
 - A tick is only the trainee's own note, and makes no difference to the score. A copy can be handed in with lines unchecked, or with flags that have no correction.
 - A mistake's kind is worked out from how the wrong version differs from its slip. Kinds are ranked by the share that was missed, and then by the number.

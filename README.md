@@ -30,8 +30,8 @@ The proofs cover calls that return. They trust Stet's store and its sign-in, and
 **Proved of what people are sent:**
 - A trainee's ledger has the lines of their own saved copy, numbered from 1, each with the mark that's saved for it. A mark is saved on its own line and no other (src/desk.stet, src/sheet.stet).
 - Each running balance is the one above it, plus or minus the pure alcohol on that line as the copy has it (src/sheet.stet).
-- A line is caught exactly when it's planted and its correction agrees with its slip in every part. Every planted error is caught or missed, and a false alarm is a flag on a sound line (src/marking.stet).
-- Names that agree have the same characters in the same order, apart from spaces, dashes and apostrophes, once Stet's library has taken away their capitals (share/movement.stet). What that library does, and which spaces, dashes and apostrophes count, is only tested.
+- A line is caught exactly when it's planted and its correction changes it to read as its slip in every part. Copying out the slip always does that, and isn't refused for what it says. Every planted error is caught or missed, and a false alarm is a flag on a sound line (src/marking.stet, src/desk.stet).
+- Names that count as the same have the same characters in the same order, apart from capitals, spaces, hidden characters, dashes, apostrophes and quotes (share/lookalikes.stet, share/movement.stet). Which characters those are is only tested.
 - A result is refused until that copy is handed in. It then has each line's verdict, totals that agree with those, and the balance that the slips come to, for the trainee and the senior clerk alike (src/reviews.stet, src/reports.stet). Which note goes with a planted line is only tested.
 - The reports count every copy that's handed in and no other, in all, by entry and by trainee (src/reports.stet).
 - Each kind of mistake that was planted is listed once, with the right counts, and ranked by the share missed and then the number (src/tallies.stet). Which kind a wrong version is, is only tested.

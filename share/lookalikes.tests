@@ -23,3 +23,11 @@ pub fn alike_names() -> List<(Name, Name)> {
 
   pairs
 }
+
+test "no other character is ignored, or taken for another" {
+  rare = Set.of(alike_names().flat_map(((_, name)) => name.chars.list().filter(c => c > '~')))
+  for c in every_char() {
+    if c <= ' ' or c is '`' | '\u{7f}' or rare.has(c) { continue }
+    expect not is_hidden(c) and plain_shape(c) == c
+  }
+}

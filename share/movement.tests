@@ -1,3 +1,5 @@
+import ./lookalikes
+
 pub fn filling() -> Movement {
   Movement { day: 2, party: "Baird's Store", lot: "C-101", litres: 1250, strength: 60 }
 }
@@ -71,6 +73,7 @@ test "names and cask marks that really differ are kept apart" {
       (slip, written) =
         (Movement { ..filling(), party: a, lot: a }, Movement { ..filling(), party: b, lot: b })
       expect slip.differences(written) == [:party, :lot]
+      expect lookalikes.visible_differences(slip, written) == [:party, :lot]
     }
   }
 }

@@ -2,7 +2,6 @@
 import calls { Edit, Seen }
 import server/backend { After, Tx, User }
 import server/private_rows { Private }
-import ../share/lookalikes
 import ../share/marks { Mark }
 import ../share/movement { Movement }
 import ./access
@@ -103,12 +102,6 @@ fn check_correction(written: Movement, correction: Movement) {
 
   if correction.agrees_with(written) {
     fail calls.invalid("That's what the ledger already says. Change the part that's wrong.")
-  }
-
-  // An older exercise may have some in its own lines, which a correction starts from.
-  in_ledger = lookalikes.found_in(written)
-  if lookalikes.found_in(correction).any(c => not in_ledger.has(c)) {
-    fail calls.invalid(lookalikes.advice)
   }
 }
 

@@ -7,6 +7,7 @@ import ./main { play }
 import ./marking
 import ./people { invited }
 import ./publishing
+import ./reviews
 import ./work { Line }
 
 with scenarios
@@ -133,17 +134,22 @@ test "a mark needs a line that exists, and a correction has to change something"
   })
 }
 
-test "a correction that would lose its catch to an unusual dash is sent back to be typed again" {
+test "a correction doesn't lose its catch to an unusual dash" {
   play(() => {
     (ann, id) = (joined("ann"), published(signed_in("admin")))
-    _ = started(ann, id)
-    for line in ann.send(Server.desk.my_sheet(id)).lines {
+    uses_form = each(true, false)
+    for number in started(ann, id) {
+      line = copy ann.send(Server.desk.my_sheet(id)).lines[number - 1]
       pasted = Movement { ..line.slip, lot: "C\u{2011}{line.slip.day}" }
-      correcting = Server.desk.correct(id, line.number, Edit.of(line.written, pasted))
-      expect ann.send(correcting) fails e and e.message.contains("unusual")
-      expect mark_line(ann, id, line.number, :corrected(pasted)) fails e
-        and e.message.contains("unusual")
+      if uses_form {
+        _ = ann.send(Server.desk.correct(id, number, Edit.of(line.written, pasted)))
+      } else {
+        mark_line(ann, id, number, :corrected(pasted))
+      }
     }
+
+    hand_in_now(ann, id)
+    expect ann.send(Server.reviews.mine(id)).score.caught == 2
   })
 }
 

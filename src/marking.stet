@@ -1,12 +1,14 @@
 // Judges a copy that has been handed in.
-import unicode
+import ../share/lookalikes { letters, read_alike }
 import ../share/marks { Mark, Score, Verdict }
-import ../share/movement
 import ./work { Line, MarkedLine }
 
 pub fn verdict(line: Line, mark: Mark) -> Verdict {
   claim (result is :caught)
-    == (line.is_planted() and mark is :corrected(typed) and typed.agrees_with(line.slip))
+    == (line.is_planted()
+      and mark is :corrected(typed)
+      and read_alike(typed, line.slip)
+      and not typed.agrees_with(line.written))
   claim result.is_miss == (line.is_planted() and result is not :caught)
   claim (result is :overlooked) == (line.is_planted() and mark is :unchecked | :ticked)
   claim (result is :false_alarm) == (not line.is_planted() and mark is not :unchecked | :ticked)
@@ -23,7 +25,8 @@ pub fn verdict(line: Line, mark: Mark) -> Verdict {
 
   // Nor by naming another cask or another firm.
   claim if result is :caught and mark is :corrected(typed) {
-    has_same_letters(typed.lot, line.slip.lot) and has_same_letters(typed.party, line.slip.party)
+    letters(typed.lot) == letters(line.slip.lot)
+      and letters(typed.party) == letters(line.slip.party)
   }
 
   // No line that differs from its slip is passed as sound, or called a false alarm.
@@ -32,12 +35,11 @@ pub fn verdict(line: Line, mark: Mark) -> Verdict {
   // Nobody is blamed for leaving alone a line that matches its slip.
   claim if line.written == line.slip and mark is :unchecked | :ticked { result is :sound }
 
-  is_put_right = mark is :corrected(correction) and correction.agrees_with(line.slip)
+  // In an older copy, a planted line may read as its slip before it's touched.
+  is_put_right = mark is :corrected(correction)
+    and read_alike(correction, line.slip)
+    and not correction.agrees_with(line.written)
   judge(is_planted: line.is_planted(), is_flagged: mark.is_flag(), is_put_right: is_put_right)
-}
-
-spec fn has_same_letters(a: Str, b: Str) -> Bool {
-  movement.significant(unicode.name_key(a)) == movement.significant(unicode.name_key(b))
 }
 
 table judge(is_planted: Bool, is_flagged: Bool, is_put_right: Bool) -> Verdict {

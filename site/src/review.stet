@@ -1,4 +1,5 @@
 // A marked copy: its score, what was caught and missed, and the ledger as it was handed in.
+import ../../share/lookalikes
 import ../../share/marks { Verdict }
 import ../../share/mistakes
 import ../../share/movement { Movement }
@@ -80,7 +81,7 @@ view FindingCard(finding: Finding, line: SheetLine) {
 }
 
 view Differences(source: Str, version: Movement, slip: Movement) {
-  for part in slip.differences(version) {
+  for part in lookalikes.visible_differences(slip, version) {
     <p>
       "{part.label}: {source} " <b class="danger">{version.text_of(part)}</b>
       ", but the slip says " <b class="success">{slip.text_of(part)}</b> "."
