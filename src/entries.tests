@@ -130,6 +130,16 @@ test "neither version of an entry can have a character that only looks plain" {
   })
 }
 
+test "a wrong version can't differ from its slip by a character that nobody can see" {
+  play(() => {
+    senior = signed_in("admin")
+    id = draft_of(senior, [])
+    lot: Name = each("C-2\u{200d}1", "C-21\u{fe0f}", "C\u{2043}21")
+    adding = Server.entries.add(id, Entry { ..cask("C-21", 9), changes: Changes { lot } })
+    expect senior.send(adding) fails e and e.kind is :invalid
+  })
+}
+
 test "an entry that someone has just edited isn't overwritten or removed" {
   play(() => {
     senior = signed_in("admin")

@@ -1,5 +1,6 @@
 // These tests break each rule in `State.rules` on purpose. The mutations never do, so nothing else
 // would notice if a rule were weakened or removed.
+import ../share/entry { Changes }
 import ./fixtures { copy_with, four_entries, march }
 
 // Ann is checking her copy of the open exercise, Cy has handed his in, and Bo has none.
@@ -86,6 +87,15 @@ test "an exercise needs enough entries and stock to be published" {
     details: march(),
     status,
   }))
+}
+
+// An earlier release let such an entry be saved, and a duplicate keeps it.
+test "an exercise isn't published with an error that nobody can see" {
+  unseen = Entry { ..four_entries()[0], changes: Changes { lot: "C\u{2011}2" } }
+  expect not is_allowed("morag", db => {
+    put_entry(edit db, "draft", "0", unseen)
+    publish_three(edit db, march(), :open)
+  })
 }
 
 test "an exercise that has copies can't be withdrawn" {
