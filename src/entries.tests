@@ -140,6 +140,18 @@ test "a wrong version can't differ from its slip by a character that nobody can 
   })
 }
 
+test "no part of a wrong version may differ from its slip and still read the same" {
+  for (usual, rare) in lookalikes.alike_names() {
+    for (right, wrong) in [(usual, rare), (rare, usual)] {
+      named = Movement { ..slip(9, :receipt, 5, 40), party: right, lot: right }
+      if named.agrees_with(Movement { ..named, lot: wrong }) { continue }
+      for changes in [Changes { party: wrong }, Changes { lot: wrong, day: 1 }] {
+        expect check_names(Entry { slip: named, changes }) fails _
+      }
+    }
+  }
+}
+
 test "an entry that someone has just edited isn't overwritten or removed" {
   play(() => {
     senior = signed_in("admin")

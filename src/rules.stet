@@ -32,6 +32,14 @@ pub State is saved_state.Stored {
       tx.keeps_rule("an exercise needs enough entries and stock to be published", publishes_fit)
     proved require kept_fit
 
+    hides_nothing = exercises.all_changes(before.exercises, (id, _, _) => {
+      before.is_published(id) or not after.is_published(id) or shows_every_error(after, id)
+    })
+
+    kept_visible =
+      tx.keeps_rule("an exercise is published only if each error can be seen", hides_nothing)
+    proved require kept_visible
+
     stays_published = exercises.all_changes(before.exercises, (id, _, _) => {
       after.is_published(id) or not before.is_published(id) or copies.count_under(id) == 0
     })
@@ -100,6 +108,11 @@ fn is_fit_to_publish(db: State, id: Str) -> Bool {
   exercise = db.exercises.get(id) else return false
   slips = db.entries_in_order(private_rows.read_as(id)).map(it => it.entry.slip)
   readiness.obstacle(exercise.details, slips) is none
+}
+
+fn shows_every_error(db: State, id: Str) -> Bool {
+  entries = db.entries_in_order(private_rows.read_as(id))
+  entries.all(it => not lookalikes.read_alike(it.entry.slip, it.entry.wrong()))
 }
 
 // Each line is its slip or that slip's wrong version, and the right number are wrong. This doesn't

@@ -8,6 +8,7 @@ import server/saved_state
 import server/store
 import ../share/entry { Entry, KeyedEntry }
 import ../share/exercise { Details, Status }
+import ../share/lookalikes
 import ../share/marks { Mark }
 import ../share/readiness
 import ./roles { Role }
