@@ -18,7 +18,7 @@ Copies:
 - Nobody else's copy has the same set of errors as mine.
 - Nothing tells me which lines were planted, or whether a flag is right, until I hand in.
 - Each running balance is the opening balance plus the lines down to its own, as they're written in that copy.
-- A wrong version always differs from its slip.
+- A wrong version always differs from its slip, and is published only if a reader can see how.
 - A published exercise can't be edited, and once someone has a copy it can't be withdrawn or deleted.
 
 Marking:
@@ -38,7 +38,7 @@ Marking:
 - The errors that have been planted least are dealt first. Two copies can share some errors, but not all.
 - For a second try, or to mend an exercise that's in use, a senior clerk duplicates it.
 - Names and cask marks are compared without regard to capitals, spaces, hidden characters, or the shape of a dash, an apostrophe or a quote. Figures have to be exact.
-- An entry that has a rare space, dash or apostrophe, such as a non-breaking hyphen, is sent back to be typed again.
+- An entry is sent back if its wrong name or cask mark differs from the slip's only by a rare character that isn't counted, such as a non-breaking hyphen, or if it has a hidden right-to-left mark.
 - A correction has to differ from what the ledger says. It doesn't move the ledger's balances, and the closing balance that it would give is shown separately.
 - A tick is only the trainee's own note, and makes no difference to the score. A copy can be handed in with lines unchecked, or with flags that have no correction.
 - A mistake's kind is worked out from how the wrong version differs from its slip. Kinds are ranked by the share that was missed, and then by the number.

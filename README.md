@@ -22,7 +22,7 @@ The proofs cover calls that return. They trust Stet's store and its sign-in, and
 - No two copies of an exercise have the same errors. That holds because each deal checks its choice against the earlier copies.
 - A copy never changes once it's dealt, and is never removed.
 - Only a trainee takes a copy, for themselves, of an open exercise. Only they mark it or hand it in, and after hand-in neither can be changed.
-- An exercise is published only if it has more entries than it plants, and its true stock isn't below nothing after any line. That one which is fit gets published is only tested.
+- An exercise is published only if it has more entries than it plants, no wrong version reads the same as its slip, and its true stock isn't below nothing after any line. That one which is fit gets published is only tested.
 - Only a senior clerk writes an exercise. A published one can't be edited, and one that has copies can't be withdrawn.
 
 **Proved of the secret** (src/secrecy.stet). Until a copy is handed in, its slips could be swapped for any others, so that other lines were planted and other corrections right, and its trainee would be sent nothing different but those slips. That covers their ledger, their list of exercises, marking and correcting a line, asking for the result early, and whether a hand-in is accepted, with every refusal. It says nothing of how long a reply takes.
@@ -37,7 +37,7 @@ The proofs cover calls that return. They trust Stet's store and its sign-in, and
 - Each kind of mistake that was planted is listed once, with the right counts, and ranked by the share missed and then the number (src/tallies.stet). Which kind a wrong version is, is only tested.
 - Entries are listed by day, then receipts before removals, and then by id, with none left out (src/state.stet). That ids keep the order of entry, through an edit, a restart or a duplicate, is only tested.
 
-**Checked on each call, and tested:** that an entry's days are in its month, that there are at most 200, and that a name has no lookalike space, dash or apostrophe.
+**Checked on each call, and tested:** that an entry's days are in its month, that there are at most 200, and that a new or edited one has no hidden difference or right-to-left mark in its names.
 
 **Only tested:**
 - That the page, and starting a copy, give away no planted line. Two trainees whose ledgers read the same, with opposite lines planted, get the same replies, words and styling (src/secrecy.tests). A test there also fails if trainees are given a new export, outside those for accounts.

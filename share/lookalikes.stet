@@ -2,7 +2,7 @@
 // `spelling` knows only the commonest of those. It can't be taught more, since it decides which
 // lines of a saved copy are planted, and whether a saved Entry can be read.
 import unicode
-import ./movement { Movement, Part, spelling }
+import ./movement { Movement, Part }
 
 // The parts in which a reader could tell the two apart.
 pub fn visible_differences(a: Movement, b: Movement) -> List<Part> {
@@ -64,22 +64,7 @@ fn plain_shape(c: Char) -> Char {
   }
 }
 
-pub fn found_in(movement: Movement) -> List<Char> {
-  var found = List<Char>()
-  for c in (spelling(movement.party) + spelling(movement.lot)).chars {
-    if c.is_space() or is_lookalike(c) { found.push(c) }
-  }
-
-  found
+// A mark of direction shows a name's characters in another order than the one that's compared.
+pub fn may_be_reordered(name: Str) -> Bool {
+  name.chars.any(c => c is '\u{200f}' | '\u{61c}' | '\u{202b}' | '\u{202e}' | '\u{2067}')
 }
-
-table is_lookalike(c: Char) -> Bool {
-  '\u{2010}'..='\u{2015}' or '\u{2212}' or '\u{ff0d}' => true                // dashes
-  '`' or '´' or '\u{2bc}' or '\u{201b}' or '\u{2032}' or '\u{ff07}' => true  // apostrophes
-  '\u{200e}' or '\u{200f}' or '\u{202a}'..='\u{202e}' => true                // marks of direction
-  '\u{2060}'..='\u{2069}' or '\u{feff}' => true                              // other hidden ones
-  else                                  => false
-}
-
-pub const advice =
-  "A name or cask mark has an unusual space, dash or apostrophe. Type it again with plain ones."

@@ -1,20 +1,30 @@
 // Whether a draft is fit to publish.
+import ./entry { Entry }
 import ./exercise { Details }
 import ./ledger
-import ./movement { Movement }
+import ./lookalikes { read_alike }
 
 // Returns what has to be put right first, if anything.
-pub fn obstacle(details: Details, slips: [Movement]) -> Text? {
-  claim (result is none)
-    == (slips.size > details.errors_per_copy and every done in 1..=slips.size {
-      ledger.stock_after(details.opening_balance, slips[..done]) >= 0
-    })
+pub fn obstacle(details: Details, entries: [Entry]) -> Text? {
+  spec true_slips = entries.map(entry => entry.slip)
+  spec has_stock = every done in 1..=entries.size {
+    ledger.stock_after(details.opening_balance, true_slips[..done]) >= 0
+  }
+
+  spec shows_errors = every entry in entries { not read_alike(entry.slip, entry.wrong()) }
+  claim (result is none) == (entries.size > details.errors_per_copy and has_stock and shows_errors)
 
   // If every line were planted, every copy would be the same.
-  if slips.size <= details.errors_per_copy {
+  if entries.size <= details.errors_per_copy {
     return "It needs at least {details.errors_per_copy + 1} entries, so that each copy has some sound lines."
   }
 
+  // An earlier release let such an entry be saved.
+  if entries.find_where(entry => read_alike(entry.slip, entry.wrong())) is some(unseen) {
+    return "Slip {unseen + 1} reads the same as its wrong version."
+  }
+
+  slips = entries.map(entry => entry.slip)
   line = try ledger.balances(details.opening_balance, slips).find_where(balance => balance < 0)
   "Slip {line + 1} removes more spirit than the warehouse holds."
 }

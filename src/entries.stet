@@ -57,7 +57,13 @@ fn check_date(period: Period, entry: Entry) {
 }
 
 fn check_names(entry: Entry) {
-  for version in [entry.slip, entry.wrong()] {
-    if not lookalikes.found_in(version).is_empty() { fail calls.invalid(lookalikes.advice) }
+  (slip, wrong) = (entry.slip, entry.wrong())
+  visible = lookalikes.visible_differences(slip, wrong)
+  if slip.differences(wrong).first_where(part => not visible.has(part)) is some(part) {
+    fail calls.invalid("{part.label}: the wrong version reads the same as the slip.")
+  }
+
+  if [slip, wrong].any(it => lookalikes.may_be_reordered(it.party + it.lot)) {
+    fail calls.invalid("A name or cask mark has a hidden right-to-left mark. Type it in afresh.")
   }
 }

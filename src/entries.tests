@@ -114,17 +114,31 @@ test "neither version of an entry can have a day that the month lacks" {
   })
 }
 
-test "neither version of an entry can have a character that only looks plain" {
+test "either version of an entry may have a rare character, unless it could reorder the rest" {
   play(() => {
     senior = signed_in("admin")
     id = draft_of(senior, [cask("C–1\u{a0}Mòr’s", 9)])
-    saved = copy senior.send(Server.entries.list(id))[0]
-    names: List<Name> = ["C\u{2011}1", "C\u{2212}1", "C-\u{202f}1", "C-\u{feff}1", "Baird\u{2bc}s"]
-    for name in names {
+    harmless: List<Name> = [
+      "C\u{2011}2",
+      "C\u{2212}2",
+      "C-\u{202f}2",
+      "C-\u{feff}2",
+      "Baird\u{2bc}s",
+    ]
+    reordering: List<Name> = ["C-\u{202e}12", "\u{202b}1 2", "\u{2067}1 2", "C\u{200f}1 2"]
+    for name in harmless + reordering {
       for entry in [cask(name, 9), Entry { ..cask("C-1", 9), changes: Changes { party: name } }] {
-        expect senior.send(Server.entries.add(id, entry)) fails e and e.message.contains("unusual")
-        updating = Server.entries.update(id, saved.id, Edit.of(saved.entry, entry))
-        expect senior.send(updating) fails e and e.message.contains("unusual")
+        saved = copy senior.send(Server.entries.list(id))[0]
+        for reply in [
+          senior.post_call(Server.entries.add(id, entry)),
+          senior.post_call(Server.entries.update(id, saved.id, Edit.of(saved.entry, entry))),
+        ] {
+          expect if harmless.has(name) {
+            reply.status() == 200
+          } else {
+            reply.contains("right-to-left")
+          }
+        }
       }
     }
   })

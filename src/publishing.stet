@@ -11,8 +11,8 @@ import ./state { Exercise, State }
 export mutation open(senior: Staff, edit db: State, seen: Seen<Summary>) {
   id = seen.value.id
   saved = unchanged(db, senior, seen)
-  slips = access.entries(db, senior, id).map(it => it.entry.slip)
-  if readiness.obstacle(saved.details, slips) is some(reason) { fail calls.invalid(reason) }
+  entries = access.entries(db, senior, id).map(it => it.entry)
+  if readiness.obstacle(saved.details, entries) is some(reason) { fail calls.invalid(reason) }
   set_status(edit db, id, :open)
 }
 

@@ -62,6 +62,12 @@ test "a removal is covered by a receipt on its own day, but not on the next" {
   })
 }
 
+test "an older entry whose error can't be seen is named as the obstacle" {
+  var older = four_entries()
+  older[2] = Entry { ..older[2], changes: Changes { lot: "C\u{2011}16" } }
+  expect readiness.obstacle(march(), older) == "Slip 3 reads the same as its wrong version."
+}
+
 test "an exercise is published, closed, reopened, withdrawn and deleted" with test_tabs {
   play(() => {
     senior = signed_in("admin")

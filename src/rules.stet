@@ -106,8 +106,8 @@ fn edits_only_drafts(before: State, after: State) -> Bool {
 
 fn is_fit_to_publish(db: State, id: Str) -> Bool {
   exercise = db.exercises.get(id) else return false
-  slips = db.entries_in_order(private_rows.read_as(id)).map(it => it.entry.slip)
-  readiness.obstacle(exercise.details, slips) is none
+  entries = db.entries_in_order(private_rows.read_as(id)).map(it => it.entry)
+  readiness.obstacle(exercise.details, entries) is none
 }
 
 fn shows_every_error(db: State, id: Str) -> Bool {

@@ -4,8 +4,8 @@ import icons { Icon }
 import router
 import widgets/dialog
 import widgets/menus { Menu, MenuItem }
+import ../../share/entry { Entry }
 import ../../share/exercise { Details, Status }
-import ../../share/movement { Movement }
 import ../../share/readiness
 import ../../src/exercises { Summary }
 import ../../src/publishing
@@ -59,10 +59,10 @@ pub view ExerciseActions(summary: Summary, has_copies: Bool) {
   </div>
 }
 
-pub view Readiness(details: Details, slips: List<Movement>) {
-  live copies = readiness.different_copies(slips.size, details.errors_per_copy)
+pub view Readiness(details: Details, entries: List<Entry>) {
+  live copies = readiness.different_copies(entries.size, details.errors_per_copy)
 
-  if readiness.obstacle(details, slips) is some(reason) {
+  if readiness.obstacle(details, entries) is some(reason) {
     <p class="alert warning">"Not ready to publish. {reason}"</p>
   } else {
     count: Text = if @copies == readiness.plenty { "thousands of" } else { @copies.with_commas() }

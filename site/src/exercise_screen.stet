@@ -67,7 +67,7 @@ view DraftEditor(summary: Summary, listed: List<KeyedEntry>) {
   var is_editing = false
   var is_adding = false
 
-  <Readiness details={summary.details} slips={listed.map(it => it.entry.slip)}/>
+  <Readiness details={summary.details} entries={listed.map(it => it.entry)}/>
   <div class="row">
     <button on.click={@is_adding = true}><Icon name={icons.plus}/>"Add entries"</button>
     <button class="ghost" on.click={@is_editing = true}>
