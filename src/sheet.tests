@@ -152,6 +152,21 @@ test "a correction that's typed but not saved holds up the hand-in" {
   })
 }
 
+test "a correction that's typed but not saved outlasts a look at another line" {
+  play(() => {
+    _ = published(signed_in("admin"))
+    tab = joined("ann").open_tab("/")
+    for step in ["Start Bond 1", "Flag this line"] { tab.click(step) }
+    tab.type("Day", "7")
+    for step in ["Save correction", "Line 1"] { tab.click(step) }
+    tab.type("Day", "8")
+    for step in ["Line 2", "Hand in"] { tab.click(step) }
+    expect tab.has_text(css("body"), "Save the correction") and not tab.is_visible("Hand it in")
+    tab.click("Line 1")
+    expect tab.value("Day") == "8"
+  })
+}
+
 test "a figure can be typed as its slip has it, whatever the browser's language" {
   play(() => {
     (ann, id) = (joined("ann"), published(signed_in("admin")))
