@@ -1,5 +1,5 @@
 // A trainee's copy, as they see and mark it in the page.
-import test_tabs { css }
+import test_tabs { BrowserTab, css }
 import server/scenarios { wait }
 import ../share/entry { Changes, Entry }
 import ./account { joined, sign_in_by_form, signed_in }
@@ -164,6 +164,49 @@ test "a correction that's typed but not saved outlasts a look at another line" {
     expect tab.has_text(css("body"), "Save the correction") and not tab.is_visible("Hand it in")
     tab.click("Line 1")
     expect tab.value("Day") == "8"
+  })
+}
+
+type Detour = next_slip | previous_slip | by_key | other_flag | reload_elsewhere | first_screen
+
+fn leave_line(tab: BrowserTab, detour: Detour) {
+  match detour {
+    :next_slip => tab.click("Next slip")
+    :previous_slip => tab.click("Previous slip")
+    :by_key => tab.press_in("Save correction", "j")
+    :other_flag => for step in ["Line 4", "Flag this line"] { tab.click(step) }
+    :reload_elsewhere => {
+      tab.click("Line 4")
+      tab.reload()
+    }
+    :first_screen => for step in ["Exercises", "Continue Bond 1"] { tab.click(step) }
+  }
+}
+
+test "however a trainee leaves a line, what they typed is kept, and nothing is handed in without it" {
+  set_time_limit(2m)
+  play(() => {
+    (ann, id) = (joined("ann"), published(signed_in("admin")))
+    tab = ann.open_tab("/")
+    for step in ["Start Bond 1", "Line 2", "Flag this line"] { tab.click(step) }
+
+    // The first is a new correction, and each of the rest amends the one before.
+    for detour in Detour.all {
+      day = 20 + Int(detour)
+      tab.type("Day", "{day}")
+      leave_line(tab, detour)
+      tab.click("Hand in")
+      expect tab.has_text(css("body"), "Save the correction") and not tab.is_visible("Hand it in")
+      for step in ["Line 2", "Save correction", "Line 2"] { tab.click(step) }
+      expect marks_now(ann, id)[1].correction()?.day == day
+    }
+
+    // Taking a flag away gives up what was typed for it.
+    tab.type("Day", "7")
+    for step in ["Remove flag", "Flag this line"] { tab.click(step) }
+    expect tab.value("Day") == "9"
+    for step in ["Hand in", "Hand it in"] { tab.click(step) }
+    expect tab.is_visible("Handed in")
   })
 }
 
