@@ -40,6 +40,7 @@ Marking:
 - Names and cask marks are compared without regard to capitals, spaces, hidden characters, or the shape of a dash, an apostrophe or a quote. Figures have to be exact.
 - An entry is sent back if its wrong name or cask mark differs from the slip's only by a rare character that isn't counted, such as a non-breaking hyphen, or if it has a hidden right-to-left mark.
 - A correction has to differ from what the ledger says. It doesn't move the ledger's balances, and the closing balance that it would give is shown separately.
+- A correction that's typed but not saved stays on that device, even through a sign-out. Hand in there waits until it's saved or discarded.
 - A tick is only the trainee's own note, and makes no difference to the score. A copy can be handed in with lines unchecked, or with flags that have no correction.
 - A mistake's kind is worked out from how the wrong version differs from its slip. Kinds are ranked by the share that was missed, and then by the number.
 - A trainee who is made a senior clerk can't go on with an unfinished copy.

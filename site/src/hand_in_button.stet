@@ -1,17 +1,19 @@
 // A trainee's progress, and the button that ends their check.
 import calls
-import form_state
 import widgets/dialog
 import ../../share/marks { Mark }
 import ../../src/desk
+import ./mark_controls { has_unsaved_correction }
 
 pub view HandInButton(id: Text, marks: List<Mark>) {
   live decision = calls.deciding_on(marks)
   live checked = marks.count(mark => mark is not :unchecked)
 
   fn hand_in() {
-    if form_state.is_dirty("correction") {
-      fail calls.invalid("Save the correction that you've typed before you hand in.")
+    for i, mark in marks {
+      if mark.is_flag() and has_unsaved_correction(i + 1) {
+        fail calls.invalid("Save the correction that you've typed for line {i + 1} before you hand in.")
+      }
     }
 
     if await dialog.confirm(

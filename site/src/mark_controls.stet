@@ -1,4 +1,5 @@
 // The buttons that tick or flag a line, and the form for its correction.
+import drafts
 import editing { Draft }
 import icons { Icon }
 import ../../share/marks { Mark }
@@ -29,11 +30,15 @@ pub view MarkControls(id: Text, line: SheetLine, on.mark: Mark, on.corrected) {
   }
 }
 
+// Whether this device has a correction for the line that's typed but not saved.
+pub fn has_unsaved_correction(number: Int) -> Bool { drafts.exists(draft_name(number)) }
+
+fn draft_name(number: Int) -> Text { "line {number}" }
+
 view CorrectionForm(id: Text, line: SheetLine, on.unflag, on.corrected) {
   var draft = Draft.of(line.mark.correction() else line.written)
 
   <form
-    id="correction"
     class="correction"
     edits={edit @draft}
     key={line.number}
@@ -44,8 +49,18 @@ view CorrectionForm(id: Text, line: SheetLine, on.unflag, on.corrected) {
   >
     <h3>"What should line {line.number} say?"</h3>
     <div class="field-pair"><MovementFields movement={edit @draft}/></div>
+    <drafts.Autosave name={draft_name(line.number)}/>
     <div class="field-pair">
-      <button type="button" class="ghost" on.click={on.unflag()}>"Remove flag"</button>
+      <button
+        type="button"
+        class="ghost"
+        on.click={
+          form.reset()
+          on.unflag()
+        }
+      >
+        "Remove flag"
+      </button>
       <button class="primary">"Save correction"</button>
     </div>
   </form>
