@@ -139,6 +139,18 @@ test "a correction and a hand-in get through a bad connection" {
   })
 }
 
+test "a flag isn't dropped while the tick before it is still on its way" {
+  play(() => {
+    (ann, id) = (joined("ann"), published(signed_in("admin")))
+    tab = ann.open_tab("/")
+    tab.click("Start Bond 1")
+    tab.set_network(:late_request(3s))
+    for step in ["It agrees", "Next slip", "Flag this line"] { tab.click(step) }
+    wait(20s)
+    expect marks_now(ann, id) == [:ticked, :flagged, :unchecked, :unchecked]
+  })
+}
+
 test "a correction that's typed but not saved holds up the hand-in" {
   play(() => {
     _ = published(signed_in("admin"))
