@@ -151,6 +151,56 @@ test "a flag isn't dropped while the tick before it is still on its way" {
   })
 }
 
+type Key = t | f | j | k
+type Keys = List<Key> where it.size <= 8
+
+// The first mark takes so long that every key is pressed before any is saved.
+fn expect_every_mark_saved(keys: [Key]) {
+  play(() => {
+    (ann, id) = (joined("ann"), published(signed_in("admin")))
+    tab = ann.open_tab("/")
+    tab.click("Start Bond 1")
+    tab.set_network(:late_request(20s), only: "set_mark", optional: true)
+    var wanted = List.filled(4, Mark.unchecked), at = 0
+    for key in keys {
+      tab.press(key.name)
+      match key {
+        :t => if wanted[at] is not :flagged { wanted[at] = :ticked }
+        :f => wanted[at] = :flagged
+        :j => at = min(at + 1, 3)
+        :k => at = max(at - 1, 0)
+      }
+    }
+
+    wait(1m)
+    expect marks_now(ann, id) == wanted
+    expect not tab.has_text(css("body"), "Dismiss")
+
+    // A tick may have moved them on, but never away from a flag that's waiting for its correction.
+    if wanted[at] is :flagged { expect tab.is_visible("What should line {at + 1} say?") }
+  })
+}
+
+test "every mark that's made during a slow save is saved too" (keys: Keys) {
+  set_time_limit(2m)
+  expect_every_mark_saved(keys)
+}
+
+test "a line can be marked again before its first mark is saved" {
+  keys: List<Key> = each([:t, :f], [:f, :t], [:t, :t], [:t, :j, :t, :k, :f])
+  expect_every_mark_saved(keys)
+}
+
+test "a double click ticks one line, and not the next one too" {
+  play(() => {
+    (ann, id) = (joined("ann"), published(signed_in("admin")))
+    tab = ann.open_tab("/")
+    tab.click("Start Bond 1")
+    tab.double_click("It agrees")
+    expect marks_now(ann, id) == [:ticked, :unchecked, :unchecked, :unchecked]
+  })
+}
+
 test "a correction that's typed but not saved holds up the hand-in" {
   play(() => {
     _ = published(signed_in("admin"))
