@@ -1,5 +1,5 @@
 // Where a trainee checks their copy of the ledger against the slips.
-import calls
+import calls { Seen }
 import widgets/shortcuts { Command }
 import ../../share/ledger
 import ../../share/marks { Mark }
@@ -45,6 +45,11 @@ const commands = [
 view Desk(id: Text, sheet: Sheet, edit picked: Int) {
   live current = sheet.lines[@picked.clamp(1, sheet.lines.size) - 1]
   live decision = calls.deciding_on(@current.mark)
+
+  // The last mark that they gave this line, if it's still on its way to the server.
+  live sent =
+    Server.desk.set_mark.pending.last_where(it => it.args.number == @current.number)?.args.mark
+  live latest = @sent else @current.mark
   var listener = shortcuts.Listener()
 
   fn move_by(lines: Int) {
@@ -55,11 +60,15 @@ view Desk(id: Text, sheet: Sheet, edit picked: Int) {
   }
 
   action save_mark(mark: Mark) {
-    skip if running
+    overlap if running
 
+    if @sent == mark { return }
     number = @current.number
-    await Server.desk.set_mark(id, number, @decision.seen, mark)
-    if @current.number != number { return }
+
+    // Marks are saved in order, so this one replaces any that's ahead of it.
+    seen = if @sent is some(earlier) { Seen.of(earlier) } else { @decision.seen }
+    await Server.desk.set_mark(id, number, seen, mark)
+    if @current.number != number or (@sent is some(later) and later != mark) { return }
     if mark is :ticked { move_by(1) }
     if mark is :flagged { Window.focus("movement-day") }
   }
@@ -68,7 +77,7 @@ view Desk(id: Text, sheet: Sheet, edit picked: Int) {
     match step {
       :next => move_by(1)
       :previous => move_by(-1)
-      :tick | :flag if @current.mark.is_flag() => {}  // A stray key mustn't wipe out a correction.
+      :tick | :flag if @latest.is_flag() => {}  // A stray key mustn't wipe out a correction.
       :tick => save_mark(:ticked)
       :flag => save_mark(:flagged)
     }
