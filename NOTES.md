@@ -3,7 +3,10 @@
 ## Open questions
 - **Is the right line with the wrong correction a miss or a false alarm?** It counts as one miss, and as no false alarm. The result and the reports show it apart from an error that was never flagged.
 - **What if there are more trainees than different copies?** The next trainee is refused, since the brief says that each copy differs. The senior clerk is told how many copies an exercise can make before publishing it.
-- **Should anyone be able to join?** For now anyone can, as a trainee, since the ledgers are invented. share/joining.stet turns that off.
+- **Should anyone be able to join?** For now anyone can, as a trainee, since the ledgers are invented. share/joining.stet turns that off. While it's on, a stranger, or a trainee with a second address, can use up a small exercise's copies and skew the reports, and a disabled account's copies still count.
+- **May someone who has been a senior clerk check a copy?** For now they may, once they're a trainee again, even if they wrote the exercise or read its answers partway through their copy. The alternative is to bar them from the exercises that they could read.
+- **Should an older exercise with an error that nobody can see be closed for you?** One that's already open goes on dealing it, and it counts as missed. It can't be published or reopened, and in a duplicate the slip is named so that it can be mended.
+- **Should letters that only look alike count as the same?** For now they don't. A Cyrillic С for a C, a full-width digit, or … for three dots can be planted as an error, and costs a catch. Counting them would take a list of lookalikes for every script.
 
 ## Rules that always hold
 Who may see and do what:
@@ -39,8 +42,8 @@ Marking:
 - For a second try, or to mend an exercise that's in use, a senior clerk duplicates it.
 - Names and cask marks are compared without regard to capitals, spaces, hidden characters, or the shape of a dash, an apostrophe or a quote. Figures have to be exact.
 - An entry is sent back if its wrong name or cask mark differs from the slip's only by a rare character that isn't counted, such as a non-breaking hyphen, or if it has a hidden right-to-left mark.
-- A correction has to differ from what the ledger says. It doesn't move the ledger's balances, and the closing balance that it would give is shown separately.
+- A correction has to differ from what the ledger says, but its day needn't be one that the month has. It doesn't move the ledger's balances, and the closing balance that it would give is shown separately.
 - A correction that's typed but not saved stays on that device, even through a sign-out. Hand in there waits until it's saved or discarded.
 - A tick is only the trainee's own note, and makes no difference to the score. A copy can be handed in with lines unchecked, or with flags that have no correction.
 - A mistake's kind is worked out from how the wrong version differs from its slip. Kinds are ranked by the share that was missed, and then by the number.
-- A trainee who is made a senior clerk can't go on with an unfinished copy.
+- A trainee who is made a senior clerk can't go on with an unfinished copy while they are one.

@@ -35,7 +35,7 @@ The proofs cover calls that return. They trust Stet's store and its sign-in, and
 - A result is refused until that copy is handed in. It then has each line's verdict, totals that agree with those, and the balance that the slips come to, for the trainee and the senior clerk alike (src/reviews.stet, src/reports.stet). Which note goes with a planted line is only tested.
 - The reports count every copy that's handed in and no other, in all, by entry and by trainee (src/reports.stet).
 - Each kind of mistake that was planted is listed once, with the right counts, and ranked by the share missed and then the number (src/tallies.stet). Which kind a wrong version is, is only tested.
-- Entries are listed by day, then receipts before removals, and then by id, with none left out (src/state.stet). That ids keep the order of entry, through an edit, a restart or a duplicate, is only tested.
+- A copy's lines go by their slips' days, then receipts before removals, and then by id, with none left out (src/state.stet, src/rules.stet). That ids keep the order of entry, through an edit, a restart or a duplicate, is only tested.
 
 **Checked on each call, and tested:** that an entry's days are in its month, that there are at most 200, and that a new or edited one has no hidden difference or right-to-left mark in its names.
 
@@ -43,7 +43,8 @@ The proofs cover calls that return. They trust Stet's store and its sign-in, and
 - That the page, and starting a copy, give away no planted line. Two trainees whose ledgers read the same, with opposite lines planted, get the same replies, words and styling (src/secrecy.tests). A test there also fails if trainees are given a new export, outside those for accounts.
 - That nothing gives away a draft or another trainee's marks.
 - That every different copy is dealt before anyone is turned away, and the least used errors first.
-- Everything else that the page shows, and what happens with stale screens, races, lost replies and crashes.
+- That starting a copy or handing one in goes through when it should.
+- Everything else that the page shows, that it keeps a typed correction, and what happens with stale screens, slow saves, races, lost replies and crashes.
 
 A trainee's browser has the slips and the ledger, as their desk would, so a script could compare the two for them.
 

@@ -83,8 +83,8 @@ pub fn Movement.agrees_with(self, other: Movement) -> Bool {
   not Part.all.any(part => @differs_in(other, part))
 }
 
-// Names are compared by this, so that nobody loses a catch to a capital letter, a space, or the
-// curly quotes, long dashes and hidden characters that phones and pasted text bring.
+// A line is planted only if it differs from its slip by more than a capital letter, a space, or a
+// common shape of dash or apostrophe. A correction is marked by `lookalikes.reading`.
 pub fn spelling(name: Str) -> Text {
   // It drops, changes and reorders nothing else, so names that really differ are kept apart.
   claim significant(result) == significant(unicode.name_key(name))
