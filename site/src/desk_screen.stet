@@ -66,6 +66,7 @@ view Desk(id: Text, sheet: Sheet, edit picked: Int) {
     number = @current.number
 
     // Marks are saved in order, so this one replaces any that's ahead of it.
+    // allow(unchecked-edit): `earlier` is their own mark, and didn't come from a refresh.
     seen = if @sent is some(earlier) { Seen.of(earlier) } else { @decision.seen }
     await Server.desk.set_mark(id, number, seen, mark)
     if @current.number != number or (@sent is some(later) and later != mark) { return }

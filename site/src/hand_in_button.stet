@@ -12,7 +12,9 @@ pub view HandInButton(id: Text, marks: List<Mark>) {
   fn hand_in() {
     for i, mark in marks {
       if mark.is_flag() and has_unsaved_correction(i + 1) {
-        fail calls.invalid("Save the correction that you've typed for line {i + 1} before you hand in.")
+        fail calls.invalid(
+          "Save the correction that you've typed for line {i + 1} before you hand in."
+        )
       }
     }
 
