@@ -30,7 +30,7 @@ The proofs cover calls that return. They trust Stet's store and its sign-in, and
 **Proved of what people are sent:**
 - A trainee's ledger has the lines of their own saved copy, numbered from 1, each with the mark that's saved for it. A mark is saved on its own line and no other (src/desk.stet, src/sheet.stet).
 - Each running balance is the one above it, plus or minus the pure alcohol on that line as the copy has it (src/sheet.stet).
-- A line is caught exactly when it's planted and its correction changes it to read as its slip in every part. Copying out the slip always does that, and isn't refused for what it says. Every planted error is caught or missed, and a false alarm is a flag on a sound line (src/marking.stet, src/desk.stet).
+- A line is caught exactly when it's planted and its correction changes it to read as its slip in every part. Copying out the slip always does that, and the check on a correction refuses only one that changes nothing. Every planted error is caught or missed, and a false alarm is a flag on a sound line (src/marking.stet, src/desk.stet).
 - Names that count as the same have the same characters in the same order, apart from capitals, spaces, hidden characters, dashes, apostrophes and quotes (share/lookalikes.stet, share/movement.stet). Which characters those are is only tested.
 - A result is refused until that copy is handed in. It then has each line's verdict, totals that agree with those, and the balance that the slips come to, for the trainee and the senior clerk alike (src/reviews.stet, src/reports.stet). Which note goes with a planted line is only tested.
 - The reports count every copy that's handed in and no other, in all, by entry and by trainee (src/reports.stet).
@@ -43,7 +43,7 @@ The proofs cover calls that return. They trust Stet's store and its sign-in, and
 - That the page, and starting a copy, give away no planted line. Two trainees whose ledgers read the same, with opposite lines planted, get the same replies, words and styling (src/secrecy.tests). A test there also fails if trainees are given a new export, outside those for accounts.
 - That nothing gives away a draft or another trainee's marks.
 - That every different copy is dealt before anyone is turned away, and the least used errors first.
-- That starting a copy or handing one in goes through when it should.
+- That starting a copy, saving a mark or handing in goes through when it should.
 - Everything else that the page shows, that it keeps a typed correction, and what happens with stale screens, slow saves, races, lost replies and crashes.
 
 A trainee's browser has the slips and the ledger, as their desk would, so a script could compare the two for them.
@@ -54,7 +54,7 @@ A trainee's browser has the slips and the ledger, as their desk would, so a scri
 - src/ is the server. Start with state.stet, rules.stet and access.stet.
 - site/ is the page, which starts in site/src/app.stet.
 
-The page uses Stet's look, data table, dialogs, menus, tabs, toasts, tooltips, shortcuts and icons. It leaves out these parts:
+The page uses Stet's look, data table, dialogs, menus, tabs, toasts, tooltips, shortcuts, icons and saved drafts. It leaves out these parts:
 - The data table's grid, since a correction is saved as a whole line, and mustn't replace what the ledger says.
 - Panes, since the slip has one useful width, and moves above the ledger on a phone.
 - The diff view, which compares prose and code, where a result compares single figures.
