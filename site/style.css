@@ -16,6 +16,8 @@ h1 .badge { font-family: var(--font-sans); letter-spacing: 0 }
 .report { gap: 2rem }
 .report > section { display: grid; grid-template-columns: minmax(0, 1fr); gap: .75rem }
 .report header { display: flex; flex-wrap: wrap; gap: .5rem; justify-content: space-between }
+/* A heading's place in the sort order reads like a count. */
+.by-line th small { display: none }
 .people { display: flex; flex-wrap: wrap; gap: 2.5rem }
 .people > section { flex: 1 1 16rem; min-width: 0; margin: 0 }
 .people > section:first-child { flex: 3 1 32rem }

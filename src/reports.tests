@@ -109,6 +109,8 @@ test "an exercise's results have a row for each trainee and each entry" with tes
       "1|From Still house|Swapped digits 1520.00 for 1250.00|2|0|0%|0",
     ]
 
+    expect tab.texts(css(".by-line th"))[4..6] == ["Missed", "Share missed"]
+
     tab.click(names[2])
     expect tab.title() == "{names[2]}'s copy"
     expect tab.texts(css(".ledger td:last-child")) == ["Caught", "Missed", "False alarm", "Missed"]

@@ -40,7 +40,7 @@ test "after hand-in a trainee sees what they caught, what they missed and their 
     tab.click("Hand it in")
 
     expect tab.texts(css(".stats dd"))
-      == ["1 of 3", "2", "1", "1,640.00", "This copy was 436.00 over"]
+      == ["1 of 3", "2", "1", "1,640.00", "This copy was 436.00 LPA over"]
     expect tab.texts(css("[aria-label=Caught] h3")) == ["Line 1: Swapped digits"]
     expect tab.texts(css("[aria-label=Missed] h3"))
       == ["Line 2: Wrong column", "Line 3: Slipped decimal"]
@@ -66,7 +66,7 @@ test "a copy that's handed in untouched has every error missed" with test_tabs {
     tab = trainee.open_tab("/")
     tab.click("See result of Bond 1")
     expect tab.texts(css(".stats dd"))
-      == ["0 of 1", "1", "0", "1,640.00", "This copy was 6.00 under"]
+      == ["0 of 1", "1", "0", "1,640.00", "This copy was 6.00 LPA under"]
   })
 }
 

@@ -38,7 +38,8 @@ view Totals(review: Review) {
         if @excess == 0 {
           "This copy came to the same"
         } else {
-          "This copy was {litres_text(@excess.abs())} {if @excess > 0 { "over" } else { "under" }}"
+          side = if @excess > 0 { "over" } else { "under" }
+          "This copy was {litres_text(@excess.abs())} LPA {side}"
         }
       </dd>
     </div>
