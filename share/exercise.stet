@@ -43,3 +43,6 @@ pub table Status | label: Str {
   open           | "Open"
   closed         | "Closed"
 }
+
+// A trainee's first copy of an exercise is round 1, and going again deals the next.
+pub type Round = Int where it >= 1, "Rounds are numbered from 1."

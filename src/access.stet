@@ -10,11 +10,11 @@ import ./state { Exercise, State }
 import ./work { Line, Work }
 
 const no_such_exercise = "That exercise isn't here. It may have been withdrawn or deleted."
-const not_started = "You haven't started this exercise."
+const not_started = "You haven't started this round of the exercise."
 
 // What's saved of a trainee's work, for claims about what a reply is made from.
-pub spec fn saved_work(db: State, id: Str, trainee_id: Str) -> Work? {
-  db.work(id, private_rows.read_as(trainee_id))
+pub spec fn saved_work(db: State, id: Str, trainee_id: Str, round: Int) -> Work? {
+  db.work(id, round, private_rows.read_as(trainee_id))
 }
 
 // ## Senior clerks
@@ -54,13 +54,15 @@ pub fn entry(db: State, senior: Staff, id: Str, entry_id: Str) -> Entry {
     else fail calls.not_found("That entry has been removed.")
 }
 
-// Every copy of an exercise, by its trainee's id.
-pub fn all_work(db: State, _senior: Staff, id: Str) -> Map<Text, Work> {
-  claim every trainee_id: Text { result.get(trainee_id) == saved_work(db, id, trainee_id) }
+// Each trainee's first copy of an exercise, by their id.
+pub fn first_rounds(db: State, _senior: Staff, id: Str) -> Map<Text, Work> {
+  claim every trainee_id: Text { result.get(trainee_id) == saved_work(db, id, trainee_id, 1) }
 
   var copies = Map<Text, Work>()
-  for trainee_id in db.trainees_in(id) {
-    if db.work(id, private_rows.read_as(trainee_id)) is some(found) { copies[trainee_id] = found }
+  for (_, trainee_id, round) in db.copies_of(id) {
+    if round == 1 and db.work(id, 1, private_rows.read_as(trainee_id)) is some(found) {
+      copies[trainee_id] = found
+    }
   }
 
   copies
@@ -71,11 +73,11 @@ pub fn all_work(db: State, _senior: Staff, id: Str) -> Map<Text, Work> {
 // The open exercises, and any others that they have a copy of, newest first.
 pub fn exercises_for(db: State, user: User) -> List<(Text, Exercise)> {
   claim result == db.exercises.all().reversed().to_list().filter(((id, found)) => {
-    found.status is :open or db.copies.row((id, user.id)) is not none
+    found.status is :open or db.copies.row((id, user.id, 1)) is not none
   })
 
   newest_first = db.exercises.all().reversed().to_list()
-  newest_first.filter(((id, found)) => found.status is :open or has_copy(db, user, id))
+  newest_first.filter(((id, found)) => found.status is :open or has_copy(db, user, id, 1))
 }
 
 // A draft gets the same answer as an exercise that doesn't exist.
@@ -97,23 +99,25 @@ pub fn acting_trainee(tx: Tx) -> Text {
   tx.user_id
 }
 
-pub fn has_copy(db: State, user: User, id: Str) -> Bool { db.copies.has((id, user.id)) }
-
-pub fn find_own_work(db: State, user: User, id: Str) -> Work? {
-  claim result == saved_work(db, id, user.id)
-
-  db.work(id, private_rows.read_as(user.id))
+pub fn has_copy(db: State, user: User, id: Str, round: Int) -> Bool {
+  db.copies.has((id, user.id, round))
 }
 
-pub fn own_work(db: State, user: User, id: Str) -> Work {
-  find_own_work(db, user, id) else fail calls.not_found(not_started)
+pub fn find_own_work(db: State, user: User, id: Str, round: Int) -> Work? {
+  claim result == saved_work(db, id, user.id, round)
+
+  db.work(id, round, private_rows.read_as(user.id))
+}
+
+pub fn own_work(db: State, user: User, id: Str, round: Int) -> Work {
+  find_own_work(db, user, id, round) else fail calls.not_found(not_started)
 }
 
 // Returns the trainee's id, if they have a copy that they can still work on.
-pub fn working_trainee(db: State, tx: Tx, id: Str) -> Text {
+pub fn working_trainee(db: State, tx: Tx, id: Str, round: Int) -> Text {
   trainee_id = acting_trainee(tx)
-  if not db.copies.has((id, trainee_id)) { fail calls.not_found(not_started) }
-  if db.hand_ins.has((id, trainee_id)) {
+  if not db.copies.has((id, trainee_id, round)) { fail calls.not_found(not_started) }
+  if db.hand_ins.has((id, trainee_id, round)) {
     fail calls.invalid("You've already handed this in, so it can't be changed.")
   }
 
@@ -125,7 +129,9 @@ pub fn working_trainee(db: State, tx: Tx, id: Str) -> Text {
 pub fn deal(db: State, id: Str, seed: u64) -> List<Line> {
   claim if succeeds and state.is_fair_copy(db, id, result) returns is_fair { is_fair }
   claim if succeeds {
-    every other in db.trainees_in(id) { db.lines(id, private_rows.read_as(other)) != result }
+    every other in db.copies_of(id) {
+      db.lines(id, other.2, private_rows.read_as(other.1)) != result
+    }
   }
 
   found = published(db, id)
@@ -134,8 +140,7 @@ pub fn deal(db: State, id: Str, seed: u64) -> List<Line> {
   }
 
   answers = db.entries_in_order(private_rows.read_as(id))
-  earlier =
-    db.trainees_in(id).filter_map(trainee_id => db.lines(id, private_rows.read_as(trainee_id)))
+  earlier = db.copies_of(id).filter_map(key => db.lines(id, key.2, private_rows.read_as(key.1)))
   plantings = earlier.map(lines => lines.map(line => line.is_planted()))
   planting = dealing.choose(answers.size, found.details.errors_per_copy, plantings, seed)
     else fail calls.invalid(
@@ -158,26 +163,32 @@ pub fn deal(db: State, id: Str, seed: u64) -> List<Line> {
 // `lessons` has the senior clerk's note for each planted line, and "" for each of the others.
 pub data HandedIn { work: Work, lessons: List<Text> }
 
-pub fn own_handed_in(db: State, user: User, id: Str) -> HandedIn {
-  claim if succeeds { db.hand_ins.has((id, user.id)) }
+pub fn own_handed_in(db: State, user: User, id: Str, round: Int) -> HandedIn {
+  claim if succeeds { db.hand_ins.has((id, user.id, round)) }
 
-  handed_in(db, id, user.id)
+  handed_in(db, id, user.id, round)
 }
 
-pub fn trainee_handed_in(db: State, _senior: Staff, id: Str, trainee_id: Str) -> HandedIn {
-  claim if succeeds { db.hand_ins.has((id, trainee_id)) }
+pub fn trainee_handed_in(
+  db: State,
+  _senior: Staff,
+  id: Str,
+  trainee_id: Str,
+  round: Int,
+) -> HandedIn {
+  claim if succeeds { db.hand_ins.has((id, trainee_id, round)) }
 
-  handed_in(db, id, trainee_id)
+  handed_in(db, id, trainee_id, round)
 }
 
-fn handed_in(db: State, id: Str, trainee_id: Str) -> HandedIn {
+fn handed_in(db: State, id: Str, trainee_id: Str, round: Int) -> HandedIn {
   // The note on a sound line would describe a wrong version that's in someone else's copy.
   claim if succeeds {
     every i, marked in result.work.lines { marked.line.is_planted() or result.lessons[i] == "" }
   }
 
-  work =
-    db.work(id, private_rows.read_as(trainee_id)) else fail calls.not_found("There's no such copy.")
+  work = db.work(id, round, private_rows.read_as(trainee_id))
+    else fail calls.not_found("There's no such copy.")
   if work.handed_in is none { fail calls.forbidden("This copy hasn't been handed in yet.") }
 
   answers = db.entries_in_order(private_rows.read_as(id))

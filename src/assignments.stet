@@ -28,7 +28,7 @@ export query mine(user: User, db: State) -> List<Assignment> {
   claim if succeeds {
     every listed in result {
       listed.progress
-        == if access.saved_work(db, listed.id, user.id) is some(own) {
+        == if access.saved_work(db, listed.id, user.id, 1) is some(own) {
           progress_of(own)
         } else {
           :not_started
@@ -39,7 +39,7 @@ export query mine(user: User, db: State) -> List<Assignment> {
   access.exercises_for(db, user).map(((id, exercise)) => Assignment {
     id,
     cover: Cover(exercise.details),
-    progress: if access.find_own_work(db, user, id) is some(own) {
+    progress: if access.find_own_work(db, user, id, 1) is some(own) {
       progress_of(own)
     } else {
       :not_started

@@ -24,7 +24,7 @@ claim never uses private_rows.read_as except [
   access.find_own_work,
   access.deal,
   access.own_handed_in,
-  access.all_work,
+  access.first_rounds,
   access.trainee_handed_in,
   state.State.rules,
 ]

@@ -1,5 +1,6 @@
 // What senior clerks learn from the copies. Only those that have been handed in are counted.
 import server/backend { Staff }
+import ../share/exercise { Round }
 import ../share/marks { Score }
 import ./access
 import ./account
@@ -34,7 +35,7 @@ fn only_handed_in(copies: Map<Text, Work>) -> List<Work> {
 
 // The copies that an exercise's report has to count.
 spec fn counted(db: State, senior: Staff, id: Str) -> [Work] {
-  access.all_work(db, senior, id).values().filter(work => work.handed_in is not none)
+  access.first_rounds(db, senior, id).values().filter(work => work.handed_in is not none)
 }
 
 export query overall(senior: Staff, db: State) -> Overview {
@@ -43,7 +44,7 @@ export query overall(senior: Staff, db: State) -> Overview {
       == Overview(access.all_exercises(db, senior).flat_map(((id, _)) => counted(db, senior, id)))
 
   exercises = access.all_exercises(db, senior)
-  Overview(exercises.flat_map(((id, _)) => only_handed_in(access.all_work(db, senior, id))))
+  Overview(exercises.flat_map(((id, _)) => only_handed_in(access.first_rounds(db, senior, id))))
 }
 
 pub data Trainee { key id: Text, name: Text, progress: Progress, handed_in: Moment? }
@@ -59,14 +60,14 @@ export query of_exercise(senior: Staff, db: State, id: Text) -> Report {
     score == marking.score(finished.map(work => work.lines[i]))
   }
 
-  claim succeeds and result.trainees.map(it => it.id) == access.all_work(db, senior, id).keys()
+  claim succeeds and result.trainees.map(it => it.id) == access.first_rounds(db, senior, id).keys()
   claim succeeds and every trainee in result.trainees {
-    access.saved_work(db, id, trainee.id) is some(work)
+    access.saved_work(db, id, trainee.id, 1) is some(work)
       and trainee.progress == assignments.progress_of(work)
       and trainee.name == account.name_of(db, trainee.id)
   }
 
-  copies = access.all_work(db, senior, id)
+  copies = access.first_rounds(db, senior, id)
   handed_in = only_handed_in(copies)
   line_count = handed_in.first()?.lines.size else 0
   Report {
@@ -83,17 +84,24 @@ export query of_exercise(senior: Staff, db: State, id: Text) -> Report {
 
 pub data NamedReview { name: Text, review: Review }
 
-export query of_trainee(senior: Staff, db: State, id: Text, trainee_id: Text) -> NamedReview {
+export query of_trainee(
+  senior: Staff,
+  db: State,
+  id: Text,
+  trainee_id: Text,
+  round: Round = 1,
+) -> NamedReview {
   claim succeeds
-    == (db.exercises.has(id) and access.saved_work(db, id, trainee_id)?.handed_in is not none)
+    == (db.exercises.has(id)
+      and access.saved_work(db, id, trainee_id, round)?.handed_in is not none)
   claim if succeeds {
     db.exercises.row(id) is some(saved)
-      and access.saved_work(db, id, trainee_id) is some(work)
+      and access.saved_work(db, id, trainee_id, round) is some(work)
       and result.review.is_of(saved.details, work)
       and result.name == account.name_of(db, trainee_id)
   }
 
   details = access.exercise(db, senior, id).details
-  review = Review(details, access.trainee_handed_in(db, senior, id, trainee_id))
+  review = Review(details, access.trainee_handed_in(db, senior, id, trainee_id, round))
   NamedReview { name: account.name_of(db, trainee_id), review }
 }

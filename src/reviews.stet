@@ -1,6 +1,6 @@
 // How a copy turned out, once it has been handed in.
 import server/backend { User }
-import ../share/exercise { Details, Litres }
+import ../share/exercise { Details, Litres, Round }
 import ../share/ledger
 import ../share/marks { Score, Verdict }
 import ./access
@@ -53,14 +53,14 @@ pub spec fn Review.is_of(self, details: Details, work: Work) -> Bool {
     }
 }
 
-export query mine(user: User, db: State, id: Text) -> Review {
+export query mine(user: User, db: State, id: Text, round: Round = 1) -> Review {
   claim succeeds
-    == (db.is_published(id) and access.saved_work(db, id, user.id)?.handed_in is not none)
+    == (db.is_published(id) and access.saved_work(db, id, user.id, round)?.handed_in is not none)
   claim if succeeds {
     db.exercises.row(id) is some(saved)
-      and access.saved_work(db, id, user.id) is some(own)
+      and access.saved_work(db, id, user.id, round) is some(own)
       and result.is_of(saved.details, own)
   }
 
-  Review(access.published(db, id).details, access.own_handed_in(db, user, id))
+  Review(access.published(db, id).details, access.own_handed_in(db, user, id, round))
 }

@@ -63,7 +63,7 @@ pub State is saved_state.Stored {
     proved require kept_takers
 
     is_fair = copies.all_changes(before.copies, (key, _, _) => {
-      after.lines(key.0, private_rows.read_as(key.1)) is some(lines)
+      after.lines(key.0, key.2, private_rows.read_as(key.1)) is some(lines)
         and is_fair_copy(before, key.0, lines)
     })
 
@@ -76,7 +76,7 @@ pub State is saved_state.Stored {
     proved require kept_apart
 
     marks_own_copy = marks.all_changes(before.marks, (key, _, _) => {
-      not is_senior and key.1 == tx.user_id and before.is_in_progress((key.0, key.1))
+      not is_senior and key.1 == tx.user_id and before.is_in_progress((key.0, key.1, key.2))
     })
 
     kept_marks =
@@ -130,7 +130,8 @@ pub fn is_fair_copy(db: State, id: Str, lines: [Line]) -> Bool {
 }
 
 fn is_unlike_earlier(before: State, after: State, key: CopyKey) -> Bool {
-  (id, trainee_id) = key
-  lines = after.lines(id, private_rows.read_as(trainee_id)) else return false
-  before.trainees_in(id).all(other => before.lines(id, private_rows.read_as(other)) != lines)
+  (id, trainee_id, round) = key
+  lines = after.lines(id, round, private_rows.read_as(trainee_id)) else return false
+  before.copies_of(id)
+    .all(other => before.lines(id, other.2, private_rows.read_as(other.1)) != lines)
 }

@@ -8,6 +8,7 @@
 import calls { Edit, Seen }
 import server/backend { Tx, User }
 import server/private_rows
+import ../share/exercise { Round }
 import ../share/marks { Mark }
 import ../share/movement { Movement }
 import ./access
@@ -23,9 +24,12 @@ import ./work { Line, Work }
 pub spec fn are_twins(a: State, b: State, trainee_id: Str) -> Bool {
   reader = private_rows.read_as(trainee_id)
   differ_only_in_answers(a, b) and every id: Text {
-    a.copies.has((id, trainee_id)) == b.copies.has((id, trainee_id))
-      and read_alike(a.lines(id, reader), b.lines(id, reader))
-      and if a.hand_ins.has((id, trainee_id)) { a.lines(id, reader) == b.lines(id, reader) }
+    every round: Int {
+      key = (id, trainee_id, round)
+      a.copies.has(key) == b.copies.has(key)
+        and read_alike(a.lines(id, round, reader), b.lines(id, round, reader))
+        and if a.hand_ins.has(key) { a.lines(id, round, reader) == b.lines(id, round, reader) }
+    }
   }
 }
 
@@ -44,13 +48,20 @@ fn outcome<T, E>(call: fn() -> T fails E) -> Outcome<T, E> {
   :replied(call() catch refusal { return :refused(refusal) })
 }
 
-pub fn sheet_tells_nothing(a: State, b: State, user: User, id: Text) -> ProofOnly<Bool>
-    fails nothing {
+pub fn sheet_tells_nothing(
+  a: State,
+  b: State,
+  user: User,
+  id: Text,
+  round: Round,
+) -> ProofOnly<Bool> fails nothing {
   proved require are_twins(a, b, user.id)
   claim result
 
-  (first, second) =
-    (outcome(() => desk.my_sheet(user, a, id)), outcome(() => desk.my_sheet(user, b, id)))
+  (first, second) = (
+    outcome(() => desk.my_sheet(user, a, id, round: round)),
+    outcome(() => desk.my_sheet(user, b, id, round: round)),
+  )
   if first is :replied(ours) and second is :replied(theirs) {
     return proof_only(differ_only_in_slips(ours, theirs))
   }
@@ -72,10 +83,10 @@ pub fn list_tells_nothing(a: State, b: State, user: User) -> ProofOnly<Bool> fai
   listed = a.exercises.all().reversed().to_list()
   prove listed == b.exercises.all().reversed().to_list()
   prove listed.filter(
-    ((id, found)) => found.status is :open or a.copies.row((id, user.id)) is not none
+    ((id, found)) => found.status is :open or a.copies.row((id, user.id, 1)) is not none
   )
     == listed.filter(
-      ((id, found)) => found.status is :open or b.copies.row((id, user.id)) is not none
+      ((id, found)) => found.status is :open or b.copies.row((id, user.id, 1)) is not none
     )
 
   first = outcome(() => assignments.mine(user, a))
@@ -85,7 +96,7 @@ pub fn list_tells_nothing(a: State, b: State, user: User) -> ProofOnly<Bool> fai
     prove every i, it in ours { it.id == theirs[i].id and it.cover == theirs[i].cover }
     prove every i, it in ours { it.progress == theirs[i].progress } by {
       spec (in_a, in_b) =
-        (access.find_own_work(a, user, it.id), access.find_own_work(b, user, it.id))
+        (access.find_own_work(a, user, it.id, 1), access.find_own_work(b, user, it.id, 1))
       if in_a is some(work) and in_b is some(twin) { progress_tells_nothing(work, twin) }
     }
   }
@@ -100,13 +111,18 @@ proof fn progress_tells_nothing(work: Work, twin: Work) {
   claim assignments.progress_of(work) == assignments.progress_of(twin)
 }
 
-pub fn early_review_tells_nothing(a: State, b: State, user: User, id: Text) -> ProofOnly<Bool>
-    fails nothing {
-  proved require are_twins(a, b, user.id) and not a.hand_ins.has((id, user.id))
+pub fn early_review_tells_nothing(
+  a: State,
+  b: State,
+  user: User,
+  id: Text,
+  round: Round,
+) -> ProofOnly<Bool> fails nothing {
+  proved require are_twins(a, b, user.id) and not a.hand_ins.has((id, user.id, round))
   claim result
 
-  first = outcome(() => reviews.mine(user, a, id))
-  second = outcome(() => reviews.mine(user, b, id))
+  first = outcome(() => reviews.mine(user, a, id, round: round))
+  second = outcome(() => reviews.mine(user, b, id, round: round))
   proof_only(identical(first, second))
 }
 
@@ -117,6 +133,7 @@ pub fn marking_tells_nothing(
   user: User,
   edit tx: Tx,
   id: Text,
+  round: Round,
   number: Int,
   seen: Seen<Mark>,
   mark: Mark,
@@ -124,8 +141,8 @@ pub fn marking_tells_nothing(
   proved require are_twins(a, b, user.id) and tx.user_id == user.id
   claim result
 
-  first = outcome(() => desk.set_mark(user, edit a, edit tx, id, number, seen, mark))
-  second = outcome(() => desk.set_mark(user, edit b, edit tx, id, number, seen, mark))
+  first = outcome(() => desk.set_mark(user, edit a, edit tx, id, number, seen, mark, round: round))
+  second = outcome(() => desk.set_mark(user, edit b, edit tx, id, number, seen, mark, round: round))
   proof_only(identical(first, second) and are_twins(a, b, user.id))
 }
 
@@ -135,14 +152,15 @@ pub fn correcting_tells_nothing(
   user: User,
   edit tx: Tx,
   id: Text,
+  round: Round,
   number: Int,
   change: Edit<Movement>,
 ) -> ProofOnly<Bool> fails nothing {
   proved require are_twins(a, b, user.id) and tx.user_id == user.id
   claim result
 
-  first = outcome(() => desk.correct(user, edit a, edit tx, id, number, change))
-  second = outcome(() => desk.correct(user, edit b, edit tx, id, number, change))
+  first = outcome(() => desk.correct(user, edit a, edit tx, id, number, change, round: round))
+  second = outcome(() => desk.correct(user, edit b, edit tx, id, number, change, round: round))
   proof_only(identical(first, second) and are_twins(a, b, user.id))
 }
 
@@ -153,12 +171,13 @@ pub fn handing_in_tells_nothing(
   user: User,
   edit tx: Tx,
   id: Text,
+  round: Round,
   seen: Seen<List<Mark>>,
 ) -> ProofOnly<Bool> fails nothing {
   proved require are_twins(a, b, user.id) and tx.user_id == user.id
   claim result
 
-  first = outcome(() => desk.hand_in(user, edit a, edit tx, id, seen))
-  second = outcome(() => desk.hand_in(user, edit b, edit tx, id, seen))
+  first = outcome(() => desk.hand_in(user, edit a, edit tx, id, seen, round: round))
+  second = outcome(() => desk.hand_in(user, edit b, edit tx, id, seen, round: round))
   proof_only(identical(first, second))
 }

@@ -28,7 +28,8 @@ pub data SavedEntry { entry: Entry }
 pub data SavedCopy { lines: List<Line> }
 pub data SavedMark { mark: Mark }
 
-pub type CopyKey = (Text, Text)  // the exercise's id and the trainee's
+pub type CopyKey = (Text, Text, Int)       // the exercise's id, the trainee's, and the round
+pub type MarkKey = (Text, Text, Int, Int)  // its copy's key, and a line's number
 
 pub type State {
   // By user id. Show these to others, and not email addresses.
@@ -38,13 +39,21 @@ pub type State {
   // By exercise and id. These hold the answers, so they're private, and owned by their exercise.
   pub entries: store.Table<(Text, Text), Private<SavedEntry>> = store.Table(),
 
-  // Copies and marks are owned by their trainee. A mark's key is its copy's, and a line's number.
+  // Copies and marks are owned by their trainee.
   pub copies: store.Table<CopyKey, Private<SavedCopy>> = store.Table(),
-  pub marks: store.Table<(Text, Text, Int), Private<SavedMark>> = store.Table(),
+  pub marks: store.Table<MarkKey, Private<SavedMark>> = store.Table(),
   pub hand_ins: store.Table<CopyKey, Moment> = store.Table(),
 }
 
-pub State is store.Tables
+pub State is store.Tables {
+  copies as store.key_version(2, by: copy_in_round_one)
+  marks as store.key_version(2, by: mark_in_round_one)
+  hand_ins as store.key_version(2, by: copy_in_round_one)
+}
+
+// Before there were rounds, a trainee had one copy of each exercise.
+fn copy_in_round_one(key: (Text, Text)) -> CopyKey? { (key.0, key.1, 1) }
+fn mark_in_round_one(key: (Text, Text, Int)) -> MarkKey? { (key.0, key.1, 1, key.2) }
 
 pub const database = saved_state.Database<State>.new()
 
@@ -116,26 +125,26 @@ spec fn goes_before(first: KeyedEntry, second: KeyedEntry) -> Bool {
   first.id <= second.id
 }
 
-// The ids of everyone who has a copy of this exercise.
-pub fn State.trainees_in(self, id: Str) -> List<Text> {
-  claim every trainee_id: Text { result.has(trainee_id) == @copies.has((id, trainee_id)) }
+// Every copy of this exercise, whoever's and whichever round it is.
+pub fn State.copies_of(self, id: Str) -> List<CopyKey> {
+  claim every key: CopyKey { result.has(key) == (key.0 == id and @copies.has(key)) }
 
-  @copies.all().under(id).keys().map(key => key.1)
+  @copies.all().under(id).keys()
 }
 
-// The lines in the copy of the trainee that `reader` is for.
-pub fn State.lines(self, id: Str, reader: Reader) -> List<Line>? {
-  stored = try @copies.get((id, reader.owner))
+// The lines in one round of the trainee that `reader` is for.
+pub fn State.lines(self, id: Str, round: Int, reader: Reader) -> List<Line>? {
+  stored = try @copies.get((id, reader.owner, round))
   stored.read(reader)?.lines
 }
 
-pub fn State.work(self, id: Str, reader: Reader) -> Work? {
-  claim (result is none) == (@lines(id, reader) is none)
+pub fn State.work(self, id: Str, round: Int, reader: Reader) -> Work? {
+  claim (result is none) == (@lines(id, round, reader) is none)
   claim if result is some(found) {
-    found.handed_in == @hand_ins.row((id, reader.owner))
-      and @lines(id, reader) == found.lines.map(it => it.line)
+    found.handed_in == @hand_ins.row((id, reader.owner, round))
+      and @lines(id, round, reader) == found.lines.map(it => it.line)
       and every i, marked in found.lines {
-        if @marks.row((id, reader.owner, i + 1)) is some(stored) {
+        if @marks.row((id, reader.owner, round, i + 1)) is some(stored) {
           stored.read(reader)?.mark == marked.mark
         } else {
           marked.mark is :unchecked
@@ -143,18 +152,18 @@ pub fn State.work(self, id: Str, reader: Reader) -> Work? {
       }
   }
 
-  lines = try @lines(id, reader)
+  lines = try @lines(id, round, reader)
   Work {
     lines: List.filled_by(lines.size, i => MarkedLine {
       line: lines[i],
-      mark: @mark(id, i + 1, reader),
+      mark: @mark(id, round, i + 1, reader),
     }),
-    handed_in: @hand_ins.get((id, reader.owner)),
+    handed_in: @hand_ins.get((id, reader.owner, round)),
   }
 }
 
-fn State.mark(self, id: Str, number: Int, reader: Reader) -> Mark {
-  stored = @marks.get((id, reader.owner, number)) else return :unchecked
+fn State.mark(self, id: Str, round: Int, number: Int, reader: Reader) -> Mark {
+  stored = @marks.get((id, reader.owner, round, number)) else return :unchecked
   stored.read(reader)?.mark else panic("a mark is owned by its trainee")
 }
 

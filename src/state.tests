@@ -14,16 +14,16 @@ fn sample_state() -> State {
   put_copy(edit sample, "open", "ann", copy_with([1, 2]))
   put_copy(edit sample, "open", "cy", copy_with([2, 4]))
   put_tick(edit sample, "cy", 1)
-  sample.hand_ins.insert(("open", "cy"), Moment.epoch())
+  sample.hand_ins.insert(("open", "cy", 1), Moment.epoch())
   sample
 }
 
 fn put_tick(edit db: State, trainee_id: Str, number: Int) {
-  db.marks.put(("open", trainee_id, number), Private(trainee_id, SavedMark { mark: :ticked }))
+  db.marks.put(("open", trainee_id, 1, number), Private(trainee_id, SavedMark { mark: :ticked }))
 }
 
 fn put_copy(edit db: State, id: Str, trainee_id: Str, lines: [Line]) {
-  db.copies.put((id, trainee_id), Private(trainee_id, SavedCopy { lines }))
+  db.copies.put((id, trainee_id, 1), Private(trainee_id, SavedCopy { lines }))
 }
 
 fn put_entry(edit db: State, id: Str, entry_id: Str, entry: Entry) {
@@ -107,7 +107,7 @@ test "an exercise that has copies can't be withdrawn" {
 test "a copy never changes" {
   user = each("ann", "bo", "morag")
   expect not is_allowed(user, db => put_copy(edit db, "open", "ann", copy_with([3, 4])))
-  expect not is_allowed(user, db => db.copies.remove(("open", "ann")))
+  expect not is_allowed(user, db => db.copies.remove(("open", "ann", 1)))
 }
 
 test "a trainee takes their own copy, of an open exercise" {
@@ -145,14 +145,14 @@ test "only its trainee marks a copy, until it's handed in" {
   expect not is_allowed(each("cy", "morag"), db => put_tick(edit db, "ann", 1))
   expect not is_allowed("bo", db => put_tick(edit db, "bo", 1))
   expect not is_allowed("cy", db => put_tick(edit db, "cy", 2))
-  expect not is_allowed("cy", db => db.marks.remove(("open", "cy", 1)))
+  expect not is_allowed("cy", db => db.marks.remove(("open", "cy", 1, 1)))
 }
 
 test "only its trainee hands in a copy, and for good" {
   later = Moment.epoch() + 1h
-  expect is_allowed("ann", db => db.hand_ins.put(("open", "ann"), later))
-  expect not is_allowed(each("cy", "morag"), db => db.hand_ins.put(("open", "ann"), later))
-  expect not is_allowed("bo", db => db.hand_ins.put(("open", "bo"), later))
-  expect not is_allowed("cy", db => db.hand_ins.put(("open", "cy"), later))
-  expect not is_allowed("cy", db => db.hand_ins.remove(("open", "cy")))
+  expect is_allowed("ann", db => db.hand_ins.put(("open", "ann", 1), later))
+  expect not is_allowed(each("cy", "morag"), db => db.hand_ins.put(("open", "ann", 1), later))
+  expect not is_allowed("bo", db => db.hand_ins.put(("open", "bo", 1), later))
+  expect not is_allowed("cy", db => db.hand_ins.put(("open", "cy", 1), later))
+  expect not is_allowed("cy", db => db.hand_ins.remove(("open", "cy", 1)))
 }

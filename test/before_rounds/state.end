@@ -1,0 +1,2 @@
+
+342083003 18950 31 2 5031
