@@ -4,7 +4,7 @@ import calls
 import server/backend { Staff, Tx, User }
 import server/private_rows
 import ../share/entry { Entry, KeyedEntry }
-import ./dealing
+import ./dealing { EarlierCopy }
 import ./roles { Role }
 import ./state { Exercise, State }
 import ./work { Line, Work }
@@ -140,9 +140,13 @@ pub fn deal(db: State, id: Str, seed: u64) -> List<Line> {
   }
 
   answers = db.entries_in_order(private_rows.read_as(id))
-  earlier = db.copies_of(id).filter_map(key => db.lines(id, key.2, private_rows.read_as(key.1)))
-  plantings = earlier.map(lines => lines.map(line => line.is_planted()))
-  planting = dealing.choose(answers.size, found.details.errors_per_copy, plantings, seed)
+  earlier = db.copies_of(id).filter_map(key => EarlierCopy {
+    planting: (try db.lines(id, key.2, private_rows.read_as(key.1))).map(line => line.is_planted()),
+    round: key.2,
+    is_own: false,
+  })
+  is_weak = List.filled(answers.size, false)
+  planting = dealing.choose(is_weak, found.details.errors_per_copy, 1, earlier, seed)
     else fail calls.invalid(
       "Every different copy of this exercise has been taken. Ask a senior clerk to duplicate it."
     )

@@ -4,29 +4,69 @@ import random
 // For each line of a copy, whether it's planted.
 pub type Planting = List<Bool>
 
-// Returns a planting of `errors` lines that no earlier copy has, or none if they've all been used.
-// The lines that have been planted least are tried first, so that every mistake gets a fair trial.
-pub fn choose(lines: Size, errors: Size, earlier: [Planting], seed: u64) -> Planting? {
+// A copy of the same exercise. `is_own` says that it's an earlier round of the same trainee's.
+pub data EarlierCopy { planting: Planting, round: Int, is_own: Bool }
+
+// Returns a planting of `errors` lines that no earlier copy has, and none of which the trainee has
+// met, or none if those have all been used. `is_weak` says for each line whether to aim for it.
+// The planting has as many of those as it can, and then the lines that have been planted least, so
+// that every mistake gets a fair trial.
+pub fn choose(
+  is_weak: [Bool],
+  errors: Size,
+  round: Int,
+  earlier: [EarlierCopy],
+  seed: u64,
+) -> Planting? {
   claim if result is some(planting) {
-    planting.size == lines and planting.count(it => it) == errors and not earlier.has(planting)
+    planting.size == is_weak.size
+      and planting.count(it => it) == errors
+      and (every other in earlier { other.planting != planting })
+      and every line, is_planted in planting { not (is_planted and has_met(earlier, line)) }
   }
 
-  if errors > lines { return none }
-  order = least_used_first(lines, earlier, seed)
-  var picks = List.filled_by(errors, i => Int(i))
-  loop {
-    planting = plant(order, picks)
-    if not earlier.has(planting) { return planting }
-    if not advance(edit picks, lines) { return none }
+  // Aimed rounds mustn't sway which errors the first rounds try, since the reports count those.
+  counted = earlier.filter(other => round > 1 or other.round == 1)
+  times_planted = List.filled_by(is_weak.size, line => counted.count(other => other.planting[line]))
+  order = best_first(is_weak, times_planted, earlier, seed)
+  if errors > order.size { return none }
+
+  // A set of picks is never better than the one that it follows, so the best that's left is always
+  // in `untried`. Each one that's passed over is an earlier copy's, which bounds the search.
+  best = List.filled_by(errors, i => Int(i))
+  var untried = Heap<(Cost, List<Int>)>()
+  untried.push((cost(order, best, is_weak, times_planted), best), (a, b) => a < b)
+  while untried.pop((a, b) => a < b) is some((_, picks)) {
+    planting = plant(is_weak.size, order, picks)
+    if not earlier.any(other => other.planting == planting) { return planting }
+    for next in followers(picks, order.size) {
+      untried.push((cost(order, next, is_weak, times_planted), next), (a, b) => a < b)
+    }
   }
+
+  none
+}
+
+pub fn has_met(earlier: [EarlierCopy], line: Int) -> Bool {
+  earlier.any(other => other.is_own and other.planting[line])
+}
+
+// How many of a copy's errors aren't of a weak kind, and how often each of its errors has been
+// planted, from the rarest up. Less is better.
+type Cost = (Int, List<Int>)
+
+fn cost(order: [Int], picks: [Int], is_weak: [Bool], times_planted: [Int]) -> Cost {
+  lines = picks.map(pick => order[pick])
+  (lines.count(line => not is_weak[line]), lines.map(line => times_planted[line]).sorted())
 }
 
 // Plants the lines that are at these places in `order`.
-fn plant(order: [Int], picks: [Int]) -> Planting {
+fn plant(lines: Size, order: [Int], picks: [Int]) -> Planting {
   proved require has_no_repeats(order) and is_rising(picks, order.size)
-  claim result.size == order.size and result.count(it => it) == picks.size
+  claim result.size == lines and result.count(it => it) == picks.size
+  claim every line, is_planted in result { not is_planted or order.has(line) }
 
-  var planting = List.filled(order.size, false)
+  var planting = List.filled(lines, false)
   for done, pick in picks {
     invariant every later in done..picks.size { planting.get(order[picks[later]]) != true }
 
@@ -48,30 +88,41 @@ spec fn is_rising(picks: [Int], limit: Int) -> Bool {
   }
 }
 
-// The lines' positions, with ties in a random order.
-fn least_used_first(lines: Size, earlier: [Planting], seed: u64) -> List<Int> {
-  claim result.size == lines and has_no_repeats(result)
+// The positions of the lines that the trainee hasn't met, with ties in a random order.
+fn best_first(
+  is_weak: [Bool],
+  times_planted: [Int],
+  earlier: [EarlierCopy],
+  seed: u64,
+) -> List<Int> {
+  claim has_no_repeats(result) and every line in result { not has_met(earlier, line) }
 
-  times_planted = List.filled_by(lines, line => earlier.count(planting => planting[line]))
-  var order = List.filled_by(lines, line => Int(line)), rng = random.new(seed)
+  var order = List<Int>(), rng = random.new(seed)
+  for line in 0..is_weak.size {
+    if not has_met(earlier, line) { order.push(line) }
+  }
+
   rng.shuffle(edit order)
-  order.sort_by(line => times_planted[line])
+  order.sort_by(line => (not is_weak[line], times_planted[line]))
   order
 }
 
-// Moves to the next rising list of numbers below `limit`, as from 0 1 4 to 0 2 3 if that's 5.
-// Returns false after the last.
-fn advance(edit picks: List<Int>, limit: Int) -> Bool {
+// The rising lists of numbers below `limit` that follow this one, as 0 2 3 and 0 1 4 follow 0 1 3.
+// No pick moves once one before it has, so starting from 0 1 2 reaches each list just once.
+fn followers(picks: [Int], limit: Int) -> List<List<Int>> {
   proved require is_rising(picks, limit)
-  claim picks.size == old picks.size and is_rising(picks, limit)
+  claim every next in result { next.size == picks.size and is_rising(next, limit) }
 
-  for i in reverse 0..picks.size {
-    if picks[i] < limit - (picks.size - i) {
-      picks[i] += 1
-      for later in i + 1..picks.size { picks[later] = picks[later - 1] + 1 }
-      return true
+  var found = List<List<Int>>()
+  for i, pick in picks {
+    if pick + 1 < (picks.get(i + 1) else limit) {
+      var next: List<Int> = picks
+      next[i] += 1
+      found.push(next)
     }
+
+    if pick > i { break }
   }
 
-  false
+  found
 }
