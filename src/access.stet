@@ -4,13 +4,20 @@ import calls
 import server/backend { Staff, Tx, User }
 import server/private_rows
 import ../share/entry { Entry, KeyedEntry }
+import ../share/exercise { Round }
+import ../share/going_again { closed_to_later_rounds, met_nearly_all }
+import ../share/mistakes { Mistake }
 import ./dealing { EarlierCopy }
 import ./roles { Role }
 import ./state { Exercise, State }
+import ./tallies
 import ./work { Line, Work }
 
 const no_such_exercise = "That exercise isn't here. It may have been withdrawn or deleted."
 const not_started = "You haven't started this round of the exercise."
+const closed_to_newcomers = "This exercise has been closed to new trainees."
+const all_taken = "Every different copy of this exercise has been taken. Ask a senior clerk to duplicate it."
+const none_left_for_them = "Every different copy that you could be dealt has been taken, so you can't go again."
 
 // What's saved of a trainee's work, for claims about what a reply is made from.
 pub spec fn saved_work(db: State, id: Str, trainee_id: Str, round: Int) -> Work? {
@@ -124,9 +131,9 @@ pub fn working_trainee(db: State, tx: Tx, id: Str, round: Int) -> Text {
   trainee_id
 }
 
-// Returns the lines for a new copy. It reads the answers and the other copies, and gives away no
-// more of them than that.
-pub fn deal(db: State, id: Str, seed: u64) -> List<Line> {
+// Returns the lines for a trainee's next round. It reads the answers and the other copies, and
+// gives away no more of them than that.
+pub fn deal(db: State, id: Str, trainee_id: Str, round: Round, seed: u64) -> List<Line> {
   claim if succeeds and state.is_fair_copy(db, id, result) returns is_fair { is_fair }
   claim if succeeds {
     every other in db.copies_of(id) {
@@ -134,22 +141,31 @@ pub fn deal(db: State, id: Str, seed: u64) -> List<Line> {
     }
   }
 
+  claim if succeeds and state.repeats_no_error(db, id, trainee_id, result) returns is_new { is_new }
+
   found = published(db, id)
   if found.status is :closed {
-    fail calls.invalid("This exercise has been closed to new trainees.")
+    fail calls.invalid(if round == 1 { closed_to_newcomers } else { closed_to_later_rounds })
   }
 
-  answers = db.entries_in_order(private_rows.read_as(id))
+  if round > 1 and not db.hand_ins.has((id, trainee_id, round - 1)) {
+    fail calls.invalid("Hand in round {round - 1} before you go again.")
+  }
+
+  (answers, errors) = (db.entries_in_order(private_rows.read_as(id)), found.details.errors_per_copy)
   earlier = db.copies_of(id).filter_map(key => EarlierCopy {
     planting: (try db.lines(id, key.2, private_rows.read_as(key.1))).map(line => line.is_planted()),
     round: key.2,
-    is_own: false,
+    is_own: key.1 == trainee_id,
   })
-  is_weak = List.filled(answers.size, false)
-  planting = dealing.choose(is_weak, found.details.errors_per_copy, 1, earlier, seed)
-    else fail calls.invalid(
-      "Every different copy of this exercise has been taken. Ask a senior clerk to duplicate it."
-    )
+
+  // With no more left than a copy plants, they could be found by elimination.
+  if dealing.count_unmet(answers.size, earlier) <= errors { fail calls.invalid(met_nearly_all) }
+
+  weak: List<Mistake> = if round == 1 { [] } else { weak_kinds(db, trainee_id) }
+  is_weak = answers.map(it => weak.has(it.entry.mistake()))
+  planting = dealing.choose(is_weak, errors, round, earlier, seed)
+    else fail calls.invalid(if round == 1 { all_taken } else { none_left_for_them })
   dealt = List.filled_by(answers.size, i => Line.of(answers[i].entry, planting[i]))
   prove dealt.map(line => line.is_planted()) == planting
   prove dealt.count(line => line.is_planted()) == planting.count(it => it)
@@ -162,7 +178,23 @@ pub fn deal(db: State, id: Str, seed: u64) -> List<Line> {
   dealt
 }
 
+fn weak_kinds(db: State, trainee_id: Str) -> List<Mistake> {
+  tallies.weak_kinds(finished_rounds(db, trainee_id).flat_map(it => it.work.lines))
+}
+
 // ## After hand-in
+
+pub data FinishedRound { id: Text, round: Int, work: Work }
+
+// All that a trainee has handed in, of any exercise.
+fn finished_rounds(db: State, trainee_id: Str) -> List<FinishedRound> {
+  keys = db.hand_ins.all().keys().filter(key => key.1 == trainee_id)
+  keys.filter_map(((id, _, round)) => FinishedRound {
+    id,
+    round,
+    work: try db.work(id, round, private_rows.read_as(trainee_id)),
+  })
+}
 
 // `lessons` has the senior clerk's note for each planted line, and "" for each of the others.
 pub data HandedIn { work: Work, lessons: List<Text> }

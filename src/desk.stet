@@ -26,20 +26,21 @@ export query my_sheet(user: User, db: State, id: Text, round: Round = 1) -> Shee
   Sheet(access.published(db, id).details, access.own_work(db, user, id, round))
 }
 
-// The seed comes from outside the transaction, which can't use a port.
-export mutation start(_user: User, id: Text) -> After<Start, ()> {
-  After(Start { id, seed: Random.bytes(8).load_le64(0) })
+// Deals a trainee's first copy, or goes again from the round before this one. The seed comes from
+// outside the transaction, which can't use a port.
+export mutation start(_user: User, id: Text, round: Round = 1) -> After<Start, ()> {
+  After(Start { id, round, seed: Random.bytes(8).load_le64(0) })
 }
 
-data Start { id: Text, seed: u64 }
+data Start { id: Text, round: Round, seed: u64 }
 
 Start is backend.Change {
   fn save(self, user: User, edit db: State, edit tx: Tx) {
-    // A second press, or one in another tab, leads to the same copy.
-    if access.has_copy(db, user, @id, 1) { return }
+    // A second press, a late one, or one in another tab, leads to the same copy.
+    if access.has_copy(db, user, @id, @round) { return }
     trainee_id = access.acting_trainee(tx)
-    lines = access.deal(db, @id, @seed)
-    db.copies.insert((@id, trainee_id, 1), Private(trainee_id, SavedCopy { lines }))
+    lines = access.deal(db, @id, trainee_id, @round, @seed)
+    db.copies.insert((@id, trainee_id, @round), Private(trainee_id, SavedCopy { lines }))
   }
 }
 

@@ -13,23 +13,38 @@ import ./work { Line }
 with scenarios
 
 // Starts a trainee's copy, and returns the numbers of the lines that differ from their slips.
-pub fn started(trainee: TestClient, id: Str) -> List<Int> {
-  trainee.send(Server.desk.start(id))
-  lines = trainee.send(Server.desk.my_sheet(id)).lines
+pub fn started(trainee: TestClient, id: Str, round: Round = 1) -> List<Int> {
+  trainee.send(Server.desk.start(id, round: round))
+  lines = trainee.send(Server.desk.my_sheet(id, round: round)).lines
   lines.filter(line => line.written != line.slip).map(line => line.number)
 }
 
-pub fn mark_line(trainee: TestClient, id: Str, number: Int, mark: Mark) {
-  seen = Seen.of(marks_now(trainee, id)[number - 1])
-  trainee.send(Server.desk.set_mark(id, number, seen, mark))
+pub fn mark_line(trainee: TestClient, id: Str, number: Int, mark: Mark, round: Round = 1) {
+  seen = Seen.of(marks_now(trainee, id, round: round)[number - 1])
+  trainee.send(Server.desk.set_mark(id, number, seen, mark, round: round))
 }
 
-pub fn hand_in_now(trainee: TestClient, id: Str) {
-  trainee.send(Server.desk.hand_in(id, Seen.of(marks_now(trainee, id))))
+pub fn put_right(trainee: TestClient, id: Str, numbers: [Int], round: Round = 1) {
+  lines = trainee.send(Server.desk.my_sheet(id, round: round)).lines
+  for number in numbers {
+    mark_line(trainee, id, number, :corrected(lines[number - 1].slip), round: round)
+  }
 }
 
-pub fn marks_now(trainee: TestClient, id: Str) -> List<Mark> {
-  trainee.send(Server.desk.my_sheet(id)).lines.map(line => line.mark)
+pub fn hand_in_now(trainee: TestClient, id: Str, round: Round = 1) {
+  trainee.send(Server.desk.hand_in(id, Seen.of(marks_now(trainee, id, round: round)), round: round))
+}
+
+pub fn marks_now(trainee: TestClient, id: Str, round: Round = 1) -> List<Mark> {
+  trainee.send(Server.desk.my_sheet(id, round: round)).lines.map(line => line.mark)
+}
+
+// Starts a round, catches this many of its errors and hands it in. Returns its planted lines.
+pub fn finished(trainee: TestClient, id: Str, round: Round = 1, caught: Size = 0) -> List<Int> {
+  planted = started(trainee, id, round: round)
+  put_right(trainee, id, planted[..caught], round: round)
+  hand_in_now(trainee, id, round: round)
+  planted
 }
 
 test "a copy is the same after a second start, a crash, and a week, on another device" {

@@ -3,7 +3,7 @@ import calls { Seen }
 import test_tabs { BrowserTab, css }
 import server/scenarios { TestClient }
 import ../share/entry { Changes, Entry }
-import ../share/exercise { Details, ErrorCount, Period }
+import ../share/exercise { Details, ErrorCount, Period, Title }
 import ../share/movement { Bulk, Day, Direction, Movement, Strength }
 import ./entries
 import ./exercises { Summary }
@@ -65,6 +65,27 @@ pub fn drafted(senior: TestClient, details: Details = march()) -> Text {
 
 pub fn published(senior: TestClient, details: Details = march()) -> Text {
   id = drafted(senior, details)
+  senior.send(Server.publishing.open(seen_now(senior, id)))
+  id
+}
+
+pub fn published_sample(senior: TestClient) -> Text {
+  id = senior.send(Server.exercises.load_sample())
+  senior.send(Server.publishing.open(seen_now(senior, id)))
+  id
+}
+
+pub const wrong_day = Changes { day: 28 }
+pub const wrong_name = Changes { party: "Spirit store" }
+pub const wrong_strength = Changes { strength: 56 }
+
+// An open exercise that has a line for each of these wrong versions, in this order.
+pub fn published_with(senior: TestClient, errors: ErrorCount, versions: [Changes], title: Title = "Bond 1") -> Text {
+  id = senior.send(Server.exercises.create(Details { ..march(errors), title }))
+  for i, changes in versions {
+    senior.send(Server.entries.add(id, Entry { slip: slip(i + 1, :receipt, 100, 50), changes }))
+  }
+
   senior.send(Server.publishing.open(seen_now(senior, id)))
   id
 }

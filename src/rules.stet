@@ -75,6 +75,22 @@ pub State is saved_state.Stored {
     kept_apart = tx.keeps_rule("no two copies have the same set of errors", is_new)
     proved require kept_apart
 
+    takes_next_round = copies.all_changes(before.copies, (key, _, _) => {
+      key.2 == 1 or (key.2 > 1 and before.hand_ins.has((key.0, key.1, key.2 - 1)))
+    })
+
+    kept_in_turn =
+      tx.keeps_rule("a round is dealt once the one before is handed in", takes_next_round)
+    proved require kept_in_turn
+
+    has_new_errors = copies.all_changes(before.copies, (key, _, _) => {
+      after.lines(key.0, key.2, private_rows.read_as(key.1)) is some(lines)
+        and repeats_no_error(before, key.0, key.1, lines)
+    })
+
+    kept_unmet = tx.keeps_rule("nobody is dealt an error that they've met", has_new_errors)
+    proved require kept_unmet
+
     marks_own_copy = marks.all_changes(before.marks, (key, _, _) => {
       not is_senior and key.1 == tx.user_id and before.is_in_progress((key.0, key.1, key.2))
     })
@@ -134,4 +150,13 @@ fn is_unlike_earlier(before: State, after: State, key: CopyKey) -> Bool {
   lines = after.lines(id, round, private_rows.read_as(trainee_id)) else return false
   before.copies_of(id)
     .all(other => before.lines(id, other.2, private_rows.read_as(other.1)) != lines)
+}
+
+// No line is planted both here and in any copy that this trainee already has of the exercise.
+pub fn repeats_no_error(db: State, id: Str, trainee_id: Str, lines: [Line]) -> Bool {
+  db.copies_of(id).all(key => {
+    if key.1 != trainee_id { return true }
+    met = db.lines(id, key.2, private_rows.read_as(key.1)) else return true
+    every i, line in lines { not (line.is_planted() and met[i].is_planted()) }
+  })
 }

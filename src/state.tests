@@ -18,12 +18,14 @@ fn sample_state() -> State {
   sample
 }
 
-fn put_tick(edit db: State, trainee_id: Str, number: Int) {
-  db.marks.put(("open", trainee_id, 1, number), Private(trainee_id, SavedMark { mark: :ticked }))
+fn put_tick(edit db: State, trainee_id: Str, number: Int, round: Int = 1) {
+  db.marks.put(("open", trainee_id, round, number), Private(trainee_id, SavedMark {
+    mark: :ticked,
+  }))
 }
 
-fn put_copy(edit db: State, id: Str, trainee_id: Str, lines: [Line]) {
-  db.copies.put((id, trainee_id, 1), Private(trainee_id, SavedCopy { lines }))
+fn put_copy(edit db: State, id: Str, trainee_id: Str, lines: [Line], round: Int = 1) {
+  db.copies.put((id, trainee_id, round), Private(trainee_id, SavedCopy { lines }))
 }
 
 fn put_entry(edit db: State, id: Str, entry_id: Str, entry: Entry) {
@@ -140,11 +142,50 @@ test "no two copies have the same set of errors" {
   expect not is_allowed("bo", db => put_copy(edit db, "open", "bo", copy_with(planted)))
 }
 
+test "a round is dealt once the one before is handed in" {
+  expect is_allowed("cy", db => put_copy(edit db, "open", "cy", copy_with([1, 3]), round: 2))
+  expect not is_allowed(
+    "cy",
+    db => put_copy(edit db, "open", "cy", copy_with([1, 3]), round: each(-1, 0, 3)),
+  )
+  user = each("ann", "bo")
+  expect not is_allowed(user, db => put_copy(edit db, "open", user, copy_with([3, 4]), round: 2))
+}
+
+test "nobody is dealt an error that they've met" {
+  planted: List<Int> = each([2, 3], [1, 4])
+  expect not is_allowed("cy", db => put_copy(edit db, "open", "cy", copy_with(planted), round: 2))
+  expect is_allowed("bo", db => put_copy(edit db, "open", "bo", copy_with(planted)))
+}
+
+// Di has handed in two rounds of an exercise that plants one error, and Ed one.
+fn may_deal_after_two_rounds(trainee_id: Str, round: Int, planted: Int) -> Bool {
+  var before = sample_state(), tx = saved_state.fake_tx(trainee_id, Moment.epoch(), 0)
+  before.exercises.insert("single", Exercise { details: march(1), status: :open })
+  for i in 0..4 { put_entry(edit before, "single", "{i}", four_entries()[i]) }
+  for i, (whose, number) in [("di", 1), ("di", 2), ("ed", 1)] {
+    put_copy(edit before, "single", whose, copy_with([i + 1]), round: number)
+    before.hand_ins.insert(("single", whose, number), Moment.epoch())
+  }
+
+  var after = copy before
+  put_copy(edit after, "single", trainee_id, copy_with([planted]), round: round)
+  saved_state.run_rules(before, after, edit tx)
+  tx.broken_rule is none
+}
+
+test "no two copies have the same set of errors, whichever rounds they are" {
+  (trainee_id, round) = each(("bo", 1), ("ed", 2), ("di", 3))
+  planted = each(1..=4)
+  expect may_deal_after_two_rounds(trainee_id, round, planted) == (planted == 4)
+}
+
 test "only its trainee marks a copy, until it's handed in" {
   expect is_allowed("ann", db => put_tick(edit db, "ann", 1))
   expect not is_allowed(each("cy", "morag"), db => put_tick(edit db, "ann", 1))
   expect not is_allowed("bo", db => put_tick(edit db, "bo", 1))
   expect not is_allowed("cy", db => put_tick(edit db, "cy", 2))
+  expect not is_allowed("ann", db => put_tick(edit db, "ann", 1, round: 2))
   expect not is_allowed("cy", db => db.marks.remove(("open", "cy", 1, 1)))
 }
 

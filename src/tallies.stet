@@ -53,6 +53,18 @@ pub fn by_mistake(lines: [MarkedLine]) -> List<Tally> {
   tallies
 }
 
+// The kinds that were planted in these lines, and missed at least half of those times.
+pub fn weak_kinds(lines: [MarkedLine]) -> List<Mistake> {
+  claim every mistake: Mistake {
+    found = verdicts_on(lines, mistake)
+    missed = found.count(it => it is :overlooked) + found.count(it => it is :miscorrected)
+    result.has(mistake) == (found.size > 0 and missed * 2 >= found.size)
+  }
+
+  weak = by_mistake(lines).filter(it => (it.overlooked + it.miscorrected) * 2 >= it.planted)
+  weak.map(it => it.mistake)
+}
+
 fn slips_through_more(a: Tally, b: Tally) -> Bool {
   (a_missed, b_missed) = (i128(a.overlooked + a.miscorrected), i128(b.overlooked + b.miscorrected))
   (a_missed * b.planted, a_missed, Int(b.mistake))

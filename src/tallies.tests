@@ -27,3 +27,9 @@ test "the tallies add up to the score" (lines: List<MarkedLine>) {
   expect tallies.sum(tally => tally.planted) == score.planted()
   expect tallies.sum(tally => tally.overlooked + tally.miscorrected) == score.missed
 }
+
+test "a kind is weak from half missed upwards, and never if it wasn't planted" {
+  lines = outcomes(1, 5, 2) + outcomes(2, 2, 1) + outcomes(3, 1, 1)
+  expect weak_kinds(lines) == [:slipped_decimal, :wrong_column]
+  expect weak_kinds(copy_with([]).map(line => MarkedLine { line, mark: :flagged })).is_empty()
+}

@@ -1,0 +1,182 @@
+// Going again: which rounds are dealt, and what's in them.
+import calls { Edit, Seen }
+import tasks
+import server/scenarios { TestClient, kill }
+import ../share/marks { Mark }
+import ../share/movement { Movement }
+import ./account { joined, signed_in }
+import ./desk { finished, hand_in_now, mark_line, marks_now, put_right, started }
+import ./fixtures { published_sample, published_with, seen_now, wrong_day, wrong_name }
+import ./main { play }
+import ./people { invited }
+import ./publishing
+import ./reviews
+
+with scenarios
+
+test "the sample month gives three rounds of new errors, which stay as they were handed in" {
+  play(() => {
+    (ann, id) = (joined("ann"), published_sample(signed_in("admin")))
+    var met = Set<Int>(), results = List<reviews.Review>()
+    for round in 1..=3 {
+      planted = started(ann, id, round: round)
+      expect planted.size == 4 and marks_now(ann, id, round: round).all(mark => mark is :unchecked)
+      for number in planted { met.add(number) }
+      put_right(ann, id, planted[..round], round: round)
+      hand_in_now(ann, id, round: round)
+      results.push(ann.send(Server.reviews.mine(id, round: round)))
+    }
+
+    expect met.size == 12 and results.map(it => it.score.caught) == [1, 2, 3]
+    expect started(ann, id, round: 4) fails e and e.message.contains("met nearly all")
+    kill()
+    scenarios.start([])
+    for round in 1..=3 {
+      expect ann.send(Server.reviews.mine(id, round: round)) == results[round - 1]
+    }
+  })
+}
+
+test "a round can't be started until the one before it is handed in" {
+  play(() => {
+    (ann, id) = (joined("ann"), published_sample(signed_in("admin")))
+    expect started(ann, id, round: 2) fails e and e.message.contains("Hand in round 1")
+    _ = started(ann, id)
+    expect started(ann, id, round: 2) fails e and e.message.contains("Hand in round 1")
+    hand_in_now(ann, id)
+    expect started(ann, id, round: 3) fails e and e.message.contains("Hand in round 2")
+    expect started(ann, id, round: Int.max_value()) fails e and e.kind is :invalid
+    expect ann.post("/_calls/desk/start", "\{\"id\":\"{id}\",\"round\":0}")
+      .contains("numbered from 1")
+  })
+}
+
+// Makes wrong day a weak kind, by missing two of them in an exercise of their own.
+fn miss_two_wrong_days(senior: TestClient, trainee: TestClient) {
+  _ = finished(trainee, published_with(senior, 2, [wrong_day, wrong_day, wrong_day]))
+}
+
+fn four_days_and_four_names(senior: TestClient) -> Text {
+  published_with(senior, 2, List.filled(4, wrong_day) + List.filled(4, wrong_name))
+}
+
+test "a later round is aimed at a kind that was missed in another exercise" {
+  play(() => {
+    senior = signed_in("admin")
+    for name in ["ann", "bo", "cy", "di", "ed", "flo"] {
+      (trainee, id) = (joined(name), four_days_and_four_names(senior))
+      miss_two_wrong_days(senior, trainee)
+      _ = finished(trainee, id, caught: 2)
+      expect started(trainee, id, round: 2).all(number => number <= 4)
+    }
+  })
+}
+
+test "a first round isn't aimed" {
+  play(() => {
+    senior = signed_in("admin")
+    id = four_days_and_four_names(senior)
+    var planted = List<Int>()
+    for name in ["ann", "bo", "cy", "di"] {
+      trainee = joined(name)
+      miss_two_wrong_days(senior, trainee)
+      planted += started(trainee, id)
+    }
+
+    expect planted.sorted() == [1, 2, 3, 4, 5, 6, 7, 8]
+  })
+}
+
+// If it did, the next round's errors would say whether those corrections were right.
+test "a copy that isn't handed in has no say in what a round is aimed at" {
+  play(() => {
+    senior = signed_in("admin")
+    for name in ["ann", "bo", "cy"] {
+      (trainee, id) = (joined(name), four_days_and_four_names(senior))
+      miss_two_wrong_days(senior, trainee)
+      days = published_with(senior, 5, List.filled(6, wrong_day))
+      put_right(trainee, days, started(trainee, days))
+      _ = started(trainee, published_with(senior, 5, List.filled(6, wrong_name)))
+      _ = finished(trainee, id, caught: 2)
+      expect started(trainee, id, round: 2).all(number => number <= 4)
+    }
+  })
+}
+
+test "differing from every other copy comes before the aim, and can leave nothing to deal" {
+  set_time_limit(2m)
+  play(() => {
+    (senior, ann, bob, cy) = (signed_in("admin"), joined("ann"), joined("bob"), joined("cy"))
+    miss_two_wrong_days(senior, ann)
+
+    // Bob's copy is dealt at random, so he takes exercises until he gets the only wrong day.
+    var id = ""
+    while id.is_empty() or started(bob, id) != [1] {
+      id = published_with(senior, 1, [wrong_day, wrong_name, wrong_name, wrong_name])
+    }
+
+    (first, second) = (finished(ann, id, caught: 1), started(ann, id, round: 2))
+    expect (first + second + started(cy, id)).sorted() == [2, 3, 4]
+    hand_in_now(ann, id, round: 2)
+    expect started(ann, id, round: 3) fails e and e.message.contains("Every different copy")
+  })
+}
+
+test "a closed exercise lets a round be finished, but nobody goes again until it's reopened" {
+  play(() => {
+    (senior, ann, bob) = (signed_in("admin"), joined("ann"), joined("bob"))
+    id = published_sample(senior)
+    _ = (finished(ann, id), finished(bob, id), started(ann, id, round: 2))
+    senior.send(Server.publishing.close(seen_now(senior, id)))
+    _ = finished(ann, id, round: 2, caught: 1)
+    expect started(ann, id, round: 3) fails e and e.message.contains("closed")
+    expect started(bob, id, round: 2) fails e and e.message.contains("closed")
+    senior.send(Server.publishing.open(seen_now(senior, id)))
+    expect started(ann, id, round: 3).size == 4 and started(bob, id, round: 2).size == 4
+  })
+}
+
+test "what's sent for an earlier round is refused, and a late Go again starts nothing" {
+  play(() => {
+    (ann, id) = (joined("ann"), published_sample(signed_in("admin")))
+    _ = finished(ann, id)
+    second = started(ann, id, round: 2)
+    written = copy ann.send(Server.desk.my_sheet(id)).lines[0].written
+    correcting = Server.desk.correct(id, 1, Edit.of(written, Movement { ..written, day: 7 }))
+    expect ann.send(correcting) fails e and e.message.contains("already handed")
+    expect mark_line(ann, id, 1, :ticked) fails e and e.message.contains("already handed")
+    expect hand_in_now(ann, id) fails e and e.message.contains("already handed")
+    expect marks_now(ann, id, round: 2) == List.filled(16, Mark.unchecked)
+
+    hand_in_now(ann, id, round: 2)
+    expect started(ann, id, round: 2) == second
+    expect marks_now(ann, id, round: 3) fails e and e.kind is :not_found
+  })
+}
+
+test "trainees who start and go again at once all get different copies, and one round each" {
+  play(() => {
+    id = published_with(signed_in("admin"), 1, List.filled(6, wrong_day))
+    (ann, bo, cy, di) = (joined("ann"), joined("bo"), joined("cy"), joined("di"))
+    first_rounds = finished(ann, id) + finished(bo, id)
+    pressing = [(ann, 2), (ann, 2), (bo, 2), (bo, 2), (cy, 1), (di, 1)]
+    replies = simulate(only: [], () => {
+      tasks.map_index(6, i => pressing[i].0.post_call(Server.desk.start(id, round: pressing[i].1)))
+    })
+
+    expect replies.all(reply => reply.status() == 200) and scenarios.stored_rows("copies").size == 6
+    later =
+      started(ann, id, round: 2) + started(bo, id, round: 2) + started(cy, id) + started(di, id)
+    expect (first_rounds + later).sorted() == [1, 2, 3, 4, 5, 6]
+  })
+}
+
+test "a trainee who is made a senior clerk can't go again" {
+  play(() => {
+    (admin, (ann, ann_id)) = (signed_in("admin"), invited("ann"))
+    id = published_sample(admin)
+    _ = finished(ann, id)
+    admin.send(Server.people.set_role(ann_id, :staff))
+    expect started(ann, id, round: 2) fails e and e.kind is :forbidden
+  })
+}
