@@ -16,8 +16,12 @@ import ./work { Line, Work }
 const no_such_exercise = "That exercise isn't here. It may have been withdrawn or deleted."
 const not_started = "You haven't started this round of the exercise."
 const closed_to_newcomers = "This exercise has been closed to new trainees."
-const all_taken = "Every different copy of this exercise has been taken. Ask a senior clerk to duplicate it."
-const none_left_for_them = "Every different copy that you could be dealt has been taken, so you can't go again."
+
+const all_taken =
+  "Every different copy of this exercise has been taken. Ask a senior clerk to duplicate it."
+
+const none_left_for_them =
+  "Every different copy that you could be dealt has been taken, so you can't go again."
 
 // What's saved of a trainee's work, for claims about what a reply is made from.
 pub spec fn saved_work(db: State, id: Str, trainee_id: Str, round: Int) -> Work? {
@@ -69,6 +73,24 @@ pub fn first_rounds(db: State, _senior: Staff, id: Str) -> Map<Text, Work> {
   for (_, trainee_id, round) in db.copies_of(id) {
     if round == 1 and db.work(id, 1, private_rows.read_as(trainee_id)) is some(found) {
       copies[trainee_id] = found
+    }
+  }
+
+  copies
+}
+
+// Every copy of an exercise, by its trainee's id and its round.
+pub fn all_work(db: State, _senior: Staff, id: Str) -> Map<(Text, Int), Work> {
+  claim every trainee_id: Text {
+    every round: Int {
+      result.get((trainee_id, round)) == saved_work(db, id, trainee_id, round)
+    }
+  }
+
+  var copies = Map<(Text, Int), Work>()
+  for (_, trainee_id, round) in db.copies_of(id) {
+    if db.work(id, round, private_rows.read_as(trainee_id)) is some(found) {
+      copies[(trainee_id, round)] = found
     }
   }
 

@@ -14,14 +14,16 @@ pub fn Summary.new(id: Str, saved: Exercise) -> Summary {
   Summary { id, details: saved.details, status: saved.status, revision: saved.revision }
 }
 
-pub data Listed { summary: Summary, entries: Int, started: Int, handed_in: Int }
+// `started` and `handed_in` count first rounds, as the exercise's report does.
+pub data Listed { summary: Summary, entries: Int, started: Int, handed_in: Int, later_rounds: Int }
 
 export query list(senior: Staff, db: State) -> List<Listed> {
   access.all_exercises(db, senior).map(((id, saved)) => Listed {
     summary: Summary(id, saved),
     entries: db.entries.count_under(id),
-    started: db.copies.count_under(id),
-    handed_in: db.hand_ins.count_under(id),
+    started: db.copies_of(id).count(key => key.2 == 1),
+    handed_in: db.hand_ins.all().under(id).keys().count(key => key.2 == 1),
+    later_rounds: db.copies_of(id).count(key => key.2 > 1),
   })
 }
 

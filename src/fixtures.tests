@@ -80,7 +80,12 @@ pub const wrong_name = Changes { party: "Spirit store" }
 pub const wrong_strength = Changes { strength: 56 }
 
 // An open exercise that has a line for each of these wrong versions, in this order.
-pub fn published_with(senior: TestClient, errors: ErrorCount, versions: [Changes], title: Title = "Bond 1") -> Text {
+pub fn published_with(
+  senior: TestClient,
+  errors: ErrorCount,
+  versions: [Changes],
+  title: Title = "Bond 1",
+) -> Text {
   id = senior.send(Server.exercises.create(Details { ..march(errors), title }))
   for i, changes in versions {
     senior.send(Server.entries.add(id, Entry { slip: slip(i + 1, :receipt, 100, 50), changes }))

@@ -25,6 +25,7 @@ claim never uses private_rows.read_as except [
   access.deal,
   access.own_handed_in,
   access.first_rounds,
+  access.all_work,
   access.trainee_handed_in,
   state.State.rules,
 ]

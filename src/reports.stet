@@ -1,4 +1,5 @@
-// What senior clerks learn from the copies. Only those that have been handed in are counted.
+// What senior clerks learn from the copies. Only first rounds that have been handed in are counted,
+// since later ones are aimed at what their trainee misses.
 import server/backend { Staff }
 import ../share/exercise { Round }
 import ../share/marks { Score }
@@ -47,7 +48,8 @@ export query overall(senior: Staff, db: State) -> Overview {
   Overview(exercises.flat_map(((id, _)) => only_handed_in(access.first_rounds(db, senior, id))))
 }
 
-pub data Trainee { key id: Text, name: Text, progress: Progress, handed_in: Moment? }
+// One round of one trainee's.
+pub data Trainee { id: Text, round: Int, name: Text, progress: Progress, handed_in: Moment? }
 
 // `by_line` has a score for each entry, in the ledger's order.
 pub data Report { overview: Overview, by_line: List<Score>, trainees: List<Trainee> }
@@ -60,22 +62,23 @@ export query of_exercise(senior: Staff, db: State, id: Text) -> Report {
     score == marking.score(finished.map(work => work.lines[i]))
   }
 
-  claim succeeds and result.trainees.map(it => it.id) == access.first_rounds(db, senior, id).keys()
+  claim succeeds
+    and result.trainees.map(it => (it.id, it.round)) == access.all_work(db, senior, id).keys()
   claim succeeds and every trainee in result.trainees {
-    access.saved_work(db, id, trainee.id, 1) is some(work)
+    access.saved_work(db, id, trainee.id, trainee.round) is some(work)
       and trainee.progress == assignments.progress_of(work)
       and trainee.name == account.name_of(db, trainee.id)
   }
 
-  copies = access.first_rounds(db, senior, id)
-  handed_in = only_handed_in(copies)
+  handed_in = only_handed_in(access.first_rounds(db, senior, id))
   line_count = handed_in.first()?.lines.size else 0
   Report {
     overview: Overview(handed_in),
     by_line: List.filled_by(line_count, i => marking.score(handed_in.map(work => work.lines[i]))),
-    trainees: copies.map((trainee_id, work) => Trainee {
-      id: trainee_id,
-      name: account.name_of(db, trainee_id),
+    trainees: access.all_work(db, senior, id).map((key, work) => Trainee {
+      id: key.0,
+      round: key.1,
+      name: account.name_of(db, key.0),
       progress: assignments.progress_of(work),
       handed_in: work.handed_in,
     }),

@@ -1,8 +1,10 @@
 import test_tabs { css }
 import server/scenarios { TestClient, becomes_true }
 import ./account { joined, signed_in }
-import ./desk { hand_in_now, mark_line, started }
-import ./fixtures { four_entries, march, published, row_texts }
+import ./desk { finished, hand_in_now, mark_line, started }
+import ./fixtures {
+  four_entries, march, published, published_sample, published_with, row_texts, wrong_day,
+}
 import ./main { play }
 
 with scenarios
@@ -96,10 +98,10 @@ test "an exercise's results have a row for each trainee and each entry" with tes
     expect tab.has_text(css(".alert"), "Every different copy has been taken.")
     expect tab.texts(css(".stats dd")) == ["3", "2 of 9", "7", "1"]
     trainees: List<Text> = [
-      "{names[0]}|Handed in Mar 1, 2027|0|3|0",
-      "{names[1]}|2 of 4 lines checked|||",
-      "{names[2]}|Handed in Mar 1, 2027|1|2|1",
-      "{names[3]}|Handed in Mar 1, 2027|1|2|0",
+      "{names[0]}|1|Handed in Mar 1, 2027|0|3|0",
+      "{names[1]}|1|2 of 4 lines checked|||",
+      "{names[2]}|1|Handed in Mar 1, 2027|1|2|1",
+      "{names[3]}|1|Handed in Mar 1, 2027|1|2|0",
     ]
     expect row_texts(tab, "trainees") == trainees.sorted()
     expect row_texts(tab, "by-line") == [
@@ -111,7 +113,7 @@ test "an exercise's results have a row for each trainee and each entry" with tes
 
     expect tab.texts(css(".by-line th"))[4..6] == ["Missed", "Share missed"]
 
-    tab.click(names[2])
+    tab.click("{names[2]}'s round 1")
     expect tab.title() == "{names[2]}'s copy"
     expect tab.texts(css(".ledger td:last-child")) == ["Caught", "Missed", "False alarm", "Missed"]
   })
@@ -129,5 +131,60 @@ test "the results follow a trainee's work without a reload" with test_tabs {
     expect becomes_true(15s, () => tab.texts(css(".stats dd")) == ["1", "0 of 2", "2", "0"])
     expect tab.texts(css(".by-line td:nth-child(6)")) == ["100%", "100%", "", ""]
     expect tab.count(css(".alert")) == 0
+  })
+}
+
+// ## Later rounds
+
+test "going again changes no figure for what slips through, and adds a row for each round"
+    with test_tabs {
+  play(() => {
+    (senior, ann) = (signed_in("admin"), joined("ann"))
+    id = published_sample(senior)
+    _ = finished(ann, id, caught: 1)
+    (before, overall) =
+      (senior.send(Server.reports.of_exercise(id)), senior.send(Server.reports.overall()))
+    _ = (finished(ann, id, round: 2, caught: 4), started(ann, id, round: 3))
+    after = senior.send(Server.reports.of_exercise(id))
+    expect after.overview == before.overview and after.by_line == before.by_line
+    expect senior.send(Server.reports.overall()) == overall
+    expect senior.send(Server.reports.of_trainee(id, after.trainees[0].id, round: 3)) fails e
+      and e.kind is :forbidden
+
+    tab = senior.open_tab("/mistakes")
+    expect tab.texts(css(".stats dd")) == ["1", "1 of 4", "3", "0"]
+    expect tab.has_text(css("main"), "Later rounds aren't counted.")
+    tab.click("Exercises")
+    expect tab.is_visible("16 entries · 1 of 1 handed in, not counting 2 later rounds")
+    tab.click("Warehouse No. 2")
+    expect tab.texts(css(".stats dd")) == ["1", "1 of 4", "3", "0"]
+    expect tab.has_text(css("main"), "The totals and the chart count only first rounds")
+    expect tab.is_visible("Only first rounds are counted.")
+    expect row_texts(tab, "trainees") == [
+      "ann|1|Handed in Mar 1, 2027|1|3|0",
+      "ann|2|Handed in Mar 1, 2027|4|0|0",
+      "ann|3|0 of 16 lines checked|||",
+    ]
+
+    expect tab.count(css(".trainees td:first-child a")) == 2
+    for (round, caught) in [(1, "1 of 4"), (2, "4 of 4")] {
+      tab.click("ann's round {round}")
+      expect tab.is_visible("Warehouse No. 2 · November 2026 · Round {round}")
+      expect tab.texts(css(".stats dd"))[0] == caught
+      tab.back()
+    }
+  })
+}
+
+test "a trainee's rounds are listed in order, and count towards the copies that are taken"
+    with test_tabs {
+  play(() => {
+    (senior, bo, ann) = (signed_in("admin"), joined("bo"), joined("ann"))
+    id = published_with(senior, 1, List.filled(12, wrong_day))
+    _ = started(bo, id)
+    for round in 1..=11 { _ = finished(ann, id, round: round) }
+    tab = senior.open_tab("/exercises/{id}")
+    expect tab.texts(css(".trainees td:nth-child(2)")).join(" ") == "1 2 3 4 5 6 7 8 9 10 11 1"
+    expect tab.has_text(css(".alert"), "Every different copy has been taken.")
   })
 }

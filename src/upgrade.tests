@@ -64,6 +64,6 @@ test "copies that were saved before rounds open at their old addresses, as they 
     }
 
     expect row_texts(senior.open_tab("/exercises/{id}"), "trainees")
-      == ["ann|Handed in Jan 8, 2027|1|3|1", "bo|8 of 16 lines checked|||"]
+      == ["ann|1|Handed in Jan 8, 2027|1|3|1", "bo|1|8 of 16 lines checked|||"]
   })
 }

@@ -67,7 +67,8 @@ pub view Readiness(details: Details, entries: List<Entry>) {
   } else {
     count: Text = if @copies == readiness.plenty { "thousands of" } else { @copies.with_commas() }
     <p class="alert success">
-      "Ready to publish, with enough entries for {count} trainees to get different errors."
+      "Ready to publish, with enough entries for {count} trainees to get different errors. "
+      "Each time that one goes again, it uses up another copy."
     </p>
   }
 }

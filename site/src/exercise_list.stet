@@ -53,6 +53,9 @@ view ExerciseCard(listed: Listed) {
       <small class="muted end">
         "{listed.entries.with_noun("entry", "entries")}"
         if listed.started > 0 { " · {listed.handed_in} of {listed.started} handed in" }
+        if listed.later_rounds > 0 {
+          ", not counting {listed.later_rounds.with_noun("later round", "later rounds")}"
+        }
       </small>
     </div>
   </li>

@@ -6,6 +6,7 @@ import extra/data_table { column }
 import ../../share/entry { Entry, KeyedEntry }
 import ../../share/marks { Score }
 import ../../src/reports { Report, Trainee }
+import ./addresses
 import ./entries_table { WrongVersion }
 import ./figures { percent }
 import ./overview { MistakeChart, OverviewTotals }
@@ -24,6 +25,9 @@ pub view ExerciseReport(id: Text, report: Report, listed: List<KeyedEntry>) {
   } else if report.overview.handed_in == 0 {
     <TraineeTable id={id} trainees={report.trainees}/>
   } else {
+    <p class="muted">
+      "The totals and the chart count only first rounds, since later ones are aimed at what a trainee misses."
+    </p>
     <OverviewTotals overview={report.overview}/>
     <MistakeChart tallies={report.overview.tallies}/>
     <TraineeTable id={id} trainees={report.trainees}/>
@@ -35,6 +39,7 @@ pub view ExerciseReport(id: Text, report: Report, listed: List<KeyedEntry>) {
 data TraineeRow {
   id: Text,
   name: Text,
+  round: Int,
   status: Text,
   caught: Int?,
   missed: Int?,
@@ -48,6 +53,7 @@ fn TraineeRow.new(trainee: Trainee) -> TraineeRow {
   TraineeRow {
     id: trainee.id,
     name: trainee.name,
+    round: trainee.round,
     status: status_of(trainee),
     caught: score?.caught,
     missed: score?.missed,
@@ -66,20 +72,27 @@ fn status_of(trainee: Trainee) -> Text {
 view TraineeTable(id: Text, trainees: List<Trainee>) {
   live columns = [
     column("name", "Trainee", cell_class: "wrap"),
+    column("round", "Round"),
     column("status", "Progress", sortable: false),
     column("caught", "Caught"),
     column("missed", "Missed"),
     column("false_alarms", "False alarms"),
   ]
   live rows = trainees.map(trainee => TraineeRow(trainee))
-  live table = data_table.table(@rows, row => row.id, @columns, default_sort: "name")
+  live table =
+    data_table.table(@rows, row => "{row.id} {row.round}", @columns, default_sort: "name")
 
   <section>
     <h2>"Trainees"</h2>
     <data_table.Table table={@table} label="Trainees" class="trainees">
       view cell(row, field) {
         if field == "name" and row.caught is not none {
-          <a href="/exercises/{id}/trainees/{row.id}">{row.name}</a>
+          <a
+            href={addresses.marked_copy(id, row.id, row.round)}
+            aria-label="{row.name}'s round {row.round}"
+          >
+            {row.name}
+          </a>
         } else {
           "{@table.cell_text(row, field)}"
         }
@@ -136,7 +149,7 @@ view LineTable(scores: List<Score>, listed: List<KeyedEntry>) {
   )
 
   <section>
-    <h2>"Entry by entry"</h2>
+    <hgroup><h2>"Entry by entry"</h2><p>"Only first rounds are counted."</p></hgroup>
     <data_table.Table table={@table} label="Results for each entry" class="by-line">
       view cell(row, field) {
         match field {

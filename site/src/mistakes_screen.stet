@@ -11,7 +11,9 @@ view MistakesScreen() at "/mistakes" in Shell {
   <header>
     <hgroup>
       <h1>"What slips through"</h1>
-      <p>"From every copy that has been handed in, in all of the exercises."</p>
+      <p>
+        "From every first round that has been handed in, in all of the exercises. Later rounds aren't counted."
+      </p>
     </hgroup>
   </header>
   if @overall.handed_in == 0 {

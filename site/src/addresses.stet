@@ -1,0 +1,7 @@
+// Where each round of a copy is. Round 1 keeps the addresses that a copy had before there were
+// rounds.
+
+pub fn marked_copy(id: Str, trainee_id: Str, round: Int) -> Href {
+  if round == 1 { return "/exercises/{id}/trainees/{trainee_id}" }
+  "/exercises/{id}/trainees/{trainee_id}/rounds/{round}"
+}
