@@ -10,6 +10,7 @@
 .field-pair { display: grid; grid-template-columns: 1fr 1fr; gap: .75rem; align-items: start }
 .field-pair > * { min-width: 0 }
 .exercises { display: grid; grid-template-columns: repeat(auto-fill, minmax(min(20rem, 100%), 1fr)); gap: 1rem; padding: 0; list-style: none }
+.other-rounds { --gap: .25rem .75rem; font-size: .875rem }
 h1 .badge { font-family: var(--font-sans); letter-spacing: 0 }
 .briefing { max-width: none; padding-inline-start: .75rem; border-inline-start: 3px solid var(--border); font: italic 1rem/1.5 var(--font-heading); white-space: pre-line; overflow-wrap: anywhere }
 .two-lines small { display: block; color: var(--muted-foreground) }

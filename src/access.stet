@@ -132,6 +132,14 @@ pub fn has_copy(db: State, user: User, id: Str, round: Int) -> Bool {
   db.copies.has((id, user.id, round))
 }
 
+// The round that they're on, or the last that they handed in. It's 1 if they haven't started.
+pub fn latest_round(db: State, user: User, id: Str) -> Int {
+  handed_in = db.hand_ins.count_under((id, user.id))
+  if handed_in == 0 or has_copy(db, user, id, handed_in + 1) { handed_in + 1 } else { handed_in }
+}
+
+pub fn is_trainee(user: User) -> Bool { user.role < Role.staff.rank() }
+
 pub fn find_own_work(db: State, user: User, id: Str, round: Int) -> Work? {
   claim result == saved_work(db, id, user.id, round)
 

@@ -1,10 +1,14 @@
 import test_tabs { css }
-import server/scenarios
+import server/scenarios { wait }
 import ../share/exercise { Details }
+import ../share/marks { Mark }
 import ./account { joined, signed_in }
-import ./desk { mark_line, started }
-import ./fixtures { drafted, march, published, seen_now }
+import ./desk { finished, hand_in_now, mark_line, marks_now, started }
+import ./fixtures {
+  drafted, march, published, published_sample, published_with, seen_now, wrong_day,
+}
 import ./main { play }
+import ./people { invited }
 import ./publishing
 
 test "a trainee's list has the open exercises and their own, but no draft"
@@ -24,5 +28,175 @@ test "a trainee's list has the open exercises and their own, but no draft"
     expect tab.texts(css(".exercise h2")) == ["Fresh", "Old"]
     expect tab.texts(css(".exercise .badge")) == ["New", "1 of 4 lines checked"]
     expect joined("bo").open_tab("/").texts(css(".exercise h2")) == ["Fresh"]
+  })
+}
+
+// ## Going again
+
+const go_again = "Go again at Warehouse No. 2"
+
+test "a trainee goes again from a result and from their list, until they've met nearly every error"
+    with scenarios, test_tabs {
+  play(() => {
+    (ann, id) = (joined("ann"), published_sample(signed_in("admin")))
+    _ = started(ann, id)
+    tab = ann.open_tab("/")
+    expect tab.is_visible("November 2026 · Round 1") and not tab.is_visible(go_again)
+    for step in ["Continue Warehouse No. 2", "It agrees", "Hand in", "Hand it in", go_again] {
+      tab.click(step)
+    }
+
+    expect tab.address() == "/ledgers/{id}/rounds/2" and tab.has_text(css("hgroup"), "Round 2 ·")
+    expect tab.is_visible("0 of 16 checked, 0 flagged")
+
+    for step in ["It agrees", "Flag this line"] { tab.click(step) }
+    tab.type("Day", "7")
+    for step in ["Save correction", "Exercises"] { tab.click(step) }
+    expect tab.is_visible("November 2026 · Round 2") and tab.is_visible("2 of 16 lines checked")
+    expect marks_now(ann, id)[..2] == [:ticked, :unchecked]
+    for step in ["Continue Warehouse No. 2", "Hand in", "Hand it in", "Exercises", go_again] {
+      tab.click(step)
+    }
+
+    expect tab.has_text(css("hgroup"), "Round 3 ·")
+
+    for step in ["Hand in", "Hand it in", "Exercises", "See result of Warehouse No. 2"] {
+      tab.click(step)
+      expect not tab.is_visible(go_again)
+      expect tab.is_visible("You've met nearly all of this exercise's errors.")
+        == (step != "Hand in")
+    }
+
+    // Only the latest result offers another round, or says why not.
+    for round in [1, 2] {
+      tab.click("Round {round} of Warehouse No. 2")
+      expect tab.has_text(css("hgroup"), "Round {round} ·") and tab.is_visible("Handed in")
+      expect not tab.is_visible(go_again) and not tab.has_text(css("main"), "nearly all")
+      expect tab.count(css(".ledger ins")) == round - 1
+    }
+  })
+}
+
+test "Go again is offered just when enough errors are left for the server to deal" with scenarios {
+  set_time_limit(2m)
+  play(() => {
+    (senior, ann) = (signed_in("admin"), joined("ann"))
+    for (entries, errors, rounds) in [
+      (2, 1, 1), (3, 1, 2), (3, 2, 1), (4, 2, 1), (5, 2, 2), (6, 2, 2), (7, 2, 3),
+    ] {
+      id = published_with(senior, errors, List.filled(entries, wrong_day))
+      for round in 1..=rounds {
+        _ = finished(ann, id, round: round)
+        expect ann.send(Server.assignments.mine())[0].next_round
+          == if round < rounds { :offered } else { :met_nearly_all }
+      }
+
+      expect started(ann, id, round: rounds + 1) fails e and e.message.contains("met nearly all")
+    }
+  })
+}
+
+test "Go again is withheld while an exercise is closed, and from a senior clerk"
+    with scenarios, test_tabs {
+  play(() => {
+    (senior, (ann, ann_id)) = (signed_in("admin"), invited("ann"))
+    id = published_sample(senior)
+    _ = finished(ann, id)
+    senior.send(Server.publishing.close(seen_now(senior, id)))
+    tab = ann.open_tab(each("/", "/ledgers/{id}"))
+    expect not tab.is_visible(go_again) and tab.has_text(css("main"), "This exercise is closed")
+    senior.send(Server.publishing.open(seen_now(senior, id)))
+    tab.reload()
+    expect tab.is_visible(go_again)
+    senior.send(Server.people.set_role(ann_id, :staff))
+    expect not signed_in("ann").open_tab("/ledgers/{id}").is_visible(go_again)
+  })
+}
+
+test "a trainee who presses Go again is told if every different copy is taken"
+    with scenarios, test_tabs {
+  play(() => {
+    id = published_with(signed_in("admin"), 1, [wrong_day, wrong_day, wrong_day])
+    ann = joined("ann")
+    _ = (finished(ann, id), started(joined("bo"), id), started(joined("cy"), id))
+    tab = ann.open_tab("/ledgers/{id}")
+    tab.click("Go again at Bond 1")
+    expect tab.has_text(css("body"), "Every different copy") and tab.address() == "/ledgers/{id}"
+  })
+}
+
+test "typing that was left in round 1 doesn't reach round 2, or hold up its hand-in"
+    with scenarios, test_tabs {
+  play(() => {
+    (ann, id) = (joined("ann"), published_sample(signed_in("admin")))
+    _ = started(ann, id)
+    laptop = ann.open_tab("/ledgers/{id}", browser: "laptop")
+    laptop.click("Flag this line")
+    laptop.type("Cask or lot", "Left unsaved")
+    laptop.click("Line 2")
+    laptop.set_network(:offline)
+
+    phone = ann.open_tab("/ledgers/{id}", browser: "phone")
+    for step in ["Hand in", "Hand it in"] { phone.click(step) }
+    phone.double_click(go_again)
+    expect phone.address() == "/ledgers/{id}/rounds/2" and scenarios.stored_rows("copies").size == 2
+
+    laptop.click("It agrees")
+    laptop.set_network(:ok)
+    wait(45s)
+    expect laptop.has_text(css("body"), "already handed this in")
+    expect marks_now(ann, id, round: 2) == List.filled(16, Mark.unchecked)
+
+    for step in ["Round 2 of Warehouse No. 2", "Flag this line"] { laptop.click(step) }
+    expect laptop.value("Cask or lot") == "26/1041"
+      and not laptop.has_text(css("body"), "Left unsaved")
+    for step in ["Hand in", "Hand it in"] { laptop.click(step) }
+    expect laptop.is_visible("Handed in")
+  })
+}
+
+test "a round's own typing holds up its hand-in, by whichever address it's opened"
+    with scenarios, test_tabs {
+  play(() => {
+    (ann, id) = (joined("ann"), published_sample(signed_in("admin")))
+    round = each(1, 2)
+    if round == 2 { _ = finished(ann, id) }
+    _ = started(ann, id, round: round)
+    tab = ann.open_tab("/")
+    for step in ["Continue Warehouse No. 2", "Flag this line"] { tab.click(step) }
+    tab.type("Day", "7")
+    tab.visit("/ledgers/{id}/rounds/{round}")
+    expect tab.value("Day") == "7"
+    tab.click("Hand in")
+    expect tab.has_text(css("body"), "Save the correction") and not tab.is_visible("Hand it in")
+  })
+}
+
+test "Go again leads to the next round through a bad connection, and no further"
+    with scenarios, test_tabs {
+  play(() => {
+    (ann, id) = (joined("ann"), published_sample(signed_in("admin")))
+    _ = finished(ann, id)
+    tab = ann.open_tab(each("/", "/ledgers/{id}"))
+    tab.set_network(each(:lost_request(1), :lost_reply(1)), only: "start")
+    tab.click(go_again)
+    wait(45s)
+    expect tab.address() == "/ledgers/{id}/rounds/2" and scenarios.stored_rows("copies").size == 2
+  })
+}
+
+test "a tick that's still on its way to round 1 isn't taken for one in round 2"
+    with scenarios, test_tabs {
+  play(() => {
+    (ann, id) = (joined("ann"), published_sample(signed_in("admin")))
+    tab = ann.open_tab("/")
+    tab.click("Start Warehouse No. 2")
+    tab.set_network(:late_request(20s), only: "set_mark")
+    tab.click("It agrees")
+    hand_in_now(ann, id)
+    _ = started(ann, id, round: 2)
+    for step in ["Exercises", "Continue Warehouse No. 2", "It agrees"] { tab.click(step) }
+    wait(1m)
+    expect marks_now(ann, id)[0] is :unchecked and marks_now(ann, id, round: 2)[0] is :ticked
   })
 }

@@ -4,6 +4,7 @@
 import test_tabs { css }
 import server/scenarios { TestClient, anonymous, checkpoint, kill }
 import ./account { mailed_code, signed_in }
+import ./desk { hand_in_now, started }
 import ./fixtures { row_texts }
 import ./main { play }
 import ./reset
@@ -65,5 +66,23 @@ test "copies that were saved before rounds open at their old addresses, as they 
 
     expect row_texts(senior.open_tab("/exercises/{id}"), "trainees")
       == ["ann|1|Handed in Jan 8, 2027|1|3|1", "bo|1|8 of 16 lines checked|||"]
+  })
+}
+
+test "a trainee goes again from a copy that was saved before rounds, once it's handed in" {
+  play_on_old_data(() => {
+    for (name, met) in [("ann", [1, 5, 7, 12]), ("bo", [9, 13, 14, 16])] {
+      trainee = with_new_password(name)
+      if name == "bo" {
+        expect started(trainee, id, round: 2) fails e and e.message.contains("Hand in round 1")
+        hand_in_now(trainee, id)
+      }
+
+      tab = trainee.open_tab("/ledgers/{id}")
+      expect tab.has_text(css("hgroup"), "Round 1 ·") and started(trainee, id) == met
+      tab.click("Go again at Warehouse No. 2")
+      expect tab.has_text(css("hgroup"), "Round 2 ·")
+      expect started(trainee, id, round: 2).all(number => not met.has(number))
+    }
   })
 }

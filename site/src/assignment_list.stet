@@ -3,6 +3,8 @@ import icons { Icon }
 import router
 import ../../src/assignments { Assignment }
 import ../../src/desk
+import ./addresses
+import ./round_controls { GoAgain, OtherRounds }
 import ./welcome { HowItWorks }
 
 pub view AssignmentList() {
@@ -30,6 +32,7 @@ pub view AssignmentList() {
 
 view AssignmentCard(assignment: Assignment) {
   live title = assignment.cover.title
+  live address = addresses.ledger(assignment.id, assignment.round)
 
   fn start() {
     await Server.desk.start(assignment.id)
@@ -39,7 +42,10 @@ view AssignmentCard(assignment: Assignment) {
   <li class="card stack exercise">
     <hgroup>
       <h2>{@title}</h2>
-      <p>{assignment.cover.period.label()}</p>
+      <p>
+        {assignment.cover.period.label()}
+        if assignment.progress is not :not_started { " · Round {assignment.round}" }
+      </p>
     </hgroup>
     <div class="row">
       match assignment.progress {
@@ -51,9 +57,7 @@ view AssignmentCard(assignment: Assignment) {
         }
         :checking(checked) => {
           <span class="badge warning">"{checked.done} of {checked.total} lines checked"</span>
-          <a class="button end" href="/ledgers/{assignment.id}" aria-label="Continue {@title}">
-            "Continue"
-          </a>
+          <a class="button end" href={@address} aria-label="Continue {@title}">"Continue"</a>
         }
         :handed_in(score) => {
           <span class="badge" class.success={score.missed + score.false_alarms == 0}>
@@ -62,11 +66,11 @@ view AssignmentCard(assignment: Assignment) {
               ", with {score.false_alarms.with_noun("false alarm", "false alarms")}"
             }
           </span>
-          <a class="button end" href="/ledgers/{assignment.id}" aria-label="See result of {@title}">
-            "See result"
-          </a>
+          <a class="button end" href={@address} aria-label="See result of {@title}">"See result"</a>
         }
       }
     </div>
+    <OtherRounds assignment={assignment} shown={assignment.round}/>
+    <GoAgain assignment={assignment}/>
   </li>
 }

@@ -1,35 +1,66 @@
 // Where a trainee checks their copy of the ledger against the slips.
 import calls { Seen }
+import router
 import widgets/shortcuts { Command }
+import ../../share/exercise { Round }
 import ../../share/ledger
 import ../../share/marks { Mark }
+import ../../src/assignments
 import ../../src/desk
 import ../../src/reviews
 import ../../src/sheet { Cover, Sheet }
+import ./addresses
 import ./figures { litres_text }
 import ./hand_in_button { HandInButton }
 import ./layout { Shell }
 import ./ledger_table { LedgerTable }
 import ./mark_controls { MarkControls }
 import ./review { ReviewBody }
+import ./round_controls { GoAgain, OtherRounds }
 import ./slip { SlipViewer }
 
 // `line` is kept in the address, so a reload comes back to the same place.
 view DeskScreen(id: Text, edit line: Int = 1) at "/ledgers/{id}" in Shell {
   live mine = await Server.desk.my_sheet(id)
 
-  <title>{@mine.cover.title}</title>
-  if @mine.handed_in is none {
-    <Desk id={id} sheet={@mine} picked={edit @line}/>
+  <OwnCopy id={id} round={1} sheet={@mine} picked={edit @line}/>
+}
+
+// Unsaved typing is kept by its screen's path, so each round has one path, and only one.
+view LaterDeskScreen(
+  id: Text,
+  round: Round,
+  edit line: Int = 1,
+) at "/ledgers/{id}/rounds/{round}" in Shell {
+  live mine = await Server.desk.my_sheet(id, round: round)
+
+  task redirect {
+    if round == 1 { router.replace(addresses.ledger(id, 1)) }
+  }
+
+  <OwnCopy id={id} round={round} sheet={@mine} picked={edit @line}/>
+}
+
+view OwnCopy(id: Text, round: Round, sheet: Sheet, edit picked: Int) {
+  <title>{sheet.cover.title}</title>
+  if sheet.handed_in is none {
+    <Desk id={id} round={round} sheet={sheet} picked={edit @picked}/>
   } else {
-    <OwnReview id={id} cover={@mine.cover}/>
+    <OwnReview id={id} round={round} cover={sheet.cover}/>
   }
 }
 
-view OwnReview(id: Text, cover: Cover) {
-  live marked = Server.reviews.mine(id)
+view OwnReview(id: Text, round: Round, cover: Cover) {
+  live marked = Server.reviews.mine(id, round: round)
+  live listed = Server.assignments.mine()
+  live assignment = @listed?.first_where(it => it.id == id)
 
-  <header><Heading cover={cover}/><span class="badge success">"Handed in"</span></header>
+  <header>
+    <Heading cover={cover} round={round}/>
+    <span class="badge success">"Handed in"</span>
+    if @assignment is some(found) and found.round == round { <GoAgain assignment={found}/> }
+  </header>
+  if @assignment is some(found) { <OtherRounds assignment={found} shown={round}/> }
   if @marked is some(review) { <ReviewBody review={review}/> }
 }
 
@@ -42,13 +73,14 @@ const commands = [
   Command { id: Step.previous, label: "Previous", keys: "k" },
 ]
 
-view Desk(id: Text, sheet: Sheet, edit picked: Int) {
+view Desk(id: Text, round: Round, sheet: Sheet, edit picked: Int) {
   live current = sheet.lines[@picked.clamp(1, sheet.lines.size) - 1]
   live decision = calls.deciding_on(@current.mark)
 
   // The last mark that they gave this line, if it's still on its way to the server.
-  live sent =
-    Server.desk.set_mark.pending.last_where(it => it.args.number == @current.number)?.args.mark
+  live sent = Server.desk.set_mark.pending.last_where(
+    it => (it.args.id, it.args.round, it.args.number) == (id, round, @current.number)
+  )?.args.mark
   live latest = @sent else @current.mark
   var listener = shortcuts.Listener()
 
@@ -68,7 +100,7 @@ view Desk(id: Text, sheet: Sheet, edit picked: Int) {
     // Marks are saved in order, so this one replaces any that's ahead of it.
     // allow(unchecked-edit): `earlier` is their own mark, and didn't come from a refresh.
     seen = if @sent is some(earlier) { Seen.of(earlier) } else { @decision.seen }
-    await Server.desk.set_mark(id, number, seen, mark)
+    await Server.desk.set_mark(id, number, seen, mark, round: round)
     if @current.number != number or (@sent is some(later) and later != mark) { return }
     if mark is :ticked { move_by(1) }
     if mark is :flagged { Window.focus("movement-day") }
@@ -89,8 +121,8 @@ view Desk(id: Text, sheet: Sheet, edit picked: Int) {
     on.keydown={if @listener.press(event, commands) is some(step) { run(step) }}
   >
     <header class="row">
-      <Heading cover={sheet.cover}/>
-      <HandInButton id={id} marks={sheet.lines.map(line => line.mark)}/>
+      <Heading cover={sheet.cover} round={round}/>
+      <HandInButton id={id} round={round} marks={sheet.lines.map(line => line.mark)}/>
     </header>
     if not sheet.cover.briefing.is_blank() { <p class="briefing">{sheet.cover.briefing}</p> }
     <div class="desk">
@@ -107,7 +139,13 @@ view Desk(id: Text, sheet: Sheet, edit picked: Int) {
       </div>
       <aside class="stack" aria-label="The line's slip" tabindex="-1">
         <SlipViewer sheet={sheet} line={@current} on.pick={move_by(value - @current.number)}/>
-        <MarkControls id={id} line={@current} on.mark={save_mark(value)} on.corrected={move_by(1)}/>
+        <MarkControls
+          id={id}
+          round={round}
+          line={@current}
+          on.mark={save_mark(value)}
+          on.corrected={move_by(1)}
+        />
         if not @current.mark.is_flag() { <shortcuts.Sheet commands={commands} class="wide-only"/> }
       </aside>
     </div>
@@ -123,11 +161,11 @@ view CorrectedBalance(sheet: Sheet) {
   }
 }
 
-view Heading(cover: Cover) {
+view Heading(cover: Cover, round: Round) {
   <hgroup>
     <h1>{cover.title}</h1>
     <p>
-      "Stock ledger for {cover.period.label()}, in litres of pure alcohol (LPA)"
+      "Round {round} · Stock ledger for {cover.period.label()}, in litres of pure alcohol (LPA)"
       if cover.error_count is some(count) { " · {count.with_noun("error", "errors")} planted" }
     </p>
   </hgroup>

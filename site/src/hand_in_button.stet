@@ -1,11 +1,12 @@
 // A trainee's progress, and the button that ends their check.
 import calls
 import widgets/dialog
+import ../../share/exercise { Round }
 import ../../share/marks { Mark }
 import ../../src/desk
 import ./mark_controls { has_unsaved_correction }
 
-pub view HandInButton(id: Text, marks: List<Mark>) {
+pub view HandInButton(id: Text, round: Round, marks: List<Mark>) {
   live decision = calls.deciding_on(marks)
   live checked = marks.count(mark => mark is not :unchecked)
 
@@ -24,7 +25,7 @@ pub view HandInButton(id: Text, marks: List<Mark>) {
       accept: "Hand it in",
       decline: "Keep checking",
     ) {
-      await Server.desk.hand_in(id, @decision.seen)
+      await Server.desk.hand_in(id, @decision.seen, round: round)
     }
   }
 

@@ -2,16 +2,18 @@
 import drafts
 import editing { Draft }
 import icons { Icon }
+import ../../share/exercise { Round }
 import ../../share/marks { Mark }
 import ../../src/desk
 import ../../src/sheet { SheetLine }
 import ./movement_fields { MovementFields }
 
-pub view MarkControls(id: Text, line: SheetLine, on.mark: Mark, on.corrected) {
+pub view MarkControls(id: Text, round: Round, line: SheetLine, on.mark: Mark, on.corrected) {
   if line.mark.is_flag() {
     <CorrectionForm
       key={line.number}
       id={id}
+      round={round}
       line={line}
       on.unflag={on.mark(:unchecked)}
       on.corrected={on.corrected()}
@@ -35,7 +37,7 @@ pub fn has_unsaved_correction(number: Int) -> Bool { drafts.exists(draft_name(nu
 
 fn draft_name(number: Int) -> Text { "line {number}" }
 
-view CorrectionForm(id: Text, line: SheetLine, on.unflag, on.corrected) {
+view CorrectionForm(id: Text, round: Round, line: SheetLine, on.unflag, on.corrected) {
   var draft = Draft.of(line.mark.correction() else line.written)
 
   <form
@@ -43,7 +45,7 @@ view CorrectionForm(id: Text, line: SheetLine, on.unflag, on.corrected) {
     edits={edit @draft}
     key={line.number}
     on.submit={
-      await Server.desk.correct(id, line.number, form)
+      await Server.desk.correct(id, line.number, form, round: round)
       on.corrected()
     }
   >
