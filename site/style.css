@@ -22,6 +22,7 @@ h1 .badge { font-family: var(--font-sans); letter-spacing: 0 }
 .people { display: flex; flex-wrap: wrap; gap: 2.5rem }
 .people > section { flex: 1 1 16rem; min-width: 0; margin: 0 }
 .people > section:first-child { flex: 3 1 32rem }
+.people li > div { min-width: min(16rem, 100%) }
 .people form { margin-top: .75rem }
 .entry-dialog { width: 48rem }
 

@@ -216,13 +216,24 @@ fn weak_kinds(db: State, trainee_id: Str) -> List<Mistake> {
 
 pub data FinishedRound { id: Text, round: Int, work: Work }
 
-// All that a trainee has handed in, of any exercise.
+pub fn own_finished_rounds(db: State, user: User) -> List<FinishedRound> {
+  finished_rounds(db, user.id)
+}
+
+pub fn trainee_finished_rounds(db: State, _senior: Staff, trainee_id: Str) -> List<FinishedRound> {
+  if not db.names.has(trainee_id) { fail calls.not_found("There's no such person.") }
+  finished_rounds(db, trainee_id)
+}
+
+// All that a trainee has handed in, of any exercise, latest first.
 fn finished_rounds(db: State, trainee_id: Str) -> List<FinishedRound> {
-  keys = db.hand_ins.all().keys().filter(key => key.1 == trainee_id)
-  keys.filter_map(((id, _, round)) => FinishedRound {
-    id,
-    round,
-    work: try db.work(id, round, private_rows.read_as(trainee_id)),
+  var hand_ins = db.hand_ins.all().to_list().filter(((key, _)) => key.1 == trainee_id)
+  hand_ins.sort_by(((_, moment)) => moment)
+  hand_ins.reversed().map(((key, _)) => FinishedRound {
+    id: key.0,
+    round: key.2,
+    work: db.work(key.0, key.2, private_rows.read_as(trainee_id))
+      else panic("a hand-in has a copy"),
   })
 }
 

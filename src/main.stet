@@ -27,6 +27,8 @@ claim never uses private_rows.read_as except [
   access.first_rounds,
   access.all_work,
   access.trainee_handed_in,
+  access.own_finished_rounds,
+  access.trainee_finished_rounds,
   state.State.rules,
 ]
 

@@ -14,7 +14,7 @@ import ./work { Work }
 
 pub data Overview { handed_in: Int, score: Score, tallies: List<Tally> }
 
-fn Overview.new(handed_in: [Work]) -> Overview {
+pub fn Overview.new(handed_in: [Work]) -> Overview {
   // No report, even one that's added later, sums up a copy that's still being checked.
   proved require every work in handed_in { work.handed_in is not none }
 

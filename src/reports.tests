@@ -98,10 +98,10 @@ test "an exercise's results have a row for each trainee and each entry" with tes
     expect tab.has_text(css(".alert"), "Every different copy has been taken.")
     expect tab.texts(css(".stats dd")) == ["3", "2 of 9", "7", "1"]
     trainees: List<Text> = [
-      "{names[0]}|1|Handed in Mar 1, 2027|0|3|0",
-      "{names[1]}|1|2 of 4 lines checked|||",
-      "{names[2]}|1|Handed in Mar 1, 2027|1|2|1",
-      "{names[3]}|1|Handed in Mar 1, 2027|1|2|0",
+      "{names[0]}|1|Handed in Mar 1, 2027|0|3|0|See record",
+      "{names[1]}|1|2 of 4 lines checked||||See record",
+      "{names[2]}|1|Handed in Mar 1, 2027|1|2|1|See record",
+      "{names[3]}|1|Handed in Mar 1, 2027|1|2|0|See record",
     ]
     expect row_texts(tab, "trainees") == trainees.sorted()
     expect row_texts(tab, "by-line") == [
@@ -161,9 +161,9 @@ test "going again changes no figure for what slips through, and adds a row for e
     expect tab.has_text(css("main"), "The totals and the chart count only first rounds")
     expect tab.is_visible("Only first rounds are counted.")
     expect row_texts(tab, "trainees") == [
-      "ann|1|Handed in Mar 1, 2027|1|3|0",
-      "ann|2|Handed in Mar 1, 2027|4|0|0",
-      "ann|3|0 of 16 lines checked|||",
+      "ann|1|Handed in Mar 1, 2027|1|3|0|See record",
+      "ann|2|Handed in Mar 1, 2027|4|0|0|See record",
+      "ann|3|0 of 16 lines checked||||See record",
     ]
 
     expect tab.count(css(".trainees td:first-child a")) == 2

@@ -9,6 +9,7 @@ import ./entries
 import ./exercises
 import ./people
 import ./publishing
+import ./records
 import ./reports
 import ./reset
 import ./reviews
@@ -30,6 +31,7 @@ pub fn add(edit router: backend.Router) {
   exercises.add_routes(edit router)
   people.add_routes(edit router)
   publishing.add_routes(edit router)
+  records.add_routes(edit router)
   reports.add_routes(edit router)
   reset.add_routes(edit router)
   reviews.add_routes(edit router)

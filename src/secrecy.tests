@@ -12,6 +12,7 @@ import ./exercises
 import ./fixtures { march, seen_now, slip }
 import ./main { play }
 import ./publishing
+import ./records
 import ./reviews { dealt }
 
 with scenarios
@@ -67,8 +68,10 @@ fn Twin.read_everything(self) -> List<Text> {
   [
     without_slips,
     @text_of(@trainee.post_call(Server.assignments.mine())),
+    @text_of(@trainee.post_call(Server.records.mine())),
     @text_of(@trainee.post_call(Server.reviews.mine(@id))),
     @text_of(@trainee.post_call(Server.desk.start(@id))),
+    @text_of(@trainee.post_call(Server.desk.start(@id, round: 2))),
   ]
 }
 
@@ -120,7 +123,7 @@ test "a trainee can call nothing else, apart from what's for accounts" {
 
     expect allowed.sorted() == [
       "assignments/mine", "desk/correct", "desk/hand_in", "desk/my_sheet", "desk/set_mark",
-      "desk/start", "reviews/mine",
+      "desk/start", "records/mine", "reviews/mine",
     ]
   })
 }
@@ -190,7 +193,11 @@ test "no part of the page singles out a planted line, or tells a right correctio
       }
     }
 
-    tab.click("Exercises")
-    noticed + twin.look_at(tab)
+    for screen in ["Exercises", "My record"] {
+      tab.click(screen)
+      noticed += twin.look_at(tab)
+    }
+
+    noticed
   })
 }

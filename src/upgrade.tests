@@ -6,7 +6,7 @@ import server/scenarios { TestClient, anonymous, checkpoint, kill }
 import ./account { mailed_code, signed_in }
 import ./desk { hand_in_now, started }
 import ./fixtures { row_texts }
-import ./main { play }
+import ./main { play_with_files }
 import ./reset
 
 with scenarios, test_tabs
@@ -19,7 +19,10 @@ const id = "06648eae024d40d3d5b487805e394832"
 const ann_id = "m06648eae0409b747589a799ad5e91ff0"
 
 fn play_on_old_data(scene: fn()) {
-  play(files: [("data/state.0", head), ("data/state.1", journal), ("data/state.end", end)], scene)
+  play_with_files(
+    [("data/state.0", head), ("data/state.1", journal), ("data/state.end", end)],
+    scene,
+  )
 }
 
 // A test's passwords never match a real server's hashes.
@@ -64,8 +67,10 @@ test "copies that were saved before rounds open at their old addresses, as they 
         == ["100% missed (2 of 2)", "100% missed (1 of 1)", "0% missed (0 of 1)"]
     }
 
-    expect row_texts(senior.open_tab("/exercises/{id}"), "trainees")
-      == ["ann|1|Handed in Jan 8, 2027|1|3|1", "bo|1|8 of 16 lines checked|||"]
+    expect row_texts(senior.open_tab("/exercises/{id}"), "trainees") == [
+      "ann|1|Handed in Jan 8, 2027|1|3|1|See record",
+      "bo|1|8 of 16 lines checked||||See record",
+    ]
   })
 }
 

@@ -9,6 +9,7 @@ import ./exercise_screen
 import ./home_screen
 import ./mistakes_screen
 import ./people_screen
+import ./record_screens
 import ./reset_screens
 import ./trainee_screen
 import ./welcome { Welcome }

@@ -10,7 +10,7 @@ import ./addresses
 import ./entries_table { WrongVersion }
 import ./figures { percent }
 import ./overview { MistakeChart, OverviewTotals }
-import ./tables { one_page, wrapping_column }
+import ./tables { one_page, plain_column, wrapping_column }
 
 pub view ExerciseReport(id: Text, report: Report, listed: List<KeyedEntry>) {
   if report.trainees.is_empty() {
@@ -77,6 +77,7 @@ view TraineeTable(id: Text, trainees: List<Trainee>) {
     column("caught", "Caught"),
     column("missed", "Missed"),
     column("false_alarms", "False alarms"),
+    plain_column("record", "Record"),
   ]
   live rows = trainees.map(trainee => TraineeRow(trainee))
   live table =
@@ -93,6 +94,8 @@ view TraineeTable(id: Text, trainees: List<Trainee>) {
           >
             {row.name}
           </a>
+        } else if field == "record" {
+          <a href="/people/{row.id}/record" aria-label="See record of {row.name}">"See record"</a>
         } else {
           "{@table.cell_text(row, field)}"
         }

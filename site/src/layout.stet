@@ -53,6 +53,10 @@ pub view Shell(children: view()) in Layout {
           <a href="/people" aria-current={if @section == "people" { "page" }}>
             <Icon name={icons.users}/>"People"
           </a>
+        } else {
+          <a href="/record" aria-current={if @section == "record" { "page" }}>
+            <Icon name={icons.chart_bar}/>"My record"
+          </a>
         }
       </nav>
       <div class="row">

@@ -1,4 +1,5 @@
 // The totals of many copies, and a bar for each kind of mistake.
+import ../../share/mistakes { Mistake }
 import ../../src/reports { Overview }
 import ../../src/tallies { Tally }
 import ./figures { percent }
@@ -14,7 +15,7 @@ pub view OverviewTotals(overview: Overview) {
   </dl>
 }
 
-pub view MistakeChart(tallies: List<Tally>) {
+pub view MistakeChart(tallies: List<Tally>, weak: List<Mistake> = []) {
   <section>
     <header>
       <h2>"Most often missed, by kind"</h2>
@@ -25,16 +26,24 @@ pub view MistakeChart(tallies: List<Tally>) {
       </div>
     </header>
     <ol class="chart">
-      for tally in tallies { <MistakeBar tally={tally}/> }
+      for tally in tallies {
+        <MistakeBar tally={tally} is_weak={weak.has(tally.mistake)}/>
+      }
     </ol>
+    if not weak.is_empty() {
+      <p class="muted">"A kind is weak if it has been missed at least half of the time."</p>
+    }
   </section>
 }
 
-view MistakeBar(tally: Tally) {
+view MistakeBar(tally: Tally, is_weak: Bool) {
   live missed = tally.overlooked + tally.miscorrected
 
   <li>
-    <b>{tally.mistake.label}</b>
+    <b>
+      {tally.mistake.label}
+      if is_weak { " " <span class="badge danger">"Weak"</span> }
+    </b>
     <div
       class="bar"
       role="img"

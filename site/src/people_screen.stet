@@ -54,6 +54,13 @@ view PersonRow(person: Person, is_admin: Bool) {
         if person.is_invited { ", invited" }
       </small>
     </div>
+    <a
+      class="button ghost small"
+      href="/people/{person.id}/record"
+      aria-label="Record of {person.email}"
+    >
+      "Record"
+    </a>
     if person.may_change {
       for role in Role.all.filter(it => is_admin and it != person.role) key role {
         <button
