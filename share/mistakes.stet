@@ -19,6 +19,7 @@ pub table Mistake | label: Str          | advice: Str {
 pub fn classify(slip: Movement, written: Movement) -> Mistake? {
   claim (result is none) == written.agrees_with(slip)
 
+  if written == slip { return none }  // This is the usual case, and is quick to see.
   match slip.differences(written) {
     [] => none
     [:day] => :wrong_day

@@ -14,7 +14,12 @@ pub fn Line.of(entry: Entry, is_planted: Bool) -> Line {
   Line { slip: entry.slip, written: if is_planted { entry.wrong() } else { entry.slip } }
 }
 
-pub fn Line.is_planted(self) -> Bool { not @written.agrees_with(@slip) }
+pub fn Line.is_planted(self) -> Bool {
+  claim result == not @written.agrees_with(@slip)
+
+  // Most lines are exact copies, which is much quicker to see, and a deal reads every round's.
+  @written != @slip and not @written.agrees_with(@slip)
+}
 
 pub data MarkedLine { line: Line, mark: Mark }
 
