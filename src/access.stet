@@ -9,7 +9,7 @@ import ../share/going_again { closed_to_later_rounds, met_nearly_all }
 import ../share/mistakes { Mistake }
 import ./dealing { EarlierCopy }
 import ./roles { Role }
-import ./state { Exercise, State }
+import ./state { CopyKey, Exercise, State }
 import ./tallies
 import ./work { Line, Work }
 
@@ -70,8 +70,8 @@ pub fn first_rounds(db: State, _senior: Staff, id: Str) -> Map<Text, Work> {
   claim every trainee_id: Text { result.get(trainee_id) == saved_work(db, id, trainee_id, 1) }
 
   var copies = Map<Text, Work>()
-  for (_, trainee_id, round) in db.copies_of(id) {
-    if round == 1 and db.work(id, 1, private_rows.read_as(trainee_id)) is some(found) {
+  for trainee_id in db.trainees_in(id) {
+    if db.work(id, 1, private_rows.read_as(trainee_id)) is some(found) {
       copies[trainee_id] = found
     }
   }
@@ -205,6 +205,23 @@ pub fn deal(db: State, id: Str, trainee_id: Str, round: Round, seed: u64) -> Lis
         == if line.is_planted() { answers[i].entry.wrong() } else { answers[i].entry.slip }
   }
 
+  prove every key in db.copies_of(id) {
+    if key.1 == trainee_id and db.lines(id, key.2, private_rows.read_as(key.1)) is some(met) {
+      any other in earlier {
+        other.is_own and other.planting == met.map(line => line.is_planted())
+      }
+    }
+  }
+
+  prove every i, line in dealt { not (line.is_planted() and dealing.has_met(earlier, i)) }
+  prove every key in db.copies_of(id) {
+    if key.1 == trainee_id and db.lines(id, key.2, private_rows.read_as(key.1)) is some(met) {
+      every i, line in dealt {
+        i >= met.size or not (line.is_planted() and met[i].is_planted())
+      }
+    }
+  }
+
   dealt
 }
 
@@ -217,24 +234,52 @@ fn weak_kinds(db: State, trainee_id: Str) -> List<Mistake> {
 pub data FinishedRound { id: Text, round: Int, work: Work }
 
 pub fn own_finished_rounds(db: State, user: User) -> List<FinishedRound> {
+  claim result == finished_rounds(db, user.id)
+
+  // Nothing in it is someone else's, or still being checked.
+  claim every it in result {
+    db.hand_ins.has((it.id, user.id, it.round))
+      and saved_work(db, it.id, user.id, it.round) == it.work
+  }
+
   finished_rounds(db, user.id)
 }
 
 pub fn trainee_finished_rounds(db: State, _senior: Staff, trainee_id: Str) -> List<FinishedRound> {
+  claim if succeeds { result == finished_rounds(db, trainee_id) }
+
   if not db.names.has(trainee_id) { fail calls.not_found("There's no such person.") }
   finished_rounds(db, trainee_id)
 }
 
 // All that a trainee has handed in, of any exercise, latest first.
 fn finished_rounds(db: State, trainee_id: Str) -> List<FinishedRound> {
-  var hand_ins = db.hand_ins.all().to_list().filter(((key, _)) => key.1 == trainee_id)
-  hand_ins.sort_by(((_, moment)) => moment)
-  hand_ins.reversed().map(((key, _)) => FinishedRound {
+  spec hand_ins = latest_first(db.hand_ins.all().to_list(), trainee_id)
+  claim result.size == hand_ins.size
+  claim every i, it in result {
+    hand_ins[i].0 == (it.id, trainee_id, it.round)
+      and it.work.handed_in == hand_ins[i].1
+      and saved_work(db, it.id, trainee_id, it.round) == it.work
+  }
+
+  latest_first(db.hand_ins.all().to_list(), trainee_id).map(((key, _)) => FinishedRound {
     id: key.0,
     round: key.2,
     work: db.work(key.0, key.2, private_rows.read_as(trainee_id))
       else panic("a hand-in has a copy"),
   })
+}
+
+// Of two rounds that were handed in at the same moment, the later is first.
+fn latest_first(hand_ins: [(CopyKey, Moment)], trainee_id: Str) -> List<(CopyKey, Moment)> {
+  claim is_permutation(result, hand_ins.filter(it => it.0.1 == trainee_id))
+  claim every it in result { it.0.1 == trainee_id and hand_ins.has(it) }
+  claim every i in 1..result.size { result[i - 1].1 >= result[i].1 }
+
+  var own = hand_ins.filter(it => it.0.1 == trainee_id)
+  own.sort_by(it => (it.1, it.0.2))
+  prove every i in 1..own.size { own[i - 1].1 <= own[i].1 }
+  own.reversed()
 }
 
 // `lessons` has the senior clerk's note for each planted line, and "" for each of the others.

@@ -37,9 +37,13 @@ pub fn choose(
   var untried = Heap<(Cost, List<Int>)>()
   untried.push((cost(order, best, is_weak, times_planted), best), (a, b) => a < b)
   while untried.pop((a, b) => a < b) is some((_, picks)) {
+    invariant every it in untried.items() { it.1.size == errors and is_rising(it.1, order.size) }
+
     planting = plant(is_weak.size, order, picks)
     if not earlier.any(other => other.planting == planting) { return planting }
     for next in followers(picks, order.size) {
+      invariant every it in untried.items() { it.1.size == errors and is_rising(it.1, order.size) }
+
       untried.push((cost(order, next, is_weak, times_planted), next), (a, b) => a < b)
     }
   }
@@ -103,10 +107,15 @@ fn best_first(
 
   var order = List<Int>(), rng = random.new(seed)
   for line in 0..is_weak.size {
+    invariant is_rising(order, line) and every unmet in order { not has_met(earlier, unmet) }
+
     if not has_met(earlier, line) { order.push(line) }
   }
 
+  prove has_no_repeats(order)
   rng.shuffle(edit order)
+  prove has_no_repeats(order)
+  prove every unmet in order { not has_met(earlier, unmet) }
   order.sort_by(line => (not is_weak[line], times_planted[line]))
   order
 }

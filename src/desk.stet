@@ -36,6 +36,11 @@ data Start { id: Text, round: Round, seed: u64 }
 
 Start is backend.Change {
   fn save(self, user: User, edit db: State, edit tx: Tx) {
+    // It adds the round that was asked for, if that's new, and changes nothing else.
+    claim identical(db, State { ..old db, copies: db.copies })
+    claim db.copies.differs_only_at((old db).copies, (@id, tx.user_id, @round))
+    claim if (old db).copies.has((@id, user.id, @round)) { succeeds and identical(db, old db) }
+
     // A second press, a late one, or one in another tab, leads to the same copy.
     if access.has_copy(db, user, @id, @round) { return }
     trainee_id = access.acting_trainee(tx)
@@ -127,6 +132,8 @@ export mutation hand_in(
   seen: Seen<List<Mark>>,
   round: Round = 1,
 ) {
+  claim db.hand_ins.differs_only_at((old db).hand_ins, (id, tx.user_id, round))
+
   trainee_id = access.working_trainee(db, tx, id, round)
   marks = access.own_work(db, user, id, round).lines.map(it => it.mark)
   seen.check_unchanged(

@@ -21,7 +21,7 @@ export query list(senior: Staff, db: State) -> List<Listed> {
   access.all_exercises(db, senior).map(((id, saved)) => Listed {
     summary: Summary(id, saved),
     entries: db.entries.count_under(id),
-    started: db.copies_of(id).count(key => key.2 == 1),
+    started: db.trainees_in(id).size,
     handed_in: db.hand_ins.all().under(id).keys().count(key => key.2 == 1),
     later_rounds: db.copies_of(id).count(key => key.2 > 1),
   })

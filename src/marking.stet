@@ -30,7 +30,9 @@ pub fn verdict(line: Line, mark: Mark) -> Verdict {
   }
 
   // No line that differs from its slip is passed as sound, or called a false alarm.
-  claim (result is :sound | :false_alarm) == line.written.agrees_with(line.slip)
+  claim if line.written.agrees_with(line.slip) returns agrees {
+    (result is :sound | :false_alarm) == agrees
+  }
 
   // Nobody is blamed for leaving alone a line that matches its slip.
   claim if line.written == line.slip and mark is :unchecked | :ticked { result is :sound }

@@ -43,12 +43,19 @@ fn record_of(db: State, finished: [FinishedRound]) -> Record {
 }
 
 export query mine(user: User, db: State) -> Record {
+  claim succeeds and result == record_of(db, access.own_finished_rounds(db, user))
+
   record_of(db, access.own_finished_rounds(db, user))
 }
 
 pub data NamedRecord { name: Text, record: Record }
 
 export query of_trainee(senior: Staff, db: State, trainee_id: Text) -> NamedRecord {
+  claim succeeds == db.names.has(trainee_id)
+  claim if succeeds {
+    result.record == record_of(db, access.trainee_finished_rounds(db, senior, trainee_id))
+  }
+
   record = record_of(db, access.trainee_finished_rounds(db, senior, trainee_id))
   NamedRecord { name: account.name_of(db, trainee_id), record }
 }

@@ -155,8 +155,12 @@ fn is_unlike_earlier(before: State, after: State, key: CopyKey) -> Bool {
 // No line is planted both here and in any copy that this trainee already has of the exercise.
 pub fn repeats_no_error(db: State, id: Str, trainee_id: Str, lines: [Line]) -> Bool {
   db.copies_of(id).all(key => {
-    if key.1 != trainee_id { return true }
-    met = db.lines(id, key.2, private_rows.read_as(key.1)) else return true
-    every i, line in lines { not (line.is_planted() and met[i].is_planted()) }
+    not (key.1 == trainee_id
+      and db.lines(id, key.2, private_rows.read_as(key.1)) is some(met)
+      and share_an_error(lines, met))
   })
+}
+
+pub fn share_an_error(a: [Line], b: [Line]) -> Bool {
+  any i in 0..min(a.size, b.size) { a[i].is_planted() and b[i].is_planted() }
 }

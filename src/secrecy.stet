@@ -14,6 +14,7 @@ import ../share/movement { Movement }
 import ./access
 import ./assignments
 import ./desk
+import ./records
 import ./reviews
 import ./sheet { Sheet, SheetLine }
 import ./state { State }
@@ -82,6 +83,10 @@ pub fn list_tells_nothing(a: State, b: State, user: User) -> ProofOnly<Bool> fai
   // Both list the same exercises.
   listed = a.exercises.all().reversed().to_list()
   prove listed == b.exercises.all().reversed().to_list()
+  prove every id: Text {
+    a.copies.has((id, user.id, 1)) == b.copies.has((id, user.id, 1))
+  }
+
   prove listed.filter(
     ((id, found)) => found.status is :open or a.copies.row((id, user.id, 1)) is not none
   )
@@ -94,11 +99,16 @@ pub fn list_tells_nothing(a: State, b: State, user: User) -> ProofOnly<Bool> fai
   if first is :replied(ours) and second is :replied(theirs) {
     prove ours.size == theirs.size
     prove every i, it in ours { it.id == theirs[i].id and it.cover == theirs[i].cover }
+    prove every i, it in ours { it.round == theirs[i].round }
     prove every i, it in ours { it.progress == theirs[i].progress } by {
-      spec (in_a, in_b) =
-        (access.find_own_work(a, user, it.id, 1), access.find_own_work(b, user, it.id, 1))
+      spec (in_a, in_b) = (
+        access.find_own_work(a, user, it.id, it.round),
+        access.find_own_work(b, user, it.id, it.round),
+      )
       if in_a is some(work) and in_b is some(twin) { progress_tells_nothing(work, twin) }
     }
+
+    prove every i, it in ours { it.next_round == theirs[i].next_round }
   }
 
   proof_only(identical(first, second))
@@ -123,6 +133,26 @@ pub fn early_review_tells_nothing(
 
   first = outcome(() => reviews.mine(user, a, id, round: round))
   second = outcome(() => reviews.mine(user, b, id, round: round))
+  proof_only(identical(first, second))
+}
+
+pub fn record_tells_nothing(a: State, b: State, user: User) -> ProofOnly<Bool> fails nothing {
+  proved require are_twins(a, b, user.id)
+  claim result
+
+  prove a.hand_ins.all().to_list() == b.hand_ins.all().to_list()
+  (ours, theirs) = (access.own_finished_rounds(a, user), access.own_finished_rounds(b, user))
+  prove ours.size == theirs.size
+  prove every i, it in ours { it.id == theirs[i].id and it.round == theirs[i].round }
+  prove every it in ours { a.hand_ins.has((it.id, user.id, it.round)) }
+  prove every i, it in ours {
+    it.work.lines.map(marked => marked.line) == theirs[i].work.lines.map(marked => marked.line)
+  }
+
+  prove every i, it in ours { it.work == theirs[i].work }
+  prove ours == theirs
+  first = outcome(() => records.mine(user, a))
+  second = outcome(() => records.mine(user, b))
   proof_only(identical(first, second))
 }
 

@@ -132,6 +132,13 @@ pub fn State.copies_of(self, id: Str) -> List<CopyKey> {
   @copies.all().under(id).keys()
 }
 
+// The ids of everyone who has started this exercise.
+pub fn State.trainees_in(self, id: Str) -> List<Text> {
+  claim every trainee_id: Text { result.has(trainee_id) == @copies.has((id, trainee_id, 1)) }
+
+  @copies_of(id).filter(key => key.2 == 1).map(key => key.1)
+}
+
 // The lines in one round of the trainee that `reader` is for.
 pub fn State.lines(self, id: Str, round: Int, reader: Reader) -> List<Line>? {
   stored = try @copies.get((id, reader.owner, round))

@@ -15,7 +15,7 @@ pub fn Line.of(entry: Entry, is_planted: Bool) -> Line {
 }
 
 pub fn Line.is_planted(self) -> Bool {
-  claim result == not @written.agrees_with(@slip)
+  claim if @written.agrees_with(@slip) returns agrees { result == not agrees }
 
   // Most lines are exact copies, which is much quicker to see, and a deal reads every round's.
   @written != @slip and not @written.agrees_with(@slip)
