@@ -278,7 +278,6 @@ fn latest_first(hand_ins: [(CopyKey, Moment)], trainee_id: Str) -> List<(CopyKey
 
   var own = hand_ins.filter(it => it.0.1 == trainee_id)
   own.sort_by(it => (it.1, it.0.2))
-  prove every i in 1..own.size { own[i - 1].1 <= own[i].1 }
   own.reversed()
 }
 

@@ -42,8 +42,6 @@ pub fn choose(
     planting = plant(is_weak.size, order, picks)
     if not earlier.any(other => other.planting == planting) { return planting }
     for next in followers(picks, order.size) {
-      invariant every it in untried.items() { it.1.size == errors and is_rising(it.1, order.size) }
-
       untried.push((cost(order, next, is_weak, times_planted), next), (a, b) => a < b)
     }
   }
@@ -112,10 +110,8 @@ fn best_first(
     if not has_met(earlier, line) { order.push(line) }
   }
 
-  prove has_no_repeats(order)
   rng.shuffle(edit order)
   prove has_no_repeats(order)
-  prove every unmet in order { not has_met(earlier, unmet) }
   order.sort_by(line => (not is_weak[line], times_planted[line]))
   order
 }

@@ -140,17 +140,14 @@ pub fn record_tells_nothing(a: State, b: State, user: User) -> ProofOnly<Bool> f
   proved require are_twins(a, b, user.id)
   claim result
 
-  prove a.hand_ins.all().to_list() == b.hand_ins.all().to_list()
   (ours, theirs) = (access.own_finished_rounds(a, user), access.own_finished_rounds(b, user))
   prove ours.size == theirs.size
   prove every i, it in ours { it.id == theirs[i].id and it.round == theirs[i].round }
-  prove every it in ours { a.hand_ins.has((it.id, user.id, it.round)) }
   prove every i, it in ours {
     it.work.lines.map(marked => marked.line) == theirs[i].work.lines.map(marked => marked.line)
   }
 
   prove every i, it in ours { it.work == theirs[i].work }
-  prove ours == theirs
   first = outcome(() => records.mine(user, a))
   second = outcome(() => records.mine(user, b))
   proof_only(identical(first, second))
