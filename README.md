@@ -1,6 +1,6 @@
 # Find the Planted Error
 
-Practice stock ledgers for trainee distillery clerks. A senior clerk writes a month of warehouse slips, each with a tempting wrong version. Every trainee gets a copy of the ledger with a different few of those planted in it, flags and corrects what they find, and hands it in to see how they did. The senior clerk sees which mistakes slip through most.
+Practice stock ledgers for trainee distillery clerks. A senior clerk writes a month of warehouse slips, each with a tempting wrong version. Every trainee gets a copy of the ledger with a different few of those planted in it, flags and corrects what they find, and hands it in to see how they did. They can then go again, on errors that they haven't met, aimed at the kinds that they miss, and their record shows how each round went. The senior clerk sees which mistakes slip through most.
 
 ## Starting it
 
@@ -19,30 +19,36 @@ The proofs cover calls that return. They trust Stet's store and its sign-in, and
 
 **Proved for every change that the server can make,** and checked again before it's saved (src/rules.stet). Rows that an earlier release saved aren't looked at again.
 - A new copy has exactly the number of wrong versions that was asked for, and every other line is as on its slip.
-- No two copies of an exercise have the same errors. That holds because each deal checks its choice against the earlier copies.
+- No two copies of an exercise have the same errors, whoever's and whichever round they are. That holds because each deal checks its choice against the earlier copies.
+- Nobody is dealt an error that they've already met in that exercise, or a round before they've handed in the one before it.
 - A copy never changes once it's dealt, and is never removed.
 - Only a trainee takes a copy, for themselves, of an open exercise. Only they mark it or hand it in, and after hand-in neither can be changed.
 - An exercise is published only if it has more entries than it plants, no wrong version reads the same as its slip, and its true stock isn't below nothing after any line. That one which is fit gets published is only tested.
 - Only a senior clerk writes an exercise. A published one can't be edited, and one that has copies can't be withdrawn.
 
-**Proved of the secret** (src/secrecy.stet). Until a copy is handed in, its slips could be swapped for any others, so that other lines were planted and other corrections right, and its trainee would be sent nothing different but those slips. That covers their ledger, their list of exercises, marking and correcting a line, asking for the result early, and whether a hand-in is accepted, with every refusal. It says nothing of how long a reply takes.
+**Proved of the secret** (src/secrecy.stet). Until a copy is handed in, its slips could be swapped for any others, so that other lines were planted and other corrections right, and its trainee would be sent nothing different but those slips. That covers their ledger in any round, their list of exercises, their record, marking and correcting a line, asking for the result early, and whether a hand-in is accepted, with every refusal. It says nothing of how long a reply takes.
 
 **Proved of what people are sent:**
-- A trainee's ledger has the lines of their own saved copy, numbered from 1, each with the mark that's saved for it. A mark is saved on its own line and no other (src/desk.stet, src/sheet.stet).
+- A trainee's ledger has the lines of their own saved copy for that round, numbered from 1, each with the mark that's saved for it. A mark is saved on its own line and no other, and a mark or a hand-in only in the round that it names (src/desk.stet, src/sheet.stet).
+- Starting a round changes nothing but to add that one copy, and nothing at all if they already have it (src/desk.stet).
 - Each running balance is the one above it, plus or minus the pure alcohol on that line as the copy has it (src/sheet.stet).
 - A line is caught exactly when it's planted and its correction changes it to read as its slip in every part. Copying out the slip always does that, and the check on a correction refuses only one that changes nothing. Every planted error is caught or missed, and a false alarm is a flag on a sound line (src/marking.stet, src/desk.stet).
 - Names that count as the same have the same characters in the same order, apart from capitals, spaces, hidden characters, dashes, apostrophes and quotes (share/lookalikes.stet, share/movement.stet). Which characters those are is only tested.
 - A result is refused until that copy is handed in. It then has each line's verdict, totals that agree with those, and the balance that the slips come to, for the trainee and the senior clerk alike (src/reviews.stet, src/reports.stet). Which note goes with a planted line is only tested.
-- The reports count every copy that's handed in and no other, in all, by entry and by trainee (src/reports.stet).
+- The reports count every first round that's handed in and no other copy, in all and by entry. The table of trainees has every round (src/reports.stet). The counts on an exercise's card are only tested.
+- A record has each round that its trainee has handed in and no other, latest first, with their scores and totals (src/access.stet, src/records.stet). Its titles are only tested.
+- A kind is labelled weak exactly when it was planted in those rounds, and missed at least half of those times (src/tallies.stet).
 - Each kind of mistake that was planted is listed once, with the right counts, and ranked by the share missed and then the number (src/tallies.stet). Which kind a wrong version is, is only tested.
 - A copy's lines go by their slips' days, then receipts before removals, and then by id, with none left out (src/state.stet, src/rules.stet). That ids keep the order of entry, through an edit, a restart or a duplicate, is only tested.
 
-**Checked on each call, and tested:** that an entry's days are in its month, that there are at most 200, and that a new or edited one has no hidden difference or right-to-left mark in its names.
+**Checked on each call, and tested:** that an entry's days are in its month, that there are at most 200, and that a new or edited one has no hidden difference or right-to-left mark in its names. Also that a round is dealt only if more errors that its trainee hasn't met remain than it plants.
 
 **Only tested:**
-- That the page, and starting a copy, give away no planted line. Two trainees whose ledgers read the same, with opposite lines planted, get the same replies, words and styling (src/secrecy.tests). A test there also fails if trainees are given a new export, outside those for accounts.
-- That nothing gives away a draft or another trainee's marks.
-- That every different copy is dealt before anyone is turned away, and the least used errors first.
+- That the page, and starting a round, give away no planted line. Two trainees whose ledgers read the same, with opposite lines planted, get the same replies, words and styling (src/secrecy.tests). A test there also fails if trainees are given a new export, outside those for accounts.
+- That nothing gives away a draft or another trainee's marks or record.
+- That nobody is turned away while a different copy is left for them, that a later round has as many errors of their weak kinds as it can, and that the least planted errors come first. src/dealing.tests compares each deal with every copy that it could have been.
+- That a copy which isn't handed in has no say in a round's aim, and when Go again is offered.
+- That data from before there were rounds opens as round 1 (src/upgrade.tests).
 - That starting a copy, saving a mark or handing in goes through when it should.
 - Everything else that the page shows, that it keeps a typed correction, and what happens with stale screens, slow saves, races, lost replies and crashes.
 
@@ -62,6 +68,8 @@ The page uses Stet's look, data table, dialogs, menus, tabs, toasts, tooltips, s
 
 ## Putting it online
 Stet's pages are experimental, and `stet doc KNOWN.pages` lists their known bugs.
+
+If your data is from before there were rounds, back it up first. It's converted at the first start, and the earlier release can't open it after that.
 
 For a hosting service, run `stet release --verify --target x86_64-linux-gnu` and then `stet deploy docker`, which adds a Dockerfile and out/backup. Ship everything in out/, and give it these settings. `stet doc DEPLOY BACKUPS` has the rest.
 - HOST=0.0.0.0 serves other machines, and PORT is 8080 by default. HOSTS lists the names that people call it by, separated by commas, such as notes.example.com or a router's nas.lan or nas.fritz.box. The server refuses any other, apart from an address or a local name such as localhost.
