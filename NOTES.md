@@ -1,7 +1,7 @@
 # Notes
 
 ## Open questions
-- **Should later rounds be able to use up the copies that a newcomer needs?** For now they can, since every copy has to differ and none is held back. In a small exercise, a few trainees who go again can get the next one refused their first round.
+- **Should Missed before show an error whose slip is in the ledger being checked?** For now it doesn't, and an older miss takes its place. In a later round of the same exercise it would point out a line that the trainee has met, and in a duplicate it could be the answer to a planted line. So a trainee who has only ever done one exercise has no panel. A slip that was edited in the duplicate counts as another slip, so its old error can still be shown.
 
 ## Rules that always hold
 Who may see and do what:
@@ -34,6 +34,10 @@ Marking:
 - Once I've handed in, nobody can change my marks or take the hand-in back.
 - The reports count only first rounds that have been handed in. A record counts every round that has been.
 
+Reminders:
+- Every reminder is an error that I myself missed, in a round that I've handed in.
+- Reminders change nothing in my copy, my marks or my score.
+
 ## Other rules
 - Anyone can join, as a trainee, unless share/joining.stet turns that off. A disabled account's copies still count.
 - A ledger is kept in litres of pure alcohol (LPA). That's bulk litres times strength, rounded on each line to the nearest hundredth, with halves going up.
@@ -42,13 +46,15 @@ Marking:
 - To be published, an exercise needs more entries than it plants, and its true balance may never go below nothing. A copy's balance may, if its errors take it there.
 - Both versions of an entry need a day that its month has. The month can be in the past or the future, and there are no deadlines.
 - A closed exercise gives out no more copies, in any round, but those who have one can still finish it. It can be reopened.
-- Two copies can share some errors, but not all. When no different copy is left for a trainee, they're refused and told why. The senior clerk is told how many copies an exercise can make before publishing it.
+- Two copies can share some errors, but not all. When no different copy is left for a trainee, they're refused and told why. The senior clerk is told how many copies an exercise can make before publishing it. None is held back, so later rounds may use up the copies that a newcomer needs.
 - A kind of mistake is weak for a trainee if it has been planted in their handed-in copies, over all exercises and rounds, and they missed it at least half of those times.
 - A later round has as many errors of the trainee's weak kinds as a different copy can, as judged when it's dealt. A first round isn't aimed.
 - Among equals, the errors that have been planted least are dealt first: the copy whose least planted error is rarest, and then its next, and so on. A first round counts only first rounds for that, and a later round counts every copy.
 - Go again is on a trainee's list and on their latest round's result. Where too few errors are left, they're told that they've met nearly all of them, even if the exercise is closed. That every different copy is taken is only found out by pressing it.
 - An exercise's card counts first rounds, as its report does. Its table of trainees has a row for each round.
 - A record has a trainee's handed-in rounds, latest hand-in first. A senior clerk has one too, from any time that they were a trainee.
+- While a trainee checks a copy, Missed before has up to three errors that they missed or didn't put right, in open exercises or closed ones. The latest hand-in is first, and within a round the lowest line. It leaves out any whose slip is one of this copy's, whether or not that line is planted.
+- A reminder is worded as on its round's result, and links to it. The panel starts folded, and is below the ledger on a phone. There's none on a result, or with nothing to show.
 - To mend an exercise that's in use, a senior clerk duplicates it. The duplicate knows nothing of who has met which errors.
 - An older exercise that's open with an error that nobody can see goes on dealing it, and it counts as missed. It can't be published or reopened, and in a duplicate the slip is named so that it can be mended.
 - Names and cask marks are compared without regard to capitals, spaces, hidden characters, or the shape of a dash, an apostrophe or a quote. Figures have to be exact. Letters that only look alike, such as a Cyrillic С and a C, count as different.
