@@ -75,7 +75,7 @@ test "an exercise is published, closed, reopened, withdrawn and deleted" with te
     tab = senior.open_tab("/exercises/{id}")
     for (button, status) in [
       ("Publish", "Open"),
-      ("Close to new trainees", "Closed"),
+      ("Close exercise", "Closed"),
       ("Reopen", "Open"),
     ] {
       tab.click(button)

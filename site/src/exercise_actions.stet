@@ -41,7 +41,7 @@ pub view ExerciseActions(summary: Summary, has_copies: Bool) {
         "Publish"
       </button>
       :open => <button on.click={await Server.publishing.close(@decision.seen)}>
-        "Close to new trainees"
+        "Close exercise"
       </button>
       :closed => <button on.click={await Server.publishing.open(@decision.seen)}>"Reopen"</button>
     }
