@@ -270,6 +270,11 @@ fn finished_rounds(db: State, trainee_id: Str) -> List<FinishedRound> {
   })
 }
 
+// Which rounds they've handed in, latest first.
+pub fn own_hand_ins(db: State, user: User) -> List<CopyKey> {
+  latest_first(db.hand_ins.all().to_list(), user.id).map(it => it.0)
+}
+
 // Of two rounds that were handed in at the same moment, the later is first.
 fn latest_first(hand_ins: [(CopyKey, Moment)], trainee_id: Str) -> List<(CopyKey, Moment)> {
   claim is_permutation(result, hand_ins.filter(it => it.0.1 == trainee_id))

@@ -3,12 +3,13 @@ import server/access_test { Customer }
 import server/scenarios { TestClient, anonymous }
 import server/two_worlds
 import ../share/entry { Entry }
+import ../share/exercise { Title }
 import ../share/movement { Movement }
 import ./account { joined, signed_in }
-import ./desk { hand_in_now, mark_line, started }
+import ./desk { finished, hand_in_now, mark_line, started }
 import ./entries
 import ./exercises
-import ./fixtures { drafted, four_entries, march, seen_now }
+import ./fixtures { drafted, four_entries, march, seen_now, wrong_day }
 import ./main { play }
 import ./people { invited }
 import ./publishing
@@ -122,6 +123,12 @@ fn set_up_users(name: Str) -> Customer {
   _ = user.send(Server.desk.correct(id, 1, Edit.of(written, Movement { ..written, party: name })))
   hand_in_now(user, id)
   _ = started(user, fixtures.published(admin))
+
+  // Nobody else gets a copy of this one, so its title should only be in this user's reminders.
+  title = Title.of("Missed by {name}") else panic("it's short")
+  missed = fixtures.published_with(admin, 1, [wrong_day, wrong_day], title: title)
+  _ = finished(user, missed)
+  admin.send(Server.publishing.close(seen_now(admin, missed)))
   _ = drafted(admin)
   Customer {
     people: [user],

@@ -10,6 +10,7 @@ import ./exercises
 import ./people
 import ./publishing
 import ./records
+import ./reminders
 import ./reports
 import ./reset
 import ./reviews
@@ -32,6 +33,7 @@ pub fn add(edit router: backend.Router) {
   people.add_routes(edit router)
   publishing.add_routes(edit router)
   records.add_routes(edit router)
+  reminders.add_routes(edit router)
   reports.add_routes(edit router)
   reset.add_routes(edit router)
   reviews.add_routes(edit router)

@@ -13,6 +13,7 @@ import ./fixtures { march, seen_now, slip }
 import ./main { play }
 import ./publishing
 import ./records
+import ./reminders
 import ./reviews { dealt }
 
 with scenarios
@@ -69,6 +70,7 @@ fn Twin.read_everything(self) -> List<Text> {
     without_slips,
     @text_of(@trainee.post_call(Server.assignments.mine())),
     @text_of(@trainee.post_call(Server.records.mine())),
+    @text_of(@trainee.post_call(Server.reminders.mine(@id))),
     @text_of(@trainee.post_call(Server.reviews.mine(@id))),
     @text_of(@trainee.post_call(Server.desk.start(@id))),
     @text_of(@trainee.post_call(Server.desk.start(@id, round: 2))),
@@ -123,7 +125,7 @@ test "a trainee can call nothing else, apart from what's for accounts" {
 
     expect allowed.sorted() == [
       "assignments/mine", "desk/correct", "desk/hand_in", "desk/my_sheet", "desk/set_mark",
-      "desk/start", "records/mine", "reviews/mine",
+      "desk/start", "records/mine", "reminders/mine", "reviews/mine",
     ]
   })
 }
