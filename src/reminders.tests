@@ -1,16 +1,18 @@
-// Missed before: which errors a trainee is reminded of.
+// Missed before: which errors a trainee is reminded of, and the panel that shows them.
+import test_tabs { BrowserTab, css }
 import server/scenarios { TestClient, wait }
 import ../share/entry { Changes, Entry }
 import ../share/exercise { Details, ErrorCount, Title }
 import ./account { joined, signed_in }
-import ./desk { finished, hand_in_now, mark_line, put_right, started }
+import ./desk { finished, hand_in_now, mark_line, marks_now, put_right, started }
 import ./entries
 import ./exercises
-import ./fixtures { march, published_sample, seen_now, slip, wrong_name, wrong_strength }
+import ./fixtures { march, published_sample, row_texts, seen_now, slip, wrong_name, wrong_strength }
 import ./main { play }
 import ./publishing
+import ./reviews
 
-with scenarios
+with scenarios, test_tabs
 
 const cask_store = [
   Entry {
@@ -120,5 +122,189 @@ test "a duplicate has no reminder of one of its own slips, whether or not that l
     retyped = Entry { ..cask_store[0], slip: Movement { ..cask_store[0].slip, lot: "c\u{2011}1" } }
     duplicate = dealt_to(ann, "Mended", [retyped, cask_store[2]], [each(1, 2)])
     expect reminded(ann, duplicate) == [("Cask store", 1, 2)]
+  })
+}
+
+// ## The panel
+
+const panel = css(".missed-before")
+const heading = css(".missed-before summary")
+
+fn sample_started_by(trainee: TestClient) -> BrowserTab {
+  tab = trainee.open_tab("/")
+  tab.click("Start Warehouse No. 2")
+  expect tab.is_visible("Hand in")
+  tab
+}
+
+// Each line of each reminder, which only shows once the panel is open.
+fn shown(tab: BrowserTab) -> List<Text> { tab.texts(css(".reminder > *")) }
+
+test "there's no panel with nothing handed in, or with only catches and a false alarm" {
+  play(() => {
+    (senior, ann, bob) = (signed_in("admin"), joined("ann"), joined("bob"))
+    _ = published_sample(senior)
+    expect sample_started_by(ann).count(panel) == 0
+
+    casks = opened(senior, "Cask store", cask_store, 1)
+    mark_line(bob, casks, if started(bob, casks) == [1] { 2 } else { 1 }, :flagged)
+    _ = finished(bob, casks, caught: 1)
+    expect bob.send(Server.reviews.mine(casks)).score.false_alarms == 1
+    expect sample_started_by(bob).count(panel) == 0
+  })
+}
+
+test "the panel starts folded, opens on a reminder, and links to a result that has no panel" {
+  play(() => {
+    (ann, sample) = (joined("ann"), published_sample(signed_in("admin")))
+    casks = dealt_to(ann, "Cask store", cask_store[..2], [1])
+    mark_line(ann, casks, 1, :ticked)
+    hand_in_now(ann, casks)
+    tab = sample_started_by(ann)
+    expect tab.texts(heading) == ["Missed before 1"] and shown(tab) == []
+
+    tab.click(heading)
+    expect shown(tab) == [
+      "Swapped digits",
+      "Bulk litres: the ledger had 1620.00, but the slip says 1260.00.",
+      "Read the figure aloud.",
+      "Cask store, round 1",
+    ]
+    tab.click("Cask store, round 1")
+    expect tab.address() == "/ledgers/{casks}" and tab.is_visible("Line 1: Swapped digits")
+    expect tab.count(panel) == 0
+    expect sample_started_by(joined("bob")).count(panel) == 0
+
+    // Nor has the result of a copy that had the panel until it was handed in.
+    tab.visit("/ledgers/{sample}")
+    for step in ["Hand in", "Hand it in"] { tab.click(step) }
+    expect tab.is_visible("Handed in") and tab.count(panel) == 0
+  })
+}
+
+test "the panel has the latest three, worded as on their results" {
+  set_time_limit(2m)
+  play(() => {
+    ann = joined("ann")
+    _ = published_sample(signed_in("admin"))
+    hand_in_now(ann, dealt_to(ann, "Cask store", cask_store, [2, 5]))
+    bay = dealt_to(ann, "Dispatch bay", dispatch_bay, [1, 3, 6])
+    put_right(ann, bay, [1])
+    mark_line(ann, bay, 3, :corrected(Movement { ..dispatch_bay[2].slip, strength: 51 }))
+    hand_in_now(ann, bay)
+
+    tab = sample_started_by(ann)
+    expect tab.texts(heading) == ["Missed before 3"]
+    tab.click(heading)
+    line_six: List<Text> = [
+      "Day: the ledger had 17, but the slip says 16.",
+      "Cask or lot: the ledger had C-61, but the slip says C-16.",
+      "When you find one fault, check the rest of the line too.",
+    ]
+    expect tab.texts(css(".reminder h3"))
+      == ["Wrong strength", "Several at once", "Slipped decimal"]
+    expect tab.texts(css(".reminder a"))
+      == ["Dispatch bay, round 1", "Dispatch bay, round 1", "Cask store, round 1"]
+    expect tab.texts(css(".reminder:nth-child(1) p"))
+      == ["Strength (%): the ledger had 56.0, but the slip says 50.0.", "Bay three"]
+    expect tab.texts(css(".reminder:nth-child(2) p")) == line_six
+    expect tab.texts(css(".reminder:nth-child(3) p"))
+      == ["Bulk litres: the ledger had 20.00, but the slip says 200.00.", "Cask two"]
+
+    tab.click(css(".reminder:nth-child(2) a"))
+    expect tab.texts(css(".overlooked p")) == line_six
+  })
+}
+
+test "a miss in round 2 of an exercise that has since closed links to that round's result" {
+  play(() => {
+    (senior, ann) = (signed_in("admin"), joined("ann"))
+    (casks, _) = (opened(senior, "Cask store", cask_store, 2), published_sample(senior))
+    _ = finished(ann, casks, caught: 2)
+    missed = finished(ann, casks, round: 2, caught: 1)[1]
+    senior.open_tab("/exercises/{casks}").click("Close exercise")
+    expect senior.send(Server.exercises.summary(casks)).status is :closed
+
+    tab = sample_started_by(ann)
+    tab.click(heading)
+    expect tab.texts(css(".reminder .lesson")) == [cask_store[missed - 1].lesson]
+    tab.click("Cask store, round 2")
+    expect tab.address() == "/ledgers/{casks}/rounds/2" and tab.is_visible("Handed in")
+  })
+}
+
+test "a round joins the panel only once it's handed in, and the copy beside it stays as it was" {
+  play(() => {
+    (senior, ann) = (signed_in("admin"), joined("ann"))
+    _ = finished(ann, opened(senior, "Cask store", cask_store, 1))
+    (sample, bay) = (published_sample(senior), opened(senior, "Dispatch bay", dispatch_bay, 3))
+    _ = started(ann, bay)
+    for number in 1..=6 { mark_line(ann, bay, number, :ticked) }
+    tab = sample_started_by(ann)
+    for step in ["It agrees", "Flag this line"] { tab.click(step) }
+    (rows, sheet) = (row_texts(tab, "ledger"), ann.send(Server.desk.my_sheet(sample)))
+    tab.click(heading)
+    expect tab.texts(css(".reminder a")) == ["Cask store, round 1"]
+
+    hand_in_now(ann, bay)
+    tab.reload()
+    tab.click(heading)
+    expect tab.texts(css(".reminder a")) == List.filled(3, Text("Dispatch bay, round 1"))
+    expect row_texts(tab, "ledger") == rows and ann.send(Server.desk.my_sheet(sample)) == sheet
+  })
+}
+
+test "the panel stays open through a bad connection, and when its reminders change" {
+  play(() => {
+    (senior, ann) = (signed_in("admin"), joined("ann"))
+    (casks, sample) = (opened(senior, "Cask store", cask_store, 1), published_sample(senior))
+    _ = finished(ann, casks)
+    tab = sample_started_by(ann)
+    tab.click(heading)
+    tab.set_network(each(:offline, :lost_reply(1)))
+    tab.press("t")
+    wait(10s)
+    tab.set_network(:ok)
+    _ = finished(ann, casks, round: 2)
+    wait(1m)
+    expect marks_now(ann, sample)[0] is :ticked
+    expect tab.texts(css(".reminder a")) == ["Cask store, round 2", "Cask store, round 1"]
+  })
+}
+
+test "on a phone the panel is below the ledger, stays open, and its link loses no typing" {
+  set_time_limit(2m)
+  play(() => {
+    (senior, ann) = (signed_in("admin"), joined("ann"))
+    sample = published_sample(senior)
+
+    // The second time, it has the longest words that an exercise can.
+    longest = Entry {
+      slip: cask_store[0].slip,
+      changes: Changes { party: "W".repeat(50) },
+      lesson: "W".repeat(300),
+    }
+
+    (title, entry): (Title, Entry) = each(("Cask store", cask_store[0]), ("W".repeat(80), longest))
+    _ = finished(ann, opened(senior, title, [entry, entry], 1))
+    tab = sample_started_by(ann)
+    tab.resize(390, 800)
+    tab.click(heading)
+    (slip_box, ledger, below) =
+      (tab.bounding_box(css("aside")), tab.bounding_box(css(".book")), tab.bounding_box(panel))
+    expect slip_box.y + slip_box.height <= ledger.y and ledger.y + ledger.height <= below.y
+    expect not tab.overflows_horizontally(css("html"))
+
+    for step in ["It agrees", "Next slip", "Flag this line"] {
+      tab.click(step)
+      expect tab.is_visible("{title}, round 1")
+    }
+
+    expect marks_now(ann, sample)[..3] == [:ticked, :unchecked, :flagged]
+    tab.type("Day", "7")
+    tab.click("{title}, round 1")
+    expect tab.is_visible("Handed in")
+    tab.back()
+    expect tab.is_visible("What should line 3 say?") and tab.value("Day") == "7"
   })
 }

@@ -15,6 +15,7 @@ import ./hand_in_button { HandInButton }
 import ./layout { Shell }
 import ./ledger_table { LedgerTable }
 import ./mark_controls { MarkControls }
+import ./missed_before { MissedBefore }
 import ./review { ReviewBody }
 import ./round_controls { GoAgain, OtherRounds }
 import ./slip { SlipViewer }
@@ -136,6 +137,7 @@ view Desk(id: Text, round: Round, sheet: Sheet, edit picked: Int) {
           }
         />
         <CorrectedBalance sheet={sheet}/>
+        <MissedBefore id={id} round={round}/>
       </div>
       <aside class="stack" aria-label="The line's slip" tabindex="-1">
         <SlipViewer sheet={sheet} line={@current} on.pick={move_by(value - @current.number)}/>

@@ -1,7 +1,7 @@
 // A marked copy: its score, what was caught and missed, and the ledger as it was handed in.
 import ../../share/lookalikes
 import ../../share/marks { Verdict }
-import ../../share/mistakes
+import ../../share/mistakes { Mistake }
 import ../../share/movement { Movement }
 import ../../src/reviews { Finding, Review }
 import ../../src/sheet { SheetLine }
@@ -73,15 +73,17 @@ view FindingCard(finding: Finding, line: SheetLine) {
     } else if finding.verdict is :miscorrected {
       <p>"It was flagged, with no correction."</p>
     }
-    if @mistake is some(kind) {
-      <p class="lesson">
-        if finding.lesson.is_blank() { "{kind.advice}" } else { "{finding.lesson}" }
-      </p>
-    }
+    if @mistake is some(kind) { <LessonNote kind={kind} lesson={finding.lesson}/> }
   </article>
 }
 
-view Differences(source: Str, version: Movement, slip: Movement) {
+pub view LessonNote(kind: Mistake, lesson: Str) {
+  <p class="lesson">
+    if lesson.is_blank() { "{kind.advice}" } else { "{lesson}" }
+  </p>
+}
+
+pub view Differences(source: Str, version: Movement, slip: Movement) {
   for part in lookalikes.visible_differences(slip, version) {
     <p>
       "{part.label}: {source} " <b class="danger">{version.text_of(part)}</b>
