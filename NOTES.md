@@ -54,7 +54,7 @@ Reminders:
 - An exercise's card counts first rounds, as its report does. Its table of trainees has a row for each round.
 - A record has a trainee's handed-in rounds, latest hand-in first. A senior clerk has one too, from any time that they were a trainee.
 - While a trainee checks a copy, Missed before has up to three errors that they missed or didn't put right, in open exercises or closed ones. The latest hand-in is first, and within a round the lowest line. It leaves out any whose slip is one of this copy's, whether or not that line is planted.
-- A reminder is worded as on its round's result, and links to it. The panel starts folded, and is below the ledger on a phone. There's none on a result, or with nothing to show.
+- A reminder is worded as on its round's result, and links to it. The panel starts folded, and is below the ledger on a phone. There's none on a result, or with nothing to show. It's filled when the screen opens, so a hand-in in another tab shows after a reload.
 - To mend an exercise that's in use, a senior clerk duplicates it. The duplicate knows nothing of who has met which errors.
 - An older exercise that's open with an error that nobody can see goes on dealing it, and it counts as missed. It can't be published or reopened, and in a duplicate the slip is named so that it can be mended.
 - Names and cask marks are compared without regard to capitals, spaces, hidden characters, or the shape of a dash, an apostrophe or a quote. Figures have to be exact. Letters that only look alike, such as a Cyrillic С and a C, count as different.

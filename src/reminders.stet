@@ -24,7 +24,7 @@ pub data Reminder {
 export query mine(user: User, db: State, id: Text, round: Round = 1) -> List<Reminder> {
   slips = access.own_work(db, user, id, round).lines.map(it => it.line.slip)
 
-  // An open screen asks again after every mark, so this reads no more rounds than it needs.
+  // A trainee may have hundreds of rounds, so this reads no more than it needs.
   var found = List<Reminder>()
   for (other_id, _, other_round) in access.own_hand_ins(db, user) {
     if found.size >= most_shown { break }

@@ -254,7 +254,7 @@ test "a round joins the panel only once it's handed in, and the copy beside it s
   })
 }
 
-test "the panel stays open through a bad connection, and when its reminders change" {
+test "the panel stays open through a bad connection, and is only read when its screen opens" {
   play(() => {
     (senior, ann) = (signed_in("admin"), joined("ann"))
     (casks, sample) = (opened(senior, "Cask store", cask_store, 1), published_sample(senior))
@@ -268,7 +268,29 @@ test "the panel stays open through a bad connection, and when its reminders chan
     _ = finished(ann, casks, round: 2)
     wait(1m)
     expect marks_now(ann, sample)[0] is :ticked
+    expect tab.texts(css(".reminder a")) == ["Cask store, round 1"]
+
+    tab.click("Exercises")
+    tab.set_network(:lost_reply(1), only: "reminders")
+    tab.click("Continue Warehouse No. 2")
+    wait(45s)
+    tab.click(heading)
     expect tab.texts(css(".reminder a")) == ["Cask store, round 2", "Cask store, round 1"]
+  })
+}
+
+test "each copy has a panel of its own, with nothing from its own exercise" {
+  play(() => {
+    (senior, ann) = (signed_in("admin"), joined("ann"))
+    (casks, sample) = (opened(senior, "Cask store", cask_store, 1), published_sample(senior))
+    _ = (finished(ann, casks), finished(ann, sample))
+    _ = (started(ann, casks, round: 2), started(ann, sample, round: 2))
+    tab = ann.open_tab("/ledgers/{sample}/rounds/2")
+    tab.click(heading)
+    for step in ["Cask store, round 1", "Round 2 of Cask store"] { tab.click(step) }
+    expect tab.address() == "/ledgers/{casks}/rounds/2" and shown(tab) == []
+    tab.click(heading)
+    expect tab.texts(css(".reminder a")) == List.filled(3, Text("Warehouse No. 2, round 1"))
   })
 }
 

@@ -6,13 +6,16 @@ import ./addresses
 import ./review { Differences, LessonNote }
 
 pub view MissedBefore(id: Text, round: Round) {
-  live missed = Server.reminders.mine(id, round: round)
+  var missed = List<Reminder>()
 
-  if @missed is some(missed) and not missed.is_empty() {
+  // A live query would read their old rounds again after every mark that anyone makes.
+  task load { @missed = await Server.reminders.mine(id, round: round) }
+
+  if not @missed.is_empty() {
     <details class="missed-before">
-      <summary><h2>"Missed before " <span class="badge">"{missed.size}"</span></h2></summary>
+      <summary><h2>"Missed before " <span class="badge">"{@missed.size}"</span></h2></summary>
       <div class="reminders">
-        for reminder in missed key (reminder.id, reminder.round, reminder.number) {
+        for reminder in @missed key (reminder.id, reminder.round, reminder.number) {
           <ReminderCard reminder={reminder}/>
         }
       </div>
