@@ -272,6 +272,17 @@ fn finished_rounds(db: State, trainee_id: Str) -> List<FinishedRound> {
 
 // Which rounds they've handed in, latest first.
 pub fn own_hand_ins(db: State, user: User) -> List<CopyKey> {
+  claim result.size == db.hand_ins.all().to_list().count(it => it.0.1 == user.id)
+  claim every key: CopyKey {
+    result.has(key) == (key.1 == user.id and db.hand_ins.has(key))
+  }
+
+  claim every i in 1..result.size {
+    db.hand_ins.row(result[i - 1]) is some(later)
+      and db.hand_ins.row(result[i]) is some(earlier)
+      and later >= earlier
+  }
+
   latest_first(db.hand_ins.all().to_list(), user.id).map(it => it.0)
 }
 
@@ -291,6 +302,10 @@ pub data HandedIn { work: Work, lessons: List<Text> }
 
 pub fn own_handed_in(db: State, user: User, id: Str, round: Int) -> HandedIn {
   claim if succeeds { db.hand_ins.has((id, user.id, round)) }
+  claim if succeeds { saved_work(db, id, user.id, round) == result.work }
+  claim if succeeds {
+    has_lessons_from(result, db.entries_in_order(private_rows.read_as(id)))
+  }
 
   handed_in(db, id, user.id, round)
 }
@@ -313,6 +328,10 @@ fn handed_in(db: State, id: Str, trainee_id: Str, round: Int) -> HandedIn {
     every i, marked in result.work.lines { marked.line.is_planted() or result.lessons[i] == "" }
   }
 
+  claim if succeeds {
+    has_lessons_from(result, db.entries_in_order(private_rows.read_as(id)))
+  }
+
   work = db.work(id, round, private_rows.read_as(trainee_id))
     else fail calls.not_found("There's no such copy.")
   if work.handed_in is none { fail calls.forbidden("This copy hasn't been handed in yet.") }
@@ -324,4 +343,15 @@ fn handed_in(db: State, id: Str, trainee_id: Str, round: Int) -> HandedIn {
   }
 
   HandedIn { work, lessons }
+}
+
+// Each planted line has its own entry's note, and no other line has one.
+pub spec fn has_lessons_from(marked: HandedIn, answers: [KeyedEntry]) -> Bool {
+  marked.lessons.size == marked.work.lines.size and every i, lesson in marked.lessons {
+    if marked.work.lines[i].line.is_planted() {
+      answers.get(i)?.entry.lesson == lesson
+    } else {
+      lesson == ""
+    }
+  }
 }

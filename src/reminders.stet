@@ -4,8 +4,10 @@ import ../share/exercise { Round }
 import ../share/lookalikes { read_alike }
 import ../share/movement { Movement }
 import ./access
+import ./access { HandedIn }
 import ./marking
-import ./state { State }
+import ./state { CopyKey, State }
+import ./work { Line, MarkedLine, Work }
 
 const most_shown = 3
 
@@ -22,41 +24,123 @@ pub data Reminder {
 
 // `id` and `round` name the copy that they're checking.
 export query mine(user: User, db: State, id: Text, round: Round = 1) -> List<Reminder> {
+  spec own = access.saved_work(db, id, user.id, round)
+  claim succeeds == (own is not none)
+  claim if succeeds and own is some(work) {
+    all = every_reminder(db, user, id, work.lines.map(it => it.line.slip))
+    result == all[..min(all.size, 3)]
+  }
+
+  // Nobody is reminded of a catch, of another's miss, or of a round that they're still checking.
+  claim if succeeds {
+    every it in result { is_own_miss(db, user.id, it) }
+  }
+
+  // Nor of a line in the ledger that's in front of them.
+  claim if succeeds and own is some(work) {
+    every it in result {
+      it.id != id and every marked in work.lines { not read_alike(marked.line.slip, it.slip) }
+    }
+  }
+
   slips = access.own_work(db, user, id, round).lines.map(it => it.line.slip)
+  hand_ins = access.own_hand_ins(db, user)
 
   // A trainee may have hundreds of rounds, so this reads no more than it needs.
   var found = List<Reminder>()
-  for (other_id, _, other_round) in access.own_hand_ins(db, user) {
+  for done, key in hand_ins {
+    invariant found == hand_ins[..done].flat_map(it => beside(db, user, id, slips, it))
+
     if found.size >= most_shown { break }
-    if other_id == id { continue }
-    found += missed_in(db, user, other_id, other_round).filter(it => not is_among(it.slip, slips))
+    found += beside(db, user, id, slips, key)
   }
 
   found.truncate(most_shown)
   found
 }
 
-// A duplicate has its original's slips, so a reminder could be the answer to one of its lines. This
-// isn't given the ledger, or the lack of a reminder could say that the line is planted.
-fn is_among(slip: Movement, slips: [Movement]) -> Bool { slips.any(it => read_alike(it, slip)) }
+spec fn every_reminder(db: State, user: User, id: Str, slips: [Movement]) -> [Reminder] {
+  access.own_hand_ins(db, user).flat_map(key => beside(db, user, id, slips, key))
+}
 
-// The errors that they missed in a round that they've handed in, from the top of its ledger.
-fn missed_in(db: State, user: User, id: Str, round: Int) -> List<Reminder> {
-  handed_in = access.own_handed_in(db, user, id, round)
-  title = access.published(db, id).details.title
-  var missed = List<Reminder>()
-  for i, marked in handed_in.work.lines {
-    if not marking.verdict(marked.line, marked.mark).is_miss { continue }
-    missed.push(Reminder {
-      id,
-      round,
-      number: i + 1,
-      title,
-      slip: marked.line.slip,
-      written: marked.line.written,
-      lesson: handed_in.lessons[i],
-    })
+spec fn is_own_miss(db: State, trainee_id: Str, reminder: Reminder) -> Bool {
+  db.hand_ins.has((reminder.id, trainee_id, reminder.round))
+    and db.exercises.row(reminder.id)?.details.title == reminder.title
+    and access.saved_work(db, reminder.id, trainee_id, reminder.round) is some(work)
+    and is_miss_in(work, reminder)
+}
+
+spec fn is_miss_in(work: Work, reminder: Reminder) -> Bool {
+  work.lines.get(reminder.number - 1) is some(marked)
+    and marked.line == Line { slip: reminder.slip, written: reminder.written }
+    and marked.line.is_planted()
+    and marking.verdict(marked.line, marked.mark) is not :caught
+}
+
+// The misses in one round that can be shown beside these slips of exercise `id`. A duplicate has
+// its original's slips, so a reminder could be the answer to one of its lines. This isn't given the
+// ledger, or the lack of a reminder could say that the line is planted.
+pub fn beside(db: State, user: User, id: Str, slips: [Movement], key: CopyKey) -> List<Reminder> {
+  // A miss in another exercise is left out for no other reason, and the rest keep their order.
+  claim if key.0 == id {
+    result.is_empty()
+  } else {
+    result == missed_in(db, user, key.0, key.2)
+      .filter(it => every slip in slips { not read_alike(slip, it.slip) })
   }
 
-  missed
+  if key.0 == id { return [] }
+  missed_in(db, user, key.0, key.2).filter(it => not slips.any(slip => read_alike(slip, it.slip)))
+}
+
+// The errors that they missed in a round that they've handed in, from the top of its ledger.
+pub fn missed_in(db: State, user: User, id: Str, round: Int) -> List<Reminder> {
+  claim every it in result { it.id == id and is_own_miss(db, user.id, it) }
+  claim db.exercises.row(id) is some(saved)
+    and access.own_handed_in(db, user, id, round) returns handed_in
+    and result == reminders_of(id, round, saved.details.title, handed_in)
+
+  handed_in = access.own_handed_in(db, user, id, round) catch _ { panic("a hand-in has a copy") }
+  title = db.exercises.get(id)?.details.title else panic("an exercise that has copies stays")
+  reminders_of(id, round, title, handed_in)
+}
+
+fn reminders_of(id: Str, round: Int, title: Str, handed_in: HandedIn) -> List<Reminder> {
+  claim result.map(it => it.number) == missed_numbers(handed_in.work.lines)
+  claim every it in result {
+    it.id == id
+      and it.round == round
+      and it.title == title
+      and it.lesson == handed_in.lessons[it.number - 1]
+      and is_miss_in(handed_in.work, it)
+  }
+
+  HandedIn { work, lessons } = handed_in
+  missed_numbers(work.lines).map(number => Reminder {
+    id,
+    round,
+    number,
+    title,
+    slip: work.lines[number - 1].line.slip,
+    written: work.lines[number - 1].line.written,
+    lesson: lessons[number - 1],
+  })
+}
+
+fn missed_numbers(lines: [MarkedLine]) -> List<Int> {
+  claim every number: Int {
+    result.has(number)
+      == (lines.get(number - 1) is some(marked)
+        and marked.line.is_planted()
+        and marking.verdict(marked.line, marked.mark) is not :caught)
+  }
+
+  claim every i in 1..result.size { result[i - 1] < result[i] }
+
+  var numbers = List<Int>()
+  for i, marked in lines {
+    if marking.verdict(marked.line, marked.mark).is_miss { numbers.push(i + 1) }
+  }
+
+  numbers
 }

@@ -8,13 +8,16 @@
 import calls { Edit, Seen }
 import server/backend { Tx, User }
 import server/private_rows
+import ../share/entry { KeyedEntry }
 import ../share/exercise { Round }
 import ../share/marks { Mark }
 import ../share/movement { Movement }
 import ./access
+import ./access { HandedIn }
 import ./assignments
 import ./desk
 import ./records
+import ./reminders
 import ./reviews
 import ./sheet { Sheet, SheetLine }
 import ./state { State }
@@ -151,6 +154,86 @@ pub fn record_tells_nothing(a: State, b: State, user: User) -> ProofOnly<Bool> f
   first = outcome(() => records.mine(user, a))
   second = outcome(() => records.mine(user, b))
   proof_only(identical(first, second))
+}
+
+// Reminders go by a copy's slips, so here it's the other way round: the slips are the same, and the
+// ledger of each copy that isn't handed in may say anything.
+spec fn have_same_slips(a: State, b: State, trainee_id: Str) -> Bool {
+  reader = private_rows.read_as(trainee_id)
+  identical(a, State { ..b, copies: a.copies }) and every id: Text {
+    every round: Int {
+      (ours, theirs) = (a.lines(id, round, reader), b.lines(id, round, reader))
+      slips_match(ours, theirs) and if a.hand_ins.has((id, trainee_id, round)) { ours == theirs }
+    }
+  }
+}
+
+spec fn slips_match(a: List<Line>?, b: List<Line>?) -> Bool {
+  (some(ours), some(theirs)) = (a, b) else return a is none and b is none
+  ours.size == theirs.size and every i, line in ours { line.slip == theirs[i].slip }
+}
+
+pub fn reminders_tell_nothing(
+  a: State,
+  b: State,
+  user: User,
+  id: Text,
+  round: Round,
+) -> ProofOnly<Bool> fails nothing {
+  proved require have_same_slips(a, b, user.id)
+  claim result
+
+  first = outcome(() => reminders.mine(user, a, id, round: round))
+  second = outcome(() => reminders.mine(user, b, id, round: round))
+  hand_ins = access.own_hand_ins(a, user)
+  prove hand_ins == access.own_hand_ins(b, user)
+  (in_a, in_b) =
+    (access.find_own_work(a, user, id, round), access.find_own_work(b, user, id, round))
+  if in_a is some(ours) and in_b is some(theirs) {
+    slips = ours.lines.map(it => it.line.slip)
+    prove slips == theirs.lines.map(it => it.line.slip)
+
+    // Like the other proofs, this is for calls that return.
+    _ = hand_ins.map(key => reminders.beside(a, user, id, slips, key))
+    _ = hand_ins.map(key => reminders.beside(b, user, id, slips, key))
+    prove every key in hand_ins {
+      reminders.beside(a, user, id, slips, key) == reminders.beside(b, user, id, slips, key)
+    } by {
+      if key.0 != id { misses_tell_nothing(a, b, user, key.0, key.2) }
+    }
+
+    proof flat_map_same(
+      hand_ins,
+      key => reminders.beside(a, user, id, slips, key),
+      hand_ins,
+      key => reminders.beside(b, user, id, slips, key),
+    )
+  }
+
+  proof_only(identical(first, second))
+}
+
+proof fn misses_tell_nothing(a: State, b: State, user: User, id: Str, round: Int) {
+  require have_same_slips(a, b, user.id) and a.hand_ins.has((id, user.id, round))
+  claim if reminders.missed_in(a, user, id, round) returns ours
+      and reminders.missed_in(b, user, id, round) returns theirs {
+    ours == theirs
+  }
+
+  if access.own_handed_in(a, user, id, round) returns ours
+      and access.own_handed_in(b, user, id, round) returns theirs {
+    prove ours.work.lines.map(it => it.line) == theirs.work.lines.map(it => it.line)
+    prove ours.work == theirs.work
+    reader = private_rows.read_as(id)
+    prove a.entries_in_order(reader) == b.entries_in_order(reader)
+    same_lessons(ours, theirs, a.entries_in_order(reader))
+  }
+}
+
+proof fn same_lessons(ours: HandedIn, theirs: HandedIn, answers: [KeyedEntry]) {
+  require ours.work == theirs.work
+  require access.has_lessons_from(ours, answers) and access.has_lessons_from(theirs, answers)
+  claim ours == theirs
 }
 
 // A write leaves the two as twins, so no series of calls tells more than one does.
