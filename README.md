@@ -1,6 +1,6 @@
 # Find the Planted Error
 
-Practice stock ledgers for trainee distillery clerks. A senior clerk writes a month of warehouse slips, each with a tempting wrong version. Every trainee gets a copy of the ledger with a different few of those planted in it, flags and corrects what they find, and hands it in to see how they did. They can then go again, on errors that they haven't met, aimed at the kinds that they miss, and their record shows how each round went. The senior clerk sees which mistakes slip through most.
+Practice stock ledgers for trainee distillery clerks. A senior clerk writes a month of warehouse slips, each with a tempting wrong version. Every trainee gets a copy of the ledger with a different few of those planted in it, flags and corrects what they find, and hands it in to see how they did. They can then go again, on errors that they haven't met, aimed at the kinds that they miss, and their record shows how each round went. While they check a copy, a panel reminds them of up to three errors that they missed in other exercises. The senior clerk sees which mistakes slip through most.
 
 ## Starting it
 
@@ -26,7 +26,7 @@ The proofs cover calls that return. They trust Stet's store and its sign-in, and
 - An exercise is published only if it has more entries than it plants, no wrong version reads the same as its slip, and its true stock isn't below nothing after any line. That one which is fit gets published is only tested.
 - Only a senior clerk writes an exercise. A published one can't be edited, and one that has copies can't be withdrawn.
 
-**Proved of the secret** (src/secrecy.stet). Until a copy is handed in, its slips could be swapped for any others, so that other lines were planted and other corrections right, and its trainee would be sent nothing different but those slips. That covers their ledger in any round, their list of exercises, their record, marking and correcting a line, asking for the result early, and whether a hand-in is accepted, with every refusal. It says nothing of how long a reply takes.
+**Proved of the secret** (src/secrecy.stet). Until a copy is handed in, its slips could be swapped for any others, so that other lines were planted and other corrections right, and its trainee would be sent nothing different but those slips. That covers their ledger in any round, their list of exercises, their record, marking and correcting a line, asking for the result early, and whether a hand-in is accepted, with every refusal. Their reminders go by the slips, so for those it's proved the other way round: with the same slips, they're the same whatever an unfinished ledger says. It says nothing of how long a reply takes.
 
 **Proved of what people are sent:**
 - A trainee's ledger has the lines of their own saved copy for that round, numbered from 1, each with the mark that's saved for it. A mark is saved on its own line and no other, and a mark or a hand-in only in the round that it names (src/desk.stet, src/sheet.stet).
@@ -37,6 +37,7 @@ The proofs cover calls that return. They trust Stet's store and its sign-in, and
 - A result is refused until that copy is handed in. It then has each line's verdict, totals that agree with those, and the balance that the slips come to, for the trainee and the senior clerk alike (src/reviews.stet, src/reports.stet). Which note goes with a planted line is only tested.
 - The reports count every first round that's handed in and no other copy, in all and by entry. The table of trainees has every round (src/reports.stet). The counts on an exercise's card are only tested.
 - A record has each round that its trainee has handed in and no other, latest first, with their scores and totals (src/access.stet, src/records.stet). Its titles are only tested.
+- Every reminder is an error that its trainee missed or didn't put right, in a round that they've handed in, with its exercise's title and its entry's note. None is from the exercise that they're checking, or has one of its slips. Of their other misses they get the first three, by latest hand-in and then by line (src/reminders.stet, src/access.stet). They come from a query, which can't change a copy, a mark or a score. How the panel words them is only tested.
 - A kind is labelled weak exactly when it was planted in those rounds, and missed at least half of those times (src/tallies.stet).
 - Each kind of mistake that was planted is listed once, with the right counts, and ranked by the share missed and then the number (src/tallies.stet). Which kind a wrong version is, is only tested.
 - A copy's lines go by their slips' days, then receipts before removals, and then by id, with none left out (src/state.stet, src/rules.stet). That ids keep the order of entry, through an edit, a restart or a duplicate, is only tested.
