@@ -50,8 +50,14 @@ export query mine(user: User, db: State, id: Text, round: Round = 1) -> List<Rem
   var found = List<Reminder>()
   for done, key in hand_ins {
     invariant found == hand_ins[..done].flat_map(it => beside(db, user, id, slips, it))
+    invariant every it in found { is_own_miss(db, user.id, it) }
 
-    if found.size >= most_shown { break }
+    if found.size >= most_shown {
+      prove hand_ins == hand_ins[..done] + hand_ins[done..]
+      proof flat_map_join(hand_ins[..done], hand_ins[done..], it => beside(db, user, id, slips, it))
+      break
+    }
+
     found += beside(db, user, id, slips, key)
   }
 
@@ -81,6 +87,8 @@ spec fn is_miss_in(work: Work, reminder: Reminder) -> Bool {
 // its original's slips, so a reminder could be the answer to one of its lines. This isn't given the
 // ledger, or the lack of a reminder could say that the line is planted.
 pub fn beside(db: State, user: User, id: Str, slips: [Movement], key: CopyKey) -> List<Reminder> {
+  claim every it in result { is_own_miss(db, user.id, it) }
+
   // A miss in another exercise is left out for no other reason, and the rest keep their order.
   claim if key.0 == id {
     result.is_empty()

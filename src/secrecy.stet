@@ -136,6 +136,7 @@ pub fn early_review_tells_nothing(
 
   first = outcome(() => reviews.mine(user, a, id, round: round))
   second = outcome(() => reviews.mine(user, b, id, round: round))
+  prove first is :refused(_) and second is :refused(_)
   proof_only(identical(first, second))
 }
 
@@ -189,6 +190,7 @@ pub fn reminders_tell_nothing(
   prove hand_ins == access.own_hand_ins(b, user)
   (in_a, in_b) =
     (access.find_own_work(a, user, id, round), access.find_own_work(b, user, id, round))
+  prove (in_a is none) == (in_b is none)
   if in_a is some(ours) and in_b is some(theirs) {
     slips = ours.lines.map(it => it.line.slip)
     prove slips == theirs.lines.map(it => it.line.slip)
@@ -208,6 +210,7 @@ pub fn reminders_tell_nothing(
       hand_ins,
       key => reminders.beside(b, user, id, slips, key),
     )
+    prove first is :replied(from_a) and second is :replied(from_b) and from_a == from_b
   }
 
   proof_only(identical(first, second))
