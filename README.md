@@ -15,32 +15,43 @@ An admin makes senior clerks on the People screen, and can demote or disable any
     stet prove --thorough
     stet test --thorough --scripts
 
-The proofs cover calls that return. They trust Stet's store and its sign-in, and they stop at the server's reply.
+The proofs cover what the server saves and replies, in calls that finish, and not how the page shows it. They trust Stet's store and its sign-in.
 
-**Proved for every change that the server can make,** and checked again before it's saved (src/rules.stet). Rows that an earlier release saved aren't looked at again.
+**Proved for every change that the server can make,** and checked again before it's saved (src/rules.stet). What an earlier release saved isn't looked at again.
 - A new copy has exactly the number of wrong versions that was asked for, and every other line is as on its slip.
-- No two copies of an exercise have the same errors, whoever's and whichever round they are. That holds because each deal checks its choice against the earlier copies.
+- No two copies of an exercise have the same set of errors, whoever's and whichever round they are. That holds because each deal checks its choice against the earlier copies.
 - Nobody is dealt an error that they've already met in that exercise, or a round before they've handed in the one before it.
 - A copy never changes once it's dealt, and is never removed.
-- Only a trainee takes a copy, for themselves, of an open exercise. Only they mark it or hand it in, and after hand-in neither can be changed.
-- An exercise is published only if it has more entries than it plants, no wrong version reads the same as its slip, and its true stock isn't below nothing after any line. That one which is fit gets published is only tested.
+- Only a trainee takes a copy, for themselves, of an open exercise. Only they mark it or hand it in, and neither the marks nor the hand-in can be changed afterwards.
+- An exercise is published only if it has more entries than it plants, each wrong version counts as different from its slip, and its true stock never goes below nothing. That such an exercise can always be published is only tested.
 - Only a senior clerk writes an exercise. A published one can't be edited, and one that has copies can't be withdrawn.
 
-**Proved of the secret** (src/secrecy.stet). Until a copy is handed in, its slips could be swapped for any others, so that other lines were planted and other corrections right, and its trainee would be sent nothing different but those slips. That covers their ledger in any round, their list of exercises, their record, marking and correcting a line, asking for the result early, and whether a hand-in is accepted, with every refusal. Their reminders go by the slips, so for those it's proved the other way round: with the same slips, they're the same whatever an unfinished ledger says. It says nothing of how long a reply takes.
+**Proved to give nothing away before hand-in** (src/secrecy.stet). A trainee is sent the ledger and its slips. Beyond those, none of these replies or refusals depends on which lines are planted, or on whether a correction is right:
+- Their ledger in any round, their list of exercises, their record and their reminders.
+- Marking or correcting a line, asking for the result early, and whether a hand-in is accepted.
 
-**Proved of what people are sent:**
-- A trainee's ledger has the lines of their own saved copy for that round, numbered from 1, each with the mark that's saved for it. A mark is saved on its own line and no other, and a mark or a hand-in only in the round that it names (src/desk.stet, src/sheet.stet).
-- Starting a round changes nothing but to add that one copy, and nothing at all if they already have it (src/desk.stet).
+These proofs don't cover starting a round, an earlier round's result, or how long a reply takes.
+
+**Proved of a trainee's ledger:**
+- It has the lines of their own copy for that round, numbered from 1, each with its saved mark. A mark is saved only on the line and in the round that it's for, and a hand-in only in its round (src/desk.stet, src/sheet.stet).
+- Its lines go by their slips' days, with a day's receipts before its removals, and none is left out (src/state.stet, src/rules.stet). That lines which tie stay in the order of entry is only tested.
 - Each running balance is the one above it, plus or minus the pure alcohol on that line as the copy has it (src/sheet.stet).
-- A line is caught exactly when it's planted and its correction changes it to read as its slip in every part. Copying out the slip always does that, and the check on a correction refuses only one that changes nothing. Every planted error is caught or missed, and a false alarm is a flag on a sound line (src/marking.stet, src/desk.stet).
-- Names that count as the same have the same characters in the same order, apart from capitals, spaces, hidden characters, dashes, apostrophes and quotes (share/lookalikes.stet, share/movement.stet). Which characters those are is only tested.
+- Starting a round changes nothing but to add that one copy, and nothing at all if they already have it (src/desk.stet).
+
+**Proved of marking:**
+- A line is caught exactly when it's planted, and its correction changes it to agree with its slip in every part. An exact copy of the slip always does that. The check on a correction refuses only one that changes nothing (src/marking.stet, src/desk.stet).
+- Every planted error is caught or missed, and a false alarm is a flag on a sound line (src/marking.stet).
+- Two names or cask marks count as the same only if they have the same characters in the same order, apart from capitals, spaces, hidden characters, dashes, apostrophes and quotes (share/lookalikes.stet, share/movement.stet).
 - A result is refused until that copy is handed in. It then has each line's verdict, totals that agree with those, and the balance that the slips come to, for the trainee and the senior clerk alike (src/reviews.stet, src/reports.stet). Which note goes with a planted line is only tested.
+
+**Proved of reports, records and reminders:**
 - The reports count every first round that's handed in and no other copy, in all and by entry. The table of trainees has every round (src/reports.stet). The counts on an exercise's card are only tested.
 - A record has each round that its trainee has handed in and no other, latest first, with their scores and totals (src/access.stet, src/records.stet). Its titles are only tested.
-- Every reminder is an error that its trainee missed or didn't put right, in a round that they've handed in, with its exercise's title and its entry's note. None is from the exercise that they're checking, or has one of its slips. Of their other misses they get the first three, by latest hand-in and then by line (src/reminders.stet, src/access.stet). They come from a query, which can't change a copy, a mark or a score. How the panel words them is only tested.
-- A kind is labelled weak exactly when it was planted in those rounds, and missed at least half of those times (src/tallies.stet).
-- Each kind of mistake that was planted is listed once, with the right counts, and ranked by the share missed and then the number (src/tallies.stet). Which kind a wrong version is, is only tested.
-- A copy's lines go by their slips' days, then receipts before removals, and then by id, with none left out (src/state.stet, src/rules.stet). That ids keep the order of entry, through an edit, a restart or a duplicate, is only tested.
+- In a report or a record, each kind of mistake that was planted is listed once, with the right counts, and ranked by the share missed and then the number. A record labels a kind weak exactly when it was missed at least half of the times that it was planted (src/tallies.stet). Telling which kind a wrong version is, is only tested.
+- Every reminder is an error that its trainee missed or didn't put right, in a round that they've handed in, with its exercise's title and its entry's note. Reminders can't change a copy, a mark or a score (src/reminders.stet).
+- No reminder is from the exercise that they're checking, or about one of its slips. Of their other misses they get the first three, by latest hand-in and then by line (src/reminders.stet, src/access.stet). A slip that was edited in a duplicate counts as another slip, so a reminder can still give the answer to its line.
+
+**The proofs go by the characters in a name, and not by how it looks.** Letters that only look alike count as different, and a name in Arabic or Hebrew can be drawn in another order. So a published error may be one that nobody can see. That capitals, spaces and the like never cost a catch is only tested, and isn't so for the Turkish İ and ı. REVIEWS.md has examples.
 
 **Checked on each call, and tested:** that an entry's days are in its month, that there are at most 200, and that a new or edited one has no hidden difference or right-to-left mark in its names. Also that a round is dealt only if more errors that its trainee hasn't met remain than it plants.
 
