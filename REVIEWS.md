@@ -42,3 +42,39 @@ The owner has already settled these, and they still behave as NOTES.md says.
 - A Cyrillic `С-12` can be published as the wrong version of a Latin `C-12`, and typing the Latin one for a slip that has the Cyrillic is a miss.
 - With four entries and one error, one trainee's three rounds and another's first leave no copy for a third trainee.
 - A trainee who is made a senior clerk can read the answers, and go on with their copy once they're a trainee again.
+
+## 2027-01-08, at 1163ce9
+
+A second look at the same code, where the first didn't go. I found three more small bugs, all on the screen where a trainee checks a copy. One needs only a slow connection, and two let a copy be handed in past an unsaved correction. I found no lost saved data, panic or leak between users. I didn't try the four bugs above again.
+
+### What I tried
+All of it was on the built server, with its page in Chromium.
+- **Mail,** through a small relay of my own: refused and deferred addresses among good ones, the relay down across a `kill -9`, an invitation withdrawn before it went, and joining with an address that's invited or taken. ADMIN_EMAIL didn't promote a trainee or a demoted admin.
+- **The data folder:** cut short, altered, missing a file, reached through a link, replaced while in use, and opened by a second server. Each time it either had the last hand-in, or refused and said why.
+- **Data from the first release** (4d0e927), with an open exercise whose errors can't be seen.
+- **A class at work.** Thirty trainees ticked 200-line ledgers at once, with 600 rounds behind them and the reports open. No mark was refused, and the slowest took 19 ms. Going again at once, they were dealt all 66 copies of a small exercise, each once.
+- **Writing an exercise:** suggestions, clearing part of a wrong version, leap years, the largest figures, and another senior clerk editing, removing, renumbering or publishing under an open form.
+- **Checking a copy:** sixteen odd ways to type a figure, double clicks, keys behind a dialog, ten tabs, a session that ends in mid-correction, and Back and Forward between results.
+- **Not tried:** a relay with TLS or a login, and backups, since `stet deploy backup` in this copy of Stet writes no out/backup.
+
+### Bugs, worst first
+
+**5. Flagging a line just after ticking it moves on to the next line, with no form for the correction.**
+- Input: on a connection that takes 600 ms, press "It agrees" on line 1, and half a second later "Flag this line". The keys T and F do the same, and so does 300 ms with a quicker second press.
+- Right answer: the screen stays on line 1 and asks "What should line 1 say?", since the flag was the last thing asked for, and a catch needs its correction. It does that on a connection that takes 1.5 s.
+- What it did: flagged line 1, and showed slip 2 with "It agrees" and "Flag this line", as if only the tick had counted. There was no notice.
+
+**6. A correction that's typed at a ledger's address with a slash on the end is passed over, and never mentioned.**
+- Input: the slip says 1260.00 litres and the ledger 1620.00. Open `/ledgers/ID/`, flag the line, and type 1260 without saving. Press Exercises, then Continue, and hand in. None of the app's own links has that slash.
+- Right answer: the 1260 is still there, and Hand in waits. NOTES.md says that typing stays on that device, and that "Hand in there waits until it's saved or discarded".
+- What it did: the form had 1620.00 again. Hand in gave only its usual warning of a flag with no correction, and the line was a miss. The 1260 wasn't shown, before or after.
+
+**7. Hand in doesn't wait for an unsaved correction if its line has been unflagged on another device.**
+- Input: on a laptop, flag that same line, type 1260 without saving, and close the tab. On a phone, press "Remove flag". Open the ledger on the laptop, and hand in.
+- Right answer: Hand in waits until the 1260 is saved or discarded, by the same rule, which makes no exception for a line without a flag.
+- What it did: handed it in, as a miss, and its question said nothing of the typing. The foot of the result then said "You typed this earlier, and it hasn't been saved."
+
+### For the owner to decide
+- **An older error that nobody can see becomes a reminder that says nothing.** NOTES.md says that it's still dealt, and counts as missed. With `C-2` on the slip and a non-breaking hyphen in the ledger, Missed before had "Wrong cask or lot" and its advice, but not what the ledger had or the slip said. The result was the same, and the trainee's record counted that kind as weak.
+- **Missed before is read only once.** When its call failed for five seconds as the screen opened, a notice said that the server couldn't be reached. The panel then stayed away until a reload, though marking worked.
+- **The ledger's last columns are out of sight on some tablets.** From 1025 to about 1130 pixels wide, and from 641 to over 700, the sample month has to be scrolled sideways to see its marks. At 1025 its balances are cut off too.
