@@ -1,8 +1,10 @@
 // Missed before: which errors a trainee is reminded of, and the panel that shows them.
+import calls { Edit }
 import test_tabs { BrowserTab, css }
-import server/scenarios { TestClient, wait }
+import server/scenarios { TestClient, kill, wait }
 import ../share/entry { Changes, Entry }
 import ../share/exercise { Details, ErrorCount, Title }
+import ../share/movement { Bulk }
 import ./account { joined, signed_in }
 import ./desk { finished, hand_in_now, mark_line, marks_now, put_right, started }
 import ./entries
@@ -328,5 +330,75 @@ test "on a phone the panel is below the ledger, stays open, and its link loses n
     expect tab.is_visible("Handed in")
     tab.back()
     expect tab.is_visible("What should line 3 say?") and tab.value("Day") == "7"
+  })
+}
+
+// ## Duplicates
+
+fn misspelt() -> List<Entry> {
+  figures: List<(Bulk, Bulk)> = [(450, 540), (1260, 1620), (200, 20)]
+  List.filled_by(3, i => Entry {
+    slip: Movement { ..slip(i + 1, :receipt, figures[i].0, 60), party: "Stil house" },
+    changes: Changes { litres: figures[i].1 },
+  })
+}
+
+// Changes every slip of a draft, and publishes it.
+fn publish_edited(senior: TestClient, id: Str, edited: fn(Movement) -> Movement) {
+  for listed in senior.send(Server.entries.list(id)) {
+    entry = Entry { ..listed.entry, slip: edited(listed.entry.slip) }
+    _ = senior.send(Server.entries.update(id, listed.id, Edit.of(listed.entry, entry)))
+  }
+
+  senior.send(Server.publishing.open(seen_now(senior, id)))
+}
+
+// Gives each slip a cask mark that no other has, so that no reminder is left out for its slip.
+fn publish_with_own_marks(senior: TestClient, id: Str) {
+  publish_edited(senior, id, it => Movement { ..it, lot: "{id}/{it.day}" })
+}
+
+fn panel_links(trainee: TestClient, id: Str) -> List<Text> {
+  _ = started(trainee, id)
+  tab = trainee.open_tab("/ledgers/{id}")
+  expect tab.is_visible("Hand in")
+  if tab.count(panel) == 0 { return [] }
+  tab.click(heading)
+  tab.texts(css(".reminder a"))
+}
+
+test "a mended duplicate has no reminder from its original, and older misses fill the gap" {
+  play(() => {
+    (senior, ann, bob) = (signed_in("admin"), joined("ann"), joined("bob"))
+    (casks, bay) =
+      (opened(senior, "Cask store", misspelt(), 2), opened(senior, "Dispatch bay", dispatch_bay, 1))
+    _ = (finished(ann, bay), finished(ann, casks), finished(bob, casks))
+    mended = senior.send(Server.exercises.duplicate(casks))
+    publish_edited(senior, mended, it => Movement { ..it, party: "Still house" })
+
+    expect panel_links(ann, mended) == ["Dispatch bay, round 1"]
+    expect panel_links(bob, mended) == []
+    expect panel_links(ann, published_sample(senior))
+      == ["Cask store, round 1", "Cask store, round 1", "Dispatch bay, round 1"]
+  })
+}
+
+test "duplicates stay linked in each direction, through a deleted draft and a restart" {
+  play(() => {
+    (senior, ann) = (signed_in("admin"), joined("ann"))
+    (casks, sample) = (opened(senior, "Cask store", misspelt(), 2), published_sample(senior))
+    b = senior.send(Server.exercises.duplicate(casks))
+    c = senior.send(Server.exercises.duplicate(b))
+    senior.send(Server.exercises.delete(seen_now(senior, b)))
+    d = senior.send(Server.exercises.duplicate(casks))
+    for id in [c, d] { publish_with_own_marks(senior, id) }
+    _ = finished(ann, c)
+    if each(false, true) {
+      kill()
+      scenarios.start([])
+    }
+
+    expect panel_links(ann, casks) == [] and panel_links(ann, d) == []
+    expect panel_links(ann, sample) == List.filled(2, Text("Cask store (copy) (copy), round 1"))
   })
 }
