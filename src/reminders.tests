@@ -8,8 +8,10 @@ import ../share/movement { Bulk }
 import ./account { joined, signed_in }
 import ./desk { finished, hand_in_now, mark_line, marks_now, put_right, started }
 import ./entries
-import ./exercises
-import ./fixtures { march, published_sample, row_texts, seen_now, slip, wrong_name, wrong_strength }
+import ./exercises { Summary }
+import ./fixtures {
+  drafted, march, published_sample, row_texts, seen_now, slip, wrong_name, wrong_strength,
+}
 import ./main { play }
 import ./publishing
 import ./reviews
@@ -401,4 +403,73 @@ test "duplicates stay linked in each direction, through a deleted draft and a re
     expect panel_links(ann, casks) == [] and panel_links(ann, d) == []
     expect panel_links(ann, sample) == List.filled(2, Text("Cask store (copy) (copy), round 1"))
   })
+}
+
+// A step's number picks one of the drafts that there are by then.
+type Pick = Int where 0 <= it <= 3
+type Authoring = type_afresh | duplicate(Pick) | rename(Pick) | delete(Pick)
+type History = List<Authoring> where it.size <= 7
+
+// Every exercise that can be reached from this one along the links, whichever way they point.
+fn reached_from(id: Str, links: [(Text, Text)]) -> Set<Text> {
+  var reached = Set.of([Text(id)])
+  for _ in links {
+    for (a, b) in links {
+      if reached.has(a) { reached.add(b) }
+      if reached.has(b) { reached.add(a) }
+    }
+  }
+
+  reached
+}
+
+fn expect_reminders_from_unlinked(history: [Authoring]) {
+  play(() => {
+    (senior, ann) = (signed_in("admin"), joined("ann"))
+    var ids = List<Text>(), links = List<(Text, Text)>()
+    for step in history {
+      match step {
+        :duplicate(pick) if ids.size > 0 => {
+          original = copy ids[pick % ids.size]
+          id = senior.send(Server.exercises.duplicate(original))
+          links.push((original, id))
+          ids.push(id)
+        }
+        :rename(pick) if ids.size > 0 => {
+          Summary { id, details, .. } = senior.send(Server.exercises.summary(ids[pick % ids.size]))
+          renamed = Details { ..details, title: "Renamed" }
+          _ = senior.send(Server.exercises.update(id, Edit.of(details, renamed)))
+        }
+        :delete(pick) if ids.size > 0 => {
+          senior.send(Server.exercises.delete(seen_now(senior, ids.remove(pick % ids.size))))
+        }
+        else => ids.push(drafted(senior, march(1)))
+      }
+    }
+
+    for id in ids {
+      publish_with_own_marks(senior, id)
+      _ = finished(ann, id)
+    }
+
+    for id in ids {
+      linked = reached_from(id, links)
+      var wanted = ids.reversed().filter(other => not linked.has(other))
+      wanted.truncate(3)
+      _ = started(ann, id, round: 2)
+      expect ann.send(Server.reminders.mine(id, round: 2)).map(it => it.id) == wanted
+    }
+  })
+}
+
+test "reminders come from just the exercises that no chain of duplicating leads to" (
+  history: History,
+) {
+  set_time_limit(2m)
+  expect_reminders_from_unlinked(history)
+}
+
+test "duplicates stay linked when their original is deleted, or one of them is renamed" {
+  last: Authoring = each(:delete(0), :rename(2))
+  expect_reminders_from_unlinked([:type_afresh, :type_afresh, :duplicate(0), :duplicate(0), last])
 }
