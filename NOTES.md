@@ -1,7 +1,7 @@
 # Notes
 
 ## Open questions
-- **Should Missed before show an error whose slip is in the ledger being checked?** For now it doesn't, and an older miss takes its place. In a later round of the same exercise it would point out a line that the trainee has met, and in a duplicate it could be the answer to a planted line. So a trainee who has only ever done one exercise has no panel. A slip that was edited in the duplicate counts as another slip, so its old error can still be shown.
+None.
 
 ## Rules that always hold
 Who may see and do what:
@@ -36,6 +36,8 @@ Marking:
 
 Reminders:
 - Every reminder is an error that I myself missed, in a round that I've handed in.
+- No reminder comes from the exercise that I'm checking, or from one that's linked to it by duplicating, in either direction and through any number of steps, whatever was edited or deleted.
+- My reminders never depend on which of my copy's lines are planted.
 - Reminders change nothing in my copy, my marks or my score.
 
 ## Other rules
@@ -53,7 +55,7 @@ Reminders:
 - Go again is on a trainee's list and on their latest round's result. Where too few errors are left, they're told that they've met nearly all of them, even if the exercise is closed. That every different copy is taken is only found out by pressing it.
 - An exercise's card counts first rounds, as its report does. Its table of trainees has a row for each round.
 - A record has a trainee's handed-in rounds, latest hand-in first. A senior clerk has one too, from any time that they were a trainee.
-- While a trainee checks a copy, Missed before has up to three errors that they missed or didn't put right, in open exercises or closed ones. The latest hand-in is first, and within a round the lowest line. It leaves out any whose slip is one of this copy's, whether or not that line is planted.
+- While a trainee checks a copy, Missed before has up to three errors that they missed or didn't put right, in open exercises or closed ones. The latest hand-in is first, and within a round the lowest line. It leaves out any from a linked exercise, and any whose slip is one of this copy's, and older misses fill the gap. So a trainee who has done only one exercise has no panel in it.
 - A reminder is worded as on its round's result, and links to it. The panel starts folded, and is below the ledger on a phone. There's none on a result, or with nothing to show. It's filled when the screen opens, so a hand-in in another tab shows after a reload.
 - To mend an exercise that's in use, a senior clerk duplicates it. The duplicate knows nothing of who has met which errors.
 - An older exercise that's open with an error that nobody can see goes on dealing it, and it counts as missed. It can't be published or reopened, and in a duplicate the slip is named so that it can be mended.

@@ -49,7 +49,10 @@ These proofs don't cover starting a round, an earlier round's result, or how lon
 - A record has each round that its trainee has handed in and no other, latest first, with their scores and totals (src/access.stet, src/records.stet). Its titles are only tested.
 - In a report or a record, each kind of mistake that was planted is listed once, with the right counts, and ranked by the share missed and then the number. A record labels a kind weak exactly when it was missed at least half of the times that it was planted (src/tallies.stet). Telling which kind a wrong version is, is only tested.
 - Every reminder is an error that its trainee missed or didn't put right, in a round that they've handed in, with its exercise's title and its entry's note. Reminders can't change a copy, a mark or a score (src/reminders.stet).
-- No reminder is from the exercise that they're checking, or about one of its slips. Of their other misses they get the first three, by latest hand-in and then by line (src/reminders.stet, src/access.stet). A slip that was edited in a duplicate counts as another slip, so a reminder can still give the answer to its line.
+- No reminder is from the exercise that they're checking or one that's linked to it, or about one of its slips. Of their other misses they get the first three, by latest hand-in and then by line (src/reminders.stet, src/access.stet).
+- A new duplicate is linked to the exercise that it was made from, and so to all that that one is linked to. No later change undoes a link between two exercises that still exist (src/exercises.stet, src/rules.stet). That nothing else is linked is only tested.
+
+**Only duplicating links two exercises, and earlier releases didn't record it.** Duplicates that those made, and months that were typed or loaded separately, are protected only by the rule about slips. There an edited slip counts as another slip, so a reminder can still give the answer to its line.
 
 **The proofs go by the characters in a name, and not by how it looks.** Letters that only look alike count as different, and a name in Arabic or Hebrew can be drawn in another order. So a published error may be one that nobody can see. That capitals, spaces and the like never cost a catch is only tested, and isn't so for the Turkish İ and ı. REVIEWS.md has examples.
 
@@ -81,7 +84,7 @@ The page uses Stet's look, data table, dialogs, menus, tabs, toasts, tooltips, s
 ## Putting it online
 Stet's pages are experimental, and `stet doc KNOWN.pages` lists their known bugs.
 
-If your data is from before there were rounds, back it up first. It's converted at the first start, and the earlier release can't open it after that.
+If your data is from before there were rounds, back it up first. It's converted at the first start, and the earlier release can't open it after that. Nor can a release from before duplicates were linked open data in which one has been.
 
 For a hosting service, run `stet release --verify --target x86_64-linux-gnu` and then `stet deploy docker`, which adds a Dockerfile and out/backup. Ship everything in out/, and give it these settings. `stet doc DEPLOY BACKUPS` has the rest.
 - HOST=0.0.0.0 serves other machines, and PORT is 8080 by default. HOSTS lists the names that people call it by, separated by commas, such as notes.example.com or a router's nas.lan or nas.fritz.box. The server refuses any other, apart from an address or a local name such as localhost.

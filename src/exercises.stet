@@ -40,18 +40,27 @@ export mutation load_sample(_senior: Staff, edit db: State, edit tx: Tx) -> Text
 }
 
 export mutation duplicate(senior: Staff, edit db: State, edit tx: Tx, id: Text) -> Text {
+  claim if succeeds { db.are_linked(id, result) }
+
   var details = access.exercise(db, senior, id).details
   if Title.of("{details.title} (copy)") is some(title) { details.title = title }
 
   // Ids are in the order of entry, which settles a tie if an entry is later moved to another's day.
   entries = access.entries(db, senior, id).sorted_by(it => it.id).map(it => it.entry)
-  add_draft(edit db, edit tx, details, entries)
+  origin = db.origin_of(id)
+  add_draft(edit db, edit tx, details, entries, origin: origin)
 }
 
 // Returns its id.
-fn add_draft(edit db: State, edit tx: Tx, details: Details, entries: [Entry]) -> Text {
+fn add_draft(
+  edit db: State,
+  edit tx: Tx,
+  details: Details,
+  entries: [Entry],
+  origin: Text? = none,
+) -> Text {
   id = tx.new_id()
-  db.exercises.insert(id, Exercise { details })
+  db.exercises.insert(id, Exercise { details, origin })
   for entry in entries {
     db.entries.insert((id, tx.new_id()), Private(id, SavedEntry { entry }))
   }

@@ -36,10 +36,15 @@ export query mine(user: User, db: State, id: Text, round: Round = 1) -> List<Rem
     every it in result { is_own_miss(db, user.id, it) }
   }
 
+  // Nor of anything from this exercise or one that's linked to it, however that was edited.
+  claim if succeeds {
+    every it in result { it.id != id and not db.are_linked(it.id, id) }
+  }
+
   // Nor of a line in the ledger that's in front of them.
   claim if succeeds and own is some(work) {
     every it in result {
-      it.id != id and every marked in work.lines { not read_alike(marked.line.slip, it.slip) }
+      every marked in work.lines { not read_alike(marked.line.slip, it.slip) }
     }
   }
 
@@ -83,21 +88,21 @@ spec fn is_miss_in(work: Work, reminder: Reminder) -> Bool {
     and marking.verdict(marked.line, marked.mark) is not :caught
 }
 
-// The misses in one round that can be shown beside these slips of exercise `id`. A duplicate has
-// its original's slips, so a reminder could be the answer to one of its lines. This isn't given the
-// ledger, or the lack of a reminder could say that the line is planted.
+// The misses in one round that can be shown beside these slips of exercise `id`. One from a linked
+// exercise, or about one of the slips, could be the answer to a line. This isn't given the ledger,
+// or the lack of a reminder could say that the line is planted.
 pub fn beside(db: State, user: User, id: Str, slips: [Movement], key: CopyKey) -> List<Reminder> {
   claim every it in result { is_own_miss(db, user.id, it) }
 
-  // A miss in another exercise is left out for no other reason, and the rest keep their order.
-  claim if key.0 == id {
+  // A miss in an unlinked exercise is left out for no other reason, and the rest keep their order.
+  claim if db.are_linked(key.0, id) {
     result.is_empty()
   } else {
     result == missed_in(db, user, key.0, key.2)
       .filter(it => every slip in slips { not read_alike(slip, it.slip) })
   }
 
-  if key.0 == id { return [] }
+  if db.are_linked(key.0, id) { return [] }
   missed_in(db, user, key.0, key.2).filter(it => not slips.any(slip => read_alike(slip, it.slip)))
 }
 

@@ -117,15 +117,15 @@ test "a later round has no reminder of a line that was met in it, and older miss
   })
 }
 
-test "a duplicate has no reminder of one of its own slips, whether or not that line is planted" {
+test "a month typed afresh has no reminder of one of its own slips, planted or not" {
   play(() => {
     ann = joined("ann")
     hand_in_now(ann, dealt_to(ann, "Cask store", cask_store[..3], [1, 2]))
 
     // This keeps the first entry, with its cask mark retyped, and drops the second.
     retyped = Entry { ..cask_store[0], slip: Movement { ..cask_store[0].slip, lot: "c\u{2011}1" } }
-    duplicate = dealt_to(ann, "Mended", [retyped, cask_store[2]], [each(1, 2)])
-    expect reminded(ann, duplicate) == [("Cask store", 1, 2)]
+    mended = dealt_to(ann, "Mended", [retyped, cask_store[2]], [each(1, 2)])
+    expect reminded(ann, mended) == [("Cask store", 1, 2)]
   })
 }
 

@@ -24,6 +24,13 @@ pub State is saved_state.Stored {
       tx.keeps_rule("a published exercise can't be edited", edits_only_drafts(before, after))
     proved require kept_published
 
+    keeps_origin = exercises.all_changes(before.exercises, (_, old_row, new_row) => {
+      old_row is none or new_row is none or new_row?.origin == old_row?.origin
+    })
+
+    kept_links = tx.keeps_rule("an exercise's origin never changes", keeps_origin)
+    proved require kept_links
+
     publishes_fit = exercises.all_changes(before.exercises, (id, _, _) => {
       before.is_published(id) or not after.is_published(id) or is_fit_to_publish(after, id)
     })

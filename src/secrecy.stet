@@ -201,7 +201,7 @@ pub fn reminders_tell_nothing(
     prove every key in hand_ins {
       reminders.beside(a, user, id, slips, key) == reminders.beside(b, user, id, slips, key)
     } by {
-      if key.0 != id { misses_tell_nothing(a, b, user, key.0, key.2) }
+      if not a.are_linked(key.0, id) { misses_tell_nothing(a, b, user, key.0, key.2) }
     }
 
     proof flat_map_same(

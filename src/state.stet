@@ -19,8 +19,14 @@ pub type UserName = Text
   where not it.is_blank() and it.char_count() <= 100, "Enter a name of up to 100 characters."
 
 // `revision` goes up with each change to it or its entries, so nobody publishes what they haven't
-// seen.
-pub data Exercise { details: Details, status: Status = :draft, revision: Int = 0 }
+// seen. A duplicate's `origin` is the id of the exercise that its chain of duplicates began with,
+// which may have been deleted since.
+pub data Exercise {
+  details: Details,
+  status: Status = :draft,
+  revision: Int = 0,
+  origin: Text? = none,
+}
 
 // An Entry comes from a form, so whatever only the server may set belongs beside it, here.
 pub data SavedEntry { entry: Entry }
@@ -71,6 +77,13 @@ pub const store_options: saved_state.Options = saved_state.Options {
 pub fn State.is_published(self, id: Str) -> Bool {
   @exercises.get(id) is some(found) and found.status is not :draft
 }
+
+// An exercise that isn't a duplicate is its own origin.
+pub fn State.origin_of(self, id: Str) -> Text { @exercises.get(id)?.origin else Text(id) }
+
+// Whether they're the same exercise, or linked by duplicating, either way and in any number of
+// steps.
+pub fn State.are_linked(self, a: Str, b: Str) -> Bool { @origin_of(a) == @origin_of(b) }
 
 // The entries of the exercise that `reader` is for, in the ledger's order. Within a day receipts
 // come first, so that spirit doesn't leave before it has arrived.

@@ -7,6 +7,7 @@ import ./fixtures { copy_with, four_entries, march }
 fn sample_state() -> State {
   var sample = State {}
   sample.exercises.insert("draft", Exercise { details: march() })
+  sample.exercises.insert("copy", Exercise { details: march(), origin: "open" })
   sample.exercises.insert("open", Exercise { details: march(), status: :open })
   for i in 0..4 { put_entry(edit sample, "open", "{i}", four_entries()[i]) }
   sample.exercises.insert("closed", Exercise { details: march(), status: :closed })
@@ -70,6 +71,13 @@ test "a published exercise can't be edited" {
     details: march(),
     status: :closed,
   }))
+}
+
+test "an exercise's origin never changes" {
+  duplicate = Exercise { details: march(), origin: "open" }
+  expect is_allowed("morag", db => db.exercises.put("new", duplicate))
+  expect not is_allowed("morag", db => db.exercises.put("draft", duplicate))
+  expect not is_allowed("morag", db => db.exercises.put("copy", Exercise { details: march() }))
 }
 
 // In pure alcohol its three slips are -200, +140 and -50.

@@ -1,12 +1,17 @@
 // test/before_rounds is the data folder of the last release that had no rounds. In it, Ann has
 // handed in the sample month, and Bo has ticked half of his copy. The figures here are those that
 // that release gave.
+import calls { Seen }
 import test_tabs { css }
 import server/scenarios { TestClient, anonymous, checkpoint, kill }
 import ./account { mailed_code, signed_in }
 import ./desk { hand_in_now, started }
-import ./fixtures { row_texts }
+import ./entries
+import ./exercises
+import ./fixtures { published, row_texts, seen_now }
 import ./main { play_with_files }
+import ./publishing
+import ./reminders
 import ./reset
 
 with scenarios, test_tabs
@@ -89,5 +94,20 @@ test "a trainee goes again from a copy that was saved before rounds, once it's h
       expect tab.has_text(css("hgroup"), "Round 2 ·")
       expect started(trainee, id, round: 2).all(number => not met.has(number))
     }
+  })
+}
+
+test "an exercise from an earlier release is linked to a new duplicate, and to nothing else" {
+  play_on_old_data(() => {
+    (senior, ann) = (with_new_password("admin"), with_new_password("ann"))
+    (duplicate, other) = (senior.send(Server.exercises.duplicate(id)), published(senior))
+
+    // Ann missed line 5, and without its slip only the link keeps that out of her reminders.
+    fifth = Seen.of(senior.send(Server.entries.list(duplicate))[4])
+    senior.send(Server.entries.remove(duplicate, fifth))
+    senior.send(Server.publishing.open(seen_now(senior, duplicate)))
+    _ = (started(ann, duplicate), started(ann, other))
+    expect ann.send(Server.reminders.mine(duplicate)) == []
+    expect ann.send(Server.reminders.mine(other)).map(it => it.number) == [5, 7, 12]
   })
 }
