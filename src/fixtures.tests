@@ -95,6 +95,22 @@ pub fn published_with(
   id
 }
 
+pub fn opened(senior: TestClient, title: Title, written: [Entry], errors: ErrorCount) -> Text {
+  id = senior.send(Server.exercises.create(Details { ..march(errors), title }))
+  for entry in written { senior.send(Server.entries.add(id, entry)) }
+  senior.send(Server.publishing.open(seen_now(senior, id)))
+  id
+}
+
+// Three receipts whose firm has a letter missing.
+pub fn misspelt() -> List<Entry> {
+  figures: List<(Bulk, Bulk)> = [(450, 540), (1260, 1620), (200, 20)]
+  List.filled_by(3, i => Entry {
+    slip: Movement { ..slip(i + 1, :receipt, figures[i].0, 60), party: "Stil house" },
+    changes: Changes { litres: figures[i].1 },
+  })
+}
+
 pub fn seen_now(senior: TestClient, id: Str) -> Seen<Summary> {
   Seen.of(senior.send(Server.exercises.summary(id)))
 }

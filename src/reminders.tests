@@ -3,14 +3,14 @@ import calls { Edit }
 import test_tabs { BrowserTab, css }
 import server/scenarios { TestClient, kill, wait }
 import ../share/entry { Changes, Entry }
-import ../share/exercise { Details, ErrorCount, Title }
-import ../share/movement { Bulk }
+import ../share/exercise { Details, Title }
 import ./account { joined, signed_in }
 import ./desk { finished, hand_in_now, mark_line, marks_now, put_right, started }
 import ./entries
 import ./exercises { Summary }
 import ./fixtures {
-  drafted, march, published_sample, row_texts, seen_now, slip, wrong_name, wrong_strength,
+  drafted, march, misspelt, opened, published_sample, row_texts, seen_now, slip, wrong_name,
+  wrong_strength,
 }
 import ./main { play }
 import ./publishing
@@ -38,13 +38,6 @@ const dispatch_bay = [
   Entry { slip: slip(15, :removal, 50, 50), changes: wrong_name, lesson: "Bay five" },
   Entry { slip: slip(16, :removal, 60, 50), changes: Changes { day: 17, lot: "C-61" } },
 ]
-
-fn opened(senior: TestClient, title: Title, written: [Entry], errors: ErrorCount) -> Text {
-  id = senior.send(Server.exercises.create(Details { ..march(errors), title }))
-  for entry in written { senior.send(Server.entries.add(id, entry)) }
-  senior.send(Server.publishing.open(seen_now(senior, id)))
-  id
-}
 
 // Copies are dealt at random, so the trainee starts exercises until one has these lines planted.
 fn dealt_to(trainee: TestClient, title: Title, written: [Entry], planted: List<Int>) -> Text {
@@ -336,14 +329,6 @@ test "on a phone the panel is below the ledger, stays open, and its link loses n
 }
 
 // ## Duplicates
-
-fn misspelt() -> List<Entry> {
-  figures: List<(Bulk, Bulk)> = [(450, 540), (1260, 1620), (200, 20)]
-  List.filled_by(3, i => Entry {
-    slip: Movement { ..slip(i + 1, :receipt, figures[i].0, 60), party: "Stil house" },
-    changes: Changes { litres: figures[i].1 },
-  })
-}
 
 // Changes every slip of a draft, and publishes it.
 fn publish_edited(senior: TestClient, id: Str, edited: fn(Movement) -> Movement) {
