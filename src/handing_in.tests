@@ -1,9 +1,11 @@
 // A hand-in waits for any correction that the browser holds but hasn't saved.
 import test_tabs { BrowserTab, css }
 import server/scenarios { TestClient, wait }
+import ../share/exercise { Round }
+import ../share/movement { Movement }
 import ./account { joined, signed_in }
-import ./desk { mark_line, marks_now, started }
-import ./fixtures { misspelt, opened, published }
+import ./desk { finished, mark_line, marks_now, started }
+import ./fixtures { four_entries, march, misspelt, opened, published }
 import ./main { play }
 import ./reviews { dealt }
 
@@ -63,4 +65,77 @@ test "typing holds up the hand-in even if another device has removed its flag" {
     for step in ["Flag this line", "Save correction", "Hand in", "Hand it in"] { tab.click(step) }
     expect tab.is_visible("Handed in") and marks_now(ann, id)[0].correction()?.day == 7
   })
+}
+
+type Spelling = usual | slash_on_end | round_in_full | round_with_a_zero
+type Timing = before_hand_in | during_its_question
+type Since = nothing_else | tab_closed | line_left | unflagged_elsewhere | ticked_elsewhere
+type Ending = saved | discarded
+
+data Typing {
+  is_later_round: Bool,
+  is_amendment: Bool,
+  spelling: Spelling,
+  timing: Timing,
+  since: Since,
+  ending: Ending,
+}
+
+// Ann types a correction for line 2 in one tab, and tries to hand in from another.
+fn expect_hand_in_to_wait(typing: Typing) {
+  play(() => {
+    (ann, id) = (joined("ann"), published(signed_in("admin"), march(1)))
+    round: Round = if typing.is_later_round { 2 } else { 1 }
+    if round == 2 { _ = finished(ann, id) }
+    _ = started(ann, id, round: round)
+    earlier = Movement { ..four_entries()[1].slip, day: 6 }
+    mark_line(
+      ann,
+      id,
+      2,
+      if typing.is_amendment { :corrected(earlier) } else { :flagged },
+      round: round,
+    )
+
+    usual: Text = if round == 1 { "/ledgers/{id}" } else { "/ledgers/{id}/rounds/2" }
+    first = ann.open_tab(usual)
+    if typing.timing is :during_its_question { first.click("Hand in") }
+    second = ann.open_tab(match typing.spelling {
+      :usual => usual
+      :slash_on_end => "{usual}/"
+      :round_in_full => "/ledgers/{id}/rounds/{round}"
+      :round_with_a_zero => "/ledgers/{id}/rounds/0{round}"
+    })
+
+    second.click("Line 2")
+    second.type("Day", "7")
+    match typing.since {
+      :nothing_else => {}
+      :tab_closed => second.close()
+      :line_left => second.click("Next slip")
+      :unflagged_elsewhere => mark_line(ann, id, 2, :unchecked, round: round)
+      :ticked_elsewhere => mark_line(ann, id, 2, :ticked, round: round)
+    }
+
+    wait(15s)
+    first.click(if typing.timing is :during_its_question { "Hand it in" } else { "Hand in" })
+    expect ann.send(Server.desk.my_sheet(id, round: round)).handed_in is none
+    expect waits_for_line(first, 2) and not first.is_visible("Hand it in")
+
+    // The tab that's held up can get to the typing, whatever became of the other.
+    first.click("Line 2")
+    if first.is_visible("Flag this line") { first.click("Flag this line") }
+    if first.is_visible("Continue here") { first.click("Continue here") }
+    expect first.value("Day") == "7"
+    first.click(if typing.ending is :saved { "Save correction" } else { "Discard" })
+    wait(1s)
+    for step in ["Hand in", "Hand it in"] { first.click(step) }
+    expect first.is_visible("Handed in")
+    expect (marks_now(ann, id, round: round)[1].correction()?.day == 7) == (typing.ending is :saved)
+  })
+}
+
+test "nothing is handed in until the browser's typing is saved or discarded" (typing: Typing) {
+  set_time_limit(2m)
+  expect_hand_in_to_wait(typing)
 }
