@@ -31,6 +31,7 @@ Marking:
 - A catch counts only if I flagged a planted line, and my correction agrees with its slip in every part.
 - Every planted error can be caught, by copying out its slip.
 - Every planted error is either caught or missed. A flag on a sound line is a false alarm.
+- My copy isn't handed in while that browser holds a correction for it that's typed but not saved, and I can always get to that typing to save or discard it.
 - Once I've handed in, nobody can change my marks or take the hand-in back.
 - The reports count only first rounds that have been handed in. A record counts every round that has been.
 
@@ -62,7 +63,8 @@ Reminders:
 - Names and cask marks are compared without regard to capitals, spaces, hidden characters, or the shape of a dash, an apostrophe or a quote. Figures have to be exact. Letters that only look alike, such as a Cyrillic С and a C, count as different.
 - An entry is sent back if its wrong name or cask mark differs from the slip's only by a rare character that isn't counted, such as a non-breaking hyphen, or if it has a hidden right-to-left mark.
 - A correction has to differ from what the ledger says, but its day needn't be one that the month has. It doesn't move the ledger's balances, and the closing balance that it would give is shown separately.
-- A correction that's typed but not saved stays on that device, even through a sign-out. Hand in there waits until it's saved or discarded.
+- A correction that's typed but not saved stays on that device, even through a sign-out, or if its flag is removed elsewhere. Hand in and Hand it in both name the first such line, whichever tab it was typed in, and flagging the line brings the typing back. A tab takes no correction while its hand-in is on its way.
+- A hand-in is stopped once if a mark has changed elsewhere since the screen opened. After it has waited for typing, only a change during its question stops it.
 - The right line with the wrong correction is one miss, and no false alarm. It's shown apart from an error that was never flagged.
 - A tick is only the trainee's own note, and makes no difference to the score. A copy can be handed in with lines unchecked, or with flags that have no correction.
 - A mistake's kind is worked out from how the wrong version differs from its slip. Kinds are ranked by the share that was missed, and then by the number.

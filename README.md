@@ -65,6 +65,7 @@ These proofs don't cover starting a round, an earlier round's result, or how lon
 - That a copy which isn't handed in has no say in a round's aim, and when Go again is offered.
 - That data from before there were rounds opens as round 1 (src/upgrade.tests).
 - That starting a copy, saving a mark or handing in goes through when it should.
+- That a hand-in waits for the browser's unsaved typing (src/handing_in.tests). It can't know of typing in another tab that the browser had no room to store, or that's begun there after Hand it in was pressed.
 - Everything else that the page shows, that it keeps a typed correction, and what happens with stale screens, slow saves, races, lost replies and crashes.
 
 A trainee's browser has the slips and the ledger, as their desk would, so a script could compare the two for them.

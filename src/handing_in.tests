@@ -31,7 +31,7 @@ test "typing in a second tab holds up a hand-in whose question was already open"
     expect ann.send(Server.desk.my_sheet(id)).handed_in is none and waits_for_line(first, 2)
 
     second.click("Save correction")
-    wait(5s)
+    wait(1s)
     for step in ["Hand in", "Hand it in"] { first.click(step) }
     expect first.texts(css("[aria-label=Caught] h3")) == ["Line 2: Swapped digits"]
   })
@@ -62,6 +62,7 @@ test "typing holds up the hand-in even if another device has removed its flag" {
     tab = ann.open_tab("/ledgers/{id}")
     tab.click("Hand in")
     expect waits_for_line(tab, 1)
+      and tab.has_text(css("aside"), "Flag the line to save or discard it")
     for step in ["Flag this line", "Save correction", "Hand in", "Hand it in"] { tab.click(step) }
     expect tab.is_visible("Handed in") and marks_now(ann, id)[0].correction()?.day == 7
   })
@@ -117,7 +118,7 @@ fn expect_hand_in_to_wait(typing: Typing) {
       :ticked_elsewhere => mark_line(ann, id, 2, :ticked, round: round)
     }
 
-    wait(15s)
+    wait(1s)
     first.click(if typing.timing is :during_its_question { "Hand it in" } else { "Hand in" })
     expect ann.send(Server.desk.my_sheet(id, round: round)).handed_in is none
     expect waits_for_line(first, 2) and not first.is_visible("Hand it in")
@@ -128,6 +129,10 @@ fn expect_hand_in_to_wait(typing: Typing) {
     if first.is_visible("Continue here") { first.click("Continue here") }
     expect first.value("Day") == "7"
     first.click(if typing.ending is :saved { "Save correction" } else { "Discard" })
+    if first.is_visible("Keep mine") {  // The correction that it amended has gone since.
+      for step in ["Keep mine", "Save correction"] { first.click(step) }
+    }
+
     wait(1s)
     for step in ["Hand in", "Hand it in"] { first.click(step) }
     expect first.is_visible("Handed in")
@@ -138,4 +143,56 @@ fn expect_hand_in_to_wait(typing: Typing) {
 test "nothing is handed in until the browser's typing is saved or discarded" (typing: Typing) {
   set_time_limit(2m)
   expect_hand_in_to_wait(typing)
+}
+
+test "no correction can be typed while the hand-in is on its way, and one can if it fails" {
+  play(() => {
+    _ = published(signed_in("admin"))
+    tab = joined("ann").open_tab("/")
+    for step in ["Start Bond 1", "Flag this line", "Hand in"] { tab.click(step) }
+    tab.set_network(:offline)
+    tab.click("Hand it in")
+    expect tab.count(css("[inert] form.correction")) == 1
+    wait(45s)
+    tab.set_network(:ok)
+    tab.type("Day", "7")
+    expect tab.count(css("[inert]")) == 0 and not tab.is_visible("Handed in")
+  })
+}
+
+test "a hand-in that was held up is still stopped by a mark that changes during its question" {
+  play(() => {
+    (ann, id) = (joined("ann"), published(signed_in("admin")))
+    tab = ann.open_tab("/")
+    for step in ["Start Bond 1", "Flag this line"] { tab.click(step) }
+    tab.type("Day", "7")
+    for step in ["Hand in", "Save correction", "Hand in"] { tab.click(step) }
+    mark_line(ann, id, 3, :flagged)
+    wait(15s)
+    tab.click("Hand it in")
+    expect tab.has_text(css("body"), "have just changed") and not tab.is_visible("Handed in")
+  })
+}
+
+// This is what an earlier release stored, for a 7 typed as line 1's day at PATH.
+const older_draft: Text = `{"id":"ae4892be-dc21-467c-a482-86268acec18b","place":"PATH#line 1",`
+  + `"path":"PATH","key":"1[]","presets":[],"changes":[[["day"],"{\"kind\":\"number\",`
+  + `\"isOptional\":false,\"names\":[],\"parts\":[],\"rowKey\":null,\"hasPassword\":false}",`
+  + `[0,"2","2",null,false,[]],[0,"7","7",null,false,[]]]],`
+  + `"fields":{"day":[{"label":"Day","text":"7"}]},"changedAt":1803891600000}`
+
+test "typing that an earlier release kept holds up the hand-in, and can be saved" {
+  play(() => {
+    (ann, id) = (joined("ann"), published(signed_in("admin")))
+    _ = started(ann, id)
+    mark_line(ann, id, 1, :flagged)
+    tab = ann.open_tab("/")
+    stored = older_draft.replace("PATH", each("/ledgers/{id}", "/ledgers/{id}/"))
+    tab.store(:unsent, "stet-draft/ae4892be-dc21-467c-a482-86268acec18b", stored)
+    tab.visit("/ledgers/{id}")
+    tab.click("Hand in")
+    expect waits_for_line(tab, 1)
+    for step in ["Save correction", "Hand in", "Hand it in"] { tab.click(step) }
+    expect tab.is_visible("Handed in") and marks_now(ann, id)[0].correction()?.day == 7
+  })
 }

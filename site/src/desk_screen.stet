@@ -27,7 +27,7 @@ view DeskScreen(id: Text, edit line: Int = 1) at "/ledgers/{id}" in Shell {
   <OwnCopy id={id} round={1} sheet={@mine} picked={edit @line}/>
 }
 
-// Unsaved typing is kept by its screen's path, so each round has one path, and only one.
+// A screen lists the unsaved typing that was begun at its own path, so round 1 keeps to just one.
 view LaterDeskScreen(
   id: Text,
   round: Round,
@@ -83,6 +83,9 @@ view Desk(id: Text, round: Round, sheet: Sheet, edit picked: Int) {
     it => (it.args.id, it.args.round, it.args.number) == (id, round, @current.number)
   )?.args.mark
   live latest = @sent else @current.mark
+
+  // A correction that's typed while the hand-in is on its way would be left behind.
+  live is_handing_in = Server.desk.hand_in.pending_for(id)?.round == round
   var listener = shortcuts.Listener()
 
   fn move_by(lines: Int) {
@@ -139,7 +142,7 @@ view Desk(id: Text, round: Round, sheet: Sheet, edit picked: Int) {
         <CorrectedBalance sheet={sheet}/>
         <MissedBefore id={id} round={round}/>
       </div>
-      <aside class="stack" aria-label="The line's slip" tabindex="-1">
+      <aside class="stack" aria-label="The line's slip" tabindex="-1" inert={@is_handing_in}>
         <SlipViewer sheet={sheet} line={@current} on.pick={move_by(value - @current.number)}/>
         <MarkControls
           id={id}

@@ -1,5 +1,5 @@
 // A trainee's progress, and the button that ends their check.
-import calls
+import calls { Seen }
 import widgets/dialog
 import ../../share/exercise { Round }
 import ../../share/marks { Mark }
@@ -9,23 +9,34 @@ import ./mark_controls { has_unsaved_correction }
 pub view HandInButton(id: Text, round: Round, marks: List<Mark>) {
   live decision = calls.deciding_on(marks)
   live checked = marks.count(mark => mark is not :unchecked)
+  var was_held_up = false
 
-  fn hand_in() {
-    for i, mark in marks {
-      if mark.is_flag() and has_unsaved_correction(i + 1) {
+  // A line without a flag counts too, since another tab or device may have taken that away.
+  fn check_all_saved() {
+    for number in 1..=marks.size {
+      if has_unsaved_correction(id, round, number) {
+        @was_held_up = true
         fail calls.invalid(
-          "Save the correction that you've typed for line {i + 1} before you hand in."
+          "Save the correction that you've typed for line {number}, or discard it, before you hand in."
         )
       }
     }
+  }
 
+  fn hand_in() {
+    check_all_saved()
+    asked_about = copy marks
     if await dialog.confirm(
       "Hand in your ledger?",
       detail: last_warning(marks),
       accept: "Hand it in",
       decline: "Keep checking",
     ) {
-      await Server.desk.hand_in(id, @decision.seen, round: round)
+      check_all_saved()  // They may have typed in another tab while the question was open.
+
+      // Once they've been sent to save a correction, perhaps in another tab, a change is no surprise.
+      seen = if @was_held_up { Seen.of(asked_about) } else { @decision.seen }
+      await Server.desk.hand_in(id, seen, round: round)
     }
   }
 
