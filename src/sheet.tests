@@ -6,7 +6,7 @@ import ./account { joined, sign_in_by_form, signed_in }
 import ./desk { mark_line, marks_now, started }
 import ./entries
 import ./exercises
-import ./fixtures { march, published, row_texts, seen_now, slip }
+import ./fixtures { march, published, published_sample, row_texts, seen_now, slip }
 import ./main { play }
 import ./publishing
 import ./reviews { dealt }
@@ -189,6 +189,29 @@ test "every mark that's made during a slow save is saved too" (keys: Keys) {
 test "a line can be marked again before its first mark is saved" {
   keys: List<Key> = each([:t, :f], [:f, :t], [:t, :t], [:t, :j, :t, :k, :f])
   expect_every_mark_saved(keys)
+}
+
+// A scene can slow only one request at a time, so this is set again before each mark.
+fn slow_next_mark(tab: BrowserTab, delay: Duration) {
+  tab.set_network(:late_request(delay), only: "set_mark", optional: true)
+}
+
+test "a flag that comes just after a tick stays on its line, and asks for the correction" {
+  play(() => {
+    (ann, id) = (joined("ann"), published_sample(signed_in("admin")))
+    tab = ann.open_tab("/")
+    tab.click("Start Warehouse No. 2")
+    (uses_keys, gap) = (each(false, true), each(500ms, 100ms))
+    slow_next_mark(tab, 600ms)
+    if uses_keys { tab.press("t") } else { tab.click("It agrees") }
+    wait(gap)
+    expect tab.is_visible("Slip 1 of 16")
+    slow_next_mark(tab, 600ms)
+    if uses_keys { tab.press("f") } else { tab.click("Flag this line") }
+    wait(10s)
+    expect marks_now(ann, id)[..2] == [:flagged, :unchecked]
+    expect tab.is_visible("What should line 1 say?")
+  })
 }
 
 test "a double click ticks one line, and not the next one too" {
