@@ -1,4 +1,5 @@
 // A trainee's copy, as they see and mark it in the page.
+import test_server { NetworkMode }
 import test_tabs { BrowserTab, css }
 import server/scenarios { wait }
 import ../share/entry { Changes, Entry }
@@ -212,6 +213,81 @@ test "a flag that comes just after a tick stays on its line, and asks for the co
     expect marks_now(ann, id)[..2] == [:flagged, :unchecked]
     expect tab.is_visible("What should line 1 say?")
   })
+}
+
+type Act = key(Key) | save_correction | flag_on_another_device
+type Tenths = Int where 1 <= it <= 8  // of a second
+
+// `delay` is how long its save takes, and `pause` is how long the trainee then waits.
+data Beat { act: Act, delay: Tenths = 6, is_reply_late: Bool = false, pause: Tenths = 5 }
+type Beats = List<Beat> where it.size <= 6
+
+fn shown_line(tab: BrowserTab) -> Int {
+  tab.texts(css(".ledger [aria-current]"))[0].to_int() else panic("it's a line's number")
+}
+
+// Whenever the screen moves with nothing pressed, the line that it leaves mustn't need a
+// correction, whether its flag is saved or still on its way.
+fn expect_no_flag_left_behind(beats: [Beat]) {
+  play(() => {
+    (ann, id) = (joined("ann"), published(signed_in("admin")))
+    tab = ann.open_tab("/")
+    tab.click("Start Bond 1")
+    var flagged = Set<Int>(), corrected = Set<Int>()
+    for i, beat in beats {
+      (number, delay) = (shown_line(tab), 100ms * beat.delay)
+      lateness = if beat.is_reply_late {
+        NetworkMode.late_reply(delay)
+      } else {
+        :late_request(delay)
+      }
+
+      tab.set_network(lateness, optional: true)
+      match beat.act {
+        :key(key) => {
+          tab.press_in("Line {number}", key.name)
+          if key is :f { flagged.add(number) }
+        }
+        :save_correction => if tab.is_visible("Save correction") and not corrected.has(number) {
+          tab.type("Day", "7")
+          tab.click("Save correction")
+          corrected.add(number)
+        }
+        :flag_on_another_device => mark_line(ann, id, number, :flagged)
+      }
+
+      for _ in 0..if i + 1 < beats.size { beat.pause } else { 40 } {
+        left = shown_line(tab)
+        wait(100ms)
+        if shown_line(tab) == left { continue }
+        expect corrected.has(left) or not flagged.has(left)
+        expect tab.texts(css(".ledger td:last-child"))[left - 1] != "Needs a correction"
+      }
+    }
+  })
+}
+
+test "the screen never moves by itself off a flag that's waiting for its correction" (
+  beats: Beats,
+) {
+  set_time_limit(2m)
+  expect_no_flag_left_behind(beats)
+}
+
+test "a flag keeps the screen on its line, whenever and wherever it's raised during a save" {
+  set_time_limit(2m)
+  raised = Beat { act: each(:key(:f), :flag_on_another_device) }
+  (is_reply_late, pause): (Bool, Tenths) = (each(false, true), each(1, 5))
+  expect_no_flag_left_behind(
+    each(
+      [Beat { act: :key(:t), is_reply_late, pause }, raised],
+      [
+        Beat { act: :key(:f), pause: 8 },
+        Beat { act: :save_correction, is_reply_late, pause },
+        raised,
+      ],
+    )
+  )
 }
 
 test "a double click ticks one line, and not the next one too" {
