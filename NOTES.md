@@ -32,6 +32,7 @@ Marking:
 - Every planted error can be caught, by copying out its slip.
 - Every planted error is either caught or missed. A flag on a sound line is a false alarm.
 - My copy isn't handed in while that browser holds a correction for it that's typed but not saved, and I can always get to that typing to save or discard it.
+- The screen never moves by itself off a flag that's waiting for its correction.
 - Once I've handed in, nobody can change my marks or take the hand-in back.
 - The reports count only first rounds that have been handed in. A record counts every round that has been.
 
@@ -66,6 +67,7 @@ Reminders:
 - A correction that's typed but not saved stays on that device, even through a sign-out, or if its flag is removed elsewhere. Hand in and Hand it in both name the first such line, whichever tab it was typed in, and flagging the line brings the typing back. A tab takes no correction while its hand-in is on its way.
 - A hand-in is stopped once if a mark has changed elsewhere since the screen opened. After it has waited for typing, only a change during its question stops it.
 - The right line with the wrong correction is one miss, and no false alarm. It's shown apart from an error that was never flagged.
+- Once a tick or a correction is saved, the screen goes on to the next slip, unless the trainee has left that line or it has been flagged since. A flag from another device counts once the page has heard of it.
 - A tick is only the trainee's own note, and makes no difference to the score. A copy can be handed in with lines unchecked, or with flags that have no correction.
 - A mistake's kind is worked out from how the wrong version differs from its slip. Kinds are ranked by the share that was missed, and then by the number.
 - A trainee who is made a senior clerk can't go on with an unfinished copy, or go again, while they are one. Once they're a trainee again they can, even if they've read the answers.

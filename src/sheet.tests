@@ -212,6 +212,13 @@ test "a flag that comes just after a tick stays on its line, and asks for the co
     wait(10s)
     expect marks_now(ann, id)[..2] == [:flagged, :unchecked]
     expect tab.is_visible("What should line 1 say?")
+
+    // A tick alone still moves on.
+    tab.click("Line 2")
+    slow_next_mark(tab, 600ms)
+    tab.click("It agrees")
+    wait(10s)
+    expect tab.is_visible("Slip 3 of 16")
   })
 }
 
@@ -246,14 +253,21 @@ fn expect_no_flag_left_behind(beats: [Beat]) {
       match beat.act {
         :key(key) => {
           tab.press_in("Line {number}", key.name)
-          if key is :f { flagged.add(number) }
+
+          // After a mark from another device, the next press is refused with a notice.
+          if key is :f and not tab.has_text(css("body"), "has changed since") {
+            flagged.add(number)
+          }
         }
         :save_correction => if tab.is_visible("Save correction") and not corrected.has(number) {
           tab.type("Day", "7")
           tab.click("Save correction")
           corrected.add(number)
         }
-        :flag_on_another_device => mark_line(ann, id, number, :flagged)
+        // A reply has the marks as they were when it left, so no page could know of a later flag.
+        :flag_on_another_device => if not beats[..i].any(it => it.is_reply_late) {
+          mark_line(ann, id, number, :flagged)
+        }
       }
 
       for _ in 0..if i + 1 < beats.size { beat.pause } else { 40 } {

@@ -86,6 +86,7 @@ view Desk(id: Text, round: Round, sheet: Sheet, edit picked: Int) {
 
   // A correction that's typed while the hand-in is on its way would be left behind.
   live is_handing_in = Server.desk.hand_in.pending_for(id)?.round == round
+  var just_saved: Int? = none  // the number of a line
   var listener = shortcuts.Listener()
 
   fn move_by(lines: Int) {
@@ -105,9 +106,23 @@ view Desk(id: Text, round: Round, sheet: Sheet, edit picked: Int) {
     // allow(unchecked-edit): `earlier` is their own mark, and didn't come from a refresh.
     seen = if @sent is some(earlier) { Seen.of(earlier) } else { @decision.seen }
     await Server.desk.set_mark(id, number, seen, mark, round: round)
-    if @current.number != number or (@sent is some(later) and later != mark) { return }
-    if mark is :ticked { move_by(1) }
-    if mark is :flagged { Window.focus("movement-day") }
+    @just_saved = number
+  }
+
+  // This goes by the mark that the line has now, which may be newer than the one that was saved. It's
+  // a task because code that has awaited a save still has the `sheet` that it began with.
+  task go_on {
+    run while @just_saved is not none
+
+    if @just_saved == @current.number and @sent is none {
+      match @current.mark {
+        :ticked | :corrected(_) => move_by(1)
+        :flagged => Window.focus("movement-day")
+        :unchecked => {}
+      }
+    }
+
+    @just_saved = none
   }
 
   fn run(step: Step) {
@@ -149,7 +164,7 @@ view Desk(id: Text, round: Round, sheet: Sheet, edit picked: Int) {
           round={round}
           line={@current}
           on.mark={save_mark(value)}
-          on.corrected={move_by(1)}
+          on.corrected={@just_saved = @current.number}
         />
         if not @current.mark.is_flag() { <shortcuts.Sheet commands={commands} class="wide-only"/> }
       </aside>
