@@ -1,7 +1,9 @@
 // How a ledger fits screens of each width. These tests need layout, so they run in Chromium.
 import test_tabs { BrowserTab, css }
 import server/scenarios
+import ../share/movement { Movement }
 import ./account { joined, signed_in }
+import ./desk { hand_in_now, mark_line, started }
 import ./fixtures { published_sample }
 import ./main { play }
 
@@ -32,5 +34,43 @@ test "the sample month's balances and marks are in sight on a phone, a tablet an
     for step in ["Hand in", "Hand it in"] { tab.click(step) }
     expect tab.is_visible("The ledger as it was handed in")
     for width in widths { expect_balances_and_marks_in_sight(tab, width) }
+  })
+}
+
+// All that the ledger has on line 2 can be read, in its row or under its slip.
+fn expect_second_line_readable(tab: BrowserTab, written: Movement, correction: Movement) {
+  shown = tab.texts(css(".ledger tr:nth-child(2) td, .ledger-says")).join(" ")
+  alcohol = written.alcohol().units
+  expect shown.contains("{(alcohol / 100).with_commas()}.{(alcohol % 100).zero_pad(2)}")
+  for it in [written, correction] {
+    parts: List<Text> = ["{it.day} Nov", it.particulars(), it.lot, "{it.litres}", "{it.strength}"]
+    for part in parts { expect shown.contains(part) }
+  }
+}
+
+// It tries one pixel past each rem, since a layout is tightest just after it changes.
+test "from 390 pixels up, no balance or mark is hidden, and the picked line can be read" {
+  set_time_limit(5m)
+  play(() => {
+    (ann, id) = (joined("ann"), published_sample(signed_in("admin")))
+    _ = started(ann, id)
+    written = copy ann.send(Server.desk.my_sheet(id)).lines[1].written
+    widest = Movement {
+      day: 28,
+      direction: :receipt,
+      party: "W".repeat(50),
+      lot: "M".repeat(50),
+      litres: 1_000_000,
+      strength: 100,
+    }
+
+    mark_line(ann, id, 2, :corrected(widest))
+    if each(false, true) { hand_in_now(ann, id) }
+    tab = ann.open_tab("/ledgers/{id}")
+    tab.click("Line 2")
+    for rems in 24..=82 {
+      expect_balances_and_marks_in_sight(tab, max(390, rems * 16 + 1))
+      expect_second_line_readable(tab, written, widest)
+    }
   })
 }
