@@ -58,6 +58,7 @@ Reminders:
 - An exercise's card counts first rounds, as its report does. Its table of trainees has a row for each round.
 - A record has a trainee's handed-in rounds, latest hand-in first. A senior clerk has one too, from any time that they were a trainee.
 - While a trainee checks a copy, Missed before has up to three errors that they missed or didn't put right, in open exercises or closed ones. The latest hand-in is first, and within a round the lowest line. It leaves out any from a linked exercise, and any whose slip is one of this copy's, and older misses fill the gap. So a trainee who has done only one exercise has no panel in it.
+- A ledger leaves out its In and Out columns on a tablet, and on a phone has only the particulars, the balance and the mark. The picked line is then under its slip in full, with any saved correction.
 - A reminder is worded as on its round's result, and links to it. The panel starts folded, and is below the ledger on a phone. There's none on a result, or with nothing to show. It's filled when the screen opens, so a hand-in in another tab shows after a reload.
 - To mend an exercise that's in use, a senior clerk duplicates it. The duplicate knows nothing of who has met which errors.
 - An older exercise that's open with an error that nobody can see goes on dealing it, and it counts as missed. It can't be published or reopened, and in a duplicate the slip is named so that it can be mended.

@@ -66,6 +66,8 @@ These proofs don't cover starting a round, an earlier round's result, or how lon
 - That data from before there were rounds opens as round 1 (src/upgrade.tests).
 - That starting a copy, saving a mark or handing in goes through when it should.
 - That a hand-in waits for the browser's unsaved typing (src/handing_in.tests). It can't know of typing in another tab that the browser had no room to store, or that's begun there after Hand it in was pressed.
+- That from 390 pixels up, the sample month shows every balance and mark without scrolling sideways (src/ledger_widths.tests). An exercise with much longer cask marks or figures may still scroll.
+- That the screen doesn't move by itself off a flag that needs its correction (src/sheet.tests).
 - Everything else that the page shows, that it keeps a typed correction, and what happens with stale screens, slow saves, races, lost replies and crashes.
 
 A trainee's browser has the slips and the ledger, as their desk would, so a script could compare the two for them.

@@ -43,9 +43,13 @@ fn expect_second_line_readable(tab: BrowserTab, written: Movement, correction: M
   alcohol = written.alcohol().units
   expect shown.contains("{(alcohol / 100).with_commas()}.{(alcohol % 100).zero_pad(2)}")
   for it in [written, correction] {
-    parts: List<Text> = ["{it.day} Nov", it.particulars(), it.lot, "{it.litres}", "{it.strength}"]
+    parts: List<Text> = [it.particulars(), it.lot, "{it.litres}", "{it.strength}"]
     for part in parts { expect shown.contains(part) }
   }
+
+  expect shown.contains("{written.day} Nov")
+  expect shown.contains("{correction.day} Nov")
+    or shown.contains("Day corrected to {correction.day}")
 }
 
 // It tries one pixel past each rem, since a layout is tightest just after it changes.

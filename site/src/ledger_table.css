@@ -1,5 +1,5 @@
 .book { --paper: light-dark(#fffdf7, #1d1a16); min-width: 0; overflow: hidden; border: 1px solid var(--border); border-inline-start: 5px solid var(--primary); border-radius: var(--radius); background: var(--paper) }
-.book .ledger { border: 0; border-block: 1px solid var(--border); border-radius: 0 }
+.book .ledger { margin-inline: 0; padding-inline: 0; border: 0; border-block: 1px solid var(--border); border-radius: 0 }
 .book :global(:is(th, td)) { padding-inline: .5rem }
 .book :global(td) { height: auto; padding-block: .45rem }
 .book :global(tr) { --row-background: var(--paper) }
@@ -11,6 +11,14 @@
 .carried span { font-family: var(--font-heading); font-size: 1rem; font-style: italic }
 .inked del { color: var(--muted-foreground); text-decoration-color: var(--destructive) }
 .inked ins { display: block; color: var(--destructive); font-weight: 600; text-decoration: none }
+.book :global(.wrap) { min-width: 6rem }
+/* A correction to a name or a cask mark can be far longer than what it replaces. */
+.book :global(td:is(:nth-child(3), :nth-child(4)) ins) { white-space: normal; overflow-wrap: anywhere }
+
+/* A tablet has no room for the pure alcohol in and out, upright or with the slip beside the ledger. The picked line's is under its slip. */
+@media (width <= 50rem), (64rem < width <= 70rem) {
+  .book :global(tr > :is(:nth-child(7), :nth-child(8))) { display: none }
+}
 
 /* A phone has room for the particulars, the balance and the mark. The rest of the picked line is under its slip. */
 @media (width <= 40rem) {

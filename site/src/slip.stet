@@ -1,7 +1,7 @@
 // A source slip, drawn as the paper docket that it stands for.
 import icons { Icon }
 import ../../share/exercise { Period }
-import ../../share/movement { Movement }
+import ../../share/movement { Movement, Part }
 import ../../src/sheet { Sheet, SheetLine }
 import ./figures { day_text, litres_text }
 
@@ -11,13 +11,18 @@ pub view SlipViewer(sheet: Sheet, line: SheetLine, on.pick: Int) {
   <SlipPager number={line.number} count={sheet.lines.size} on.pick={on.pick(value)}/>
   <Slip number={line.number} slip={line.slip} period={sheet.cover.period}/>
 
-  // A narrow screen has no room for the ledger beside the slip, so it repeats the line here.
+  // This repeats the line wherever the ledger is below the slip, or has to leave out columns.
   <p class="ledger-says">
     <small>"The ledger says"</small>
     "{day_text(sheet.cover.period, @written.day)} · {@written.particulars()} · {@written.lot}"
     <br/>
     "{@written.direction.label}: {@written.litres} litres at {@written.strength}%"
     " = {litres_text(@written.alcohol())} LPA"
+    if line.mark.correction() is some(typed) {
+      for part in Part.all if typed.text_of(part) != @written.text_of(part) {
+        <ins>"{part.label} corrected to {typed.text_of(part)}"</ins>
+      }
+    }
   </p>
 }
 
