@@ -9,6 +9,13 @@ test "a wrong quantity is told apart by how it went wrong" {
   expect classify(filling(), filling()) is none
 }
 
+test "a point that slips by any number of places is a slipped decimal" {
+  expect classify(with_litres(0.7), with_litres(each(700, 7000))) == :slipped_decimal
+  expect classify(with_litres(1_000_000), with_litres(0.01)) == :slipped_decimal
+  expect classify(with_litres(0.7), with_litres(7001)) == :wrong_quantity
+  expect classify(with_litres(450), with_litres(540)) == :swapped_digits
+}
+
 test "a name is one kind of mistake, and two faults are another" {
   expect classify(filling(), Movement { ..filling(), party: "Baird's Bond" }) == :wrong_party
   expect classify(filling(), Movement { ..with_litres(1520), day: 3 }) == :several

@@ -1,9 +1,12 @@
 import test_tabs { css }
 import server/scenarios { wait }
+import ../share/entry { Changes, Entry }
 import ../share/movement { Movement }
 import ./account { joined, signed_in }
 import ./desk { finished, hand_in_now, mark_line, put_right, started }
-import ./fixtures { published_sample, published_with, row_texts, wrong_day, wrong_strength }
+import ./fixtures {
+  opened, published_sample, published_with, row_texts, slip, wrong_day, wrong_strength,
+}
 import ./main { play }
 import ./people { invited }
 
@@ -64,6 +67,21 @@ test "a kind is labelled weak while half of it is missed, and an unfinished copy
     hand_in_now(bob, id, round: 3)
     tab.reload()
     expect tab.texts(css(".chart li")) == ["Wrong strength 33% missed (1 of 3)"]
+  })
+}
+
+test "7000.00 for 0.70 is a slipped decimal on a result, in a record and in a report" {
+  play(() => {
+    (senior, ann) = (signed_in("admin"), joined("ann"))
+    entry = Entry { slip: slip(1, :receipt, 0.7, 60), changes: Changes { litres: 7000 } }
+    id = opened(senior, "Samples", [entry, entry], 1)
+    number = finished(ann, id)[0]
+    expect ann.open_tab("/ledgers/{id}").texts(css(".finding h3"))
+      == ["Line {number}: Slipped decimal"]
+    expect ann.open_tab("/record").texts(css(".chart li"))
+      == ["Slipped decimal Weak 100% missed (1 of 1)"]
+    expect senior.open_tab("/exercises/{id}").texts(css(".chart li"))
+      == ["Slipped decimal 100% missed (1 of 1)"]
   })
 }
 
