@@ -109,8 +109,8 @@ view Desk(id: Text, round: Round, sheet: Sheet, edit picked: Int) {
     @just_saved = number
   }
 
-  // This goes by the mark that the line has now, which may be newer than the one that was saved. It's
-  // a task because code that has awaited a save still has the `sheet` that it began with.
+  // This goes by the mark that the line has now, which may be newer than the one that was saved.
+  // It's a task because code that has awaited a save still has the `sheet` that it began with.
   task go_on {
     run while @just_saved is not none
 

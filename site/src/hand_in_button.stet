@@ -34,7 +34,9 @@ pub view HandInButton(id: Text, round: Round, marks: List<Mark>) {
     ) {
       check_all_saved()  // They may have typed in another tab while the question was open.
 
-      // Once they've been sent to save a correction, perhaps in another tab, a change is no surprise.
+      // Once they've been sent to save a correction, perhaps in another tab, a change is no
+      // surprise.
+      // allow(unchecked-edit): these are the marks that were shown when the question was asked.
       seen = if @was_held_up { Seen.of(asked_about) } else { @decision.seen }
       await Server.desk.hand_in(id, seen, round: round)
     }
