@@ -19,6 +19,13 @@ pub table Mistake | label: Str          | advice: Str {
 pub fn classify(slip: Movement, written: Movement) -> Mistake? {
   claim (result is none) == written.agrees_with(slip)
 
+  // It's a slipped decimal just when only the litres differ, and by a power of ten.
+  spec right = slip.litres.units
+  spec wrong = written.litres.units
+  claim (result == :slipped_decimal)
+    == (Movement { ..written, litres: slip.litres }.agrees_with(slip)
+      and (has_noughts_added(right, wrong) or has_noughts_added(wrong, right)))
+
   if written == slip { return none }  // This is the usual case, and is quick to see.
   match slip.differences(written) {
     [] => none
@@ -30,6 +37,13 @@ pub fn classify(slip: Movement, written: Movement) -> Mistake? {
     [:strength] => :wrong_strength
     else => :several
   }
+}
+
+// Whether `longer` is `figure` with one or more noughts on the end.
+spec fn has_noughts_added(figure: Int, longer: Int) -> Bool {
+  longer > 0
+    and longer % 10 == 0
+    and (longer / 10 == figure or has_noughts_added(figure, longer / 10))
 }
 
 fn classify_quantity(right: Bulk, wrong: Bulk) -> Mistake {
