@@ -70,5 +70,5 @@ Reminders:
 - The right line with the wrong correction is one miss, and no false alarm. It's shown apart from an error that was never flagged.
 - Once a tick or a correction is saved, the screen goes on to the next slip, unless the trainee has left that line or it has been flagged since. A flag from another device counts once the page has heard of it.
 - A tick is only the trainee's own note, and makes no difference to the score. A copy can be handed in with lines unchecked, or with flags that have no correction.
-- A mistake's kind is worked out from how the wrong version differs from its slip. Kinds are ranked by the share that was missed, and then by the number.
+- A mistake's kind is worked out from how the wrong version differs from its slip, on earlier results too. It's a slipped decimal whenever only the litres differ, and one figure is the other times a power of ten. Kinds are ranked by the share that was missed, and then by the number.
 - A trainee who is made a senior clerk can't go on with an unfinished copy, or go again, while they are one. Once they're a trainee again they can, even if they've read the answers.

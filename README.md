@@ -47,7 +47,8 @@ These proofs don't cover starting a round, an earlier round's result, or how lon
 **Proved of reports, records and reminders:**
 - The reports count every first round that's handed in and no other copy, in all and by entry. The table of trainees has every round (src/reports.stet). The counts on an exercise's card are only tested.
 - A record has each round that its trainee has handed in and no other, latest first, with their scores and totals (src/access.stet, src/records.stet). Its titles are only tested.
-- In a report or a record, each kind of mistake that was planted is listed once, with the right counts, and ranked by the share missed and then the number. A record labels a kind weak exactly when it was missed at least half of the times that it was planted (src/tallies.stet). Telling which kind a wrong version is, is only tested.
+- In a report or a record, each kind of mistake that was planted is listed once, with the right counts, and ranked by the share missed and then the number. A record labels a kind weak exactly when it was missed at least half of the times that it was planted (src/tallies.stet).
+- A wrong version is a slipped decimal exactly when only its litres differ, and one figure is the other times a power of ten (share/mistakes.stet). Telling the other kinds apart is only tested.
 - Every reminder is an error that its trainee missed or didn't put right, in a round that they've handed in, with its exercise's title and its entry's note. Reminders can't change a copy, a mark or a score (src/reminders.stet).
 - No reminder is from the exercise that they're checking or one that's linked to it, or about one of its slips. Of their other misses they get the first three, by latest hand-in and then by line (src/reminders.stet, src/access.stet).
 - A new duplicate is linked to the exercise that it was made from, and so to all that that one is linked to. No later change undoes a link between two exercises that still exist (src/exercises.stet, src/rules.stet). That nothing else is linked is only tested.

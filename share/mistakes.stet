@@ -41,14 +41,26 @@ pub fn classify(slip: Movement, written: Movement) -> Mistake? {
 
 // Whether `longer` is `figure` with one or more noughts on the end.
 spec fn has_noughts_added(figure: Int, longer: Int) -> Bool {
+  claim if result { figure < longer }
+
   longer > 0
     and longer % 10 == 0
     and (longer / 10 == figure or has_noughts_added(figure, longer / 10))
 }
 
 fn classify_quantity(right: Bulk, wrong: Bulk) -> Mistake {
-  (smaller, larger) = (min(right, wrong), max(right, wrong))
-  if [10, 100, 1000].any(shift => smaller * shift == larger) { return :slipped_decimal }
+  (smaller, larger) = (min(right, wrong).units, max(right, wrong).units)
+  var shifted: Int = larger
+  while shifted > smaller and shifted % 10 == 0 {
+    invariant if smaller != larger {
+      has_noughts_added(smaller, larger)
+        == (shifted == smaller or has_noughts_added(smaller, shifted))
+    }
+
+    shifted /= 10
+  }
+
+  if shifted == smaller { return :slipped_decimal }
   if "{right}".bytes.sorted() == "{wrong}".bytes.sorted() {
     :swapped_digits
   } else {
