@@ -64,7 +64,7 @@ Reminders:
 - An older exercise that's open with an error that nobody can see goes on dealing it, and it counts as missed. It can't be published or reopened, and in a duplicate the slip is named so that it can be mended.
 - Names and cask marks are compared without regard to capitals, spaces, hidden characters, or the shape of a dash, an apostrophe or a quote. Figures have to be exact. Letters that only look alike, such as a Cyrillic С and a C, count as different.
 - An entry is sent back if its wrong name or cask mark differs from the slip's only by a rare character that isn't counted, such as a non-breaking hyphen, or if it has a hidden right-to-left mark.
-- A correction has to differ from what the ledger says, but its day needn't be one that the month has. It doesn't move the ledger's balances, and the closing balance that it would give is shown separately.
+- A correction has to differ from what the ledger says, but its day needn't be one that the month has. It doesn't move the ledger's balances, and the closing balance that it would give is shown separately. In a later round, a trainee may compare that with the true one on an earlier result, which they could add up from the slips anyway.
 - A correction that's typed but not saved stays on that device, even through a sign-out, or if its flag is removed elsewhere. Hand in and Hand it in both name the first such line, whichever tab it was typed in, and flagging the line brings the typing back. A tab takes no correction while its hand-in is on its way.
 - A hand-in is stopped once if a mark has changed elsewhere since the screen opened. After it has waited for typing, only a change during its question stops it.
 - The right line with the wrong correction is one miss, and no false alarm. It's shown apart from an error that was never flagged.

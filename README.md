@@ -55,6 +55,8 @@ These proofs don't cover starting a round, an earlier round's result, or how lon
 
 **Only duplicating links two exercises, and earlier releases didn't record it.** Duplicates that those made, and months that were typed or loaded separately, are protected only by the rule about slips. There an edited slip counts as another slip, so a reminder can still give the answer to its line.
 
+Missed before is read once, when its screen opens, so if the connection is lost then, it takes a reload. An older error that nobody can see becomes a bare reminder, with its kind and its note but neither version.
+
 **The proofs go by the characters in a name, and not by how it looks.** Letters that only look alike count as different, and a name in Arabic or Hebrew can be drawn in another order. So a published error may be one that nobody can see. That capitals, spaces and the like never cost a catch is only tested, and isn't so for the Turkish İ and ı. REVIEWS.md has examples.
 
 **Checked on each call, and tested:** that an entry's days are in its month, that there are at most 200, and that a new or edited one has no hidden difference or right-to-left mark in its names. Also that a round is dealt only if more errors that its trainee hasn't met remain than it plants.
