@@ -6,13 +6,14 @@ import ../share/entry { Entry }
 import ../share/exercise { Title }
 import ../share/movement { Movement }
 import ./account { joined, signed_in }
-import ./desk { finished, hand_in_now, mark_line, started }
+import ./desk
 import ./entries
 import ./exercises
-import ./fixtures { drafted, four_entries, march, seen_now, wrong_day }
+import ./fixtures { four_entries, march, receipts_with, wrong_day }
 import ./main { play }
 import ./people { invited }
-import ./publishing
+import ./senior_steps { close_exercise, drafted, publish }
+import ./trainee_steps { finished, hand_in_now, mark_line, started }
 
 // This fails if a user can see or change what's another's, or use what's only for staff. It finds
 // each export by itself.
@@ -57,7 +58,7 @@ test "a trainee can't tell that a draft exists" with scenarios {
 test "a trainee can't tell how another has marked their copy" with scenarios {
   set_time_limit(5m)
   two_worlds.run(play, worlds => {
-    (ann, bo, id) = (joined("ann"), joined("bo"), fixtures.published(signed_in("admin")))
+    (ann, bo, id) = (joined("ann"), joined("bo"), senior_steps.published(signed_in("admin")))
     _ = (started(ann, id), started(bo, id))
     flagging = Server.desk.set_mark(id, 1, Seen.of(:unchecked), :flagged)
     _ = worlds.secretly(owner: ann, outsiders: [bo, anonymous()], () => ann.post_call(flagging))
@@ -71,8 +72,7 @@ test "before hand-in, a trainee can't read the note on a planted line" with scen
   set_time_limit(5m)
   two_worlds.run(play, worlds => {
     (senior, ann, bo) = (signed_in("admin"), joined("ann"), joined("bo"))
-    id = senior.send(Server.exercises.create(march(1)))
-    senior.send(Server.entries.add(id, four_entries()[0]))
+    id = drafted(senior, march(1), [four_entries()[0]])
     _ = worlds.secretly_either(
       owner: senior,
       outsiders: [ann, bo],
@@ -87,7 +87,7 @@ test "before hand-in, a trainee can't read the note on a planted line" with scen
     )
 
     // There are two different copies, so one of them has that line planted.
-    senior.send(Server.publishing.open(seen_now(senior, id)))
+    publish(senior, id)
     _ = (started(ann, id), started(bo, id))
     for trainee in [ann, bo] { work_on(trainee, id, 2) }
   })
@@ -116,19 +116,20 @@ fn set_up_users(name: Str) -> Customer {
   expect signed_out.post("/_calls/sign_out", "").status() == 204
   ((clerk, _), (leaver, leaver_id)) =
     (invited("clerk-{name}", :staff), invited("left-{name}", :staff))
-  id = fixtures.published(admin)
+  id = senior_steps.published(admin)
   _ = started(user, id)
   written = copy user.send(Server.desk.my_sheet(id)).lines[0].written
   mark_line(user, id, 1, :flagged)
   _ = user.send(Server.desk.correct(id, 1, Edit.of(written, Movement { ..written, party: name })))
   hand_in_now(user, id)
-  _ = started(user, fixtures.published(admin))
+  _ = started(user, senior_steps.published(admin))
 
   // Nobody else gets a copy of this one, so its title should only be in this user's reminders.
   title = Title.of("Missed by {name}") else panic("it's short")
-  missed = fixtures.published_with(admin, 1, [wrong_day, wrong_day], title: title)
+  missed =
+    senior_steps.published(admin, march(1, title: title), receipts_with([wrong_day, wrong_day]))
   _ = finished(user, missed)
-  admin.send(Server.publishing.close(seen_now(admin, missed)))
+  close_exercise(admin, missed)
   _ = drafted(admin)
   Customer {
     people: [user],

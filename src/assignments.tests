@@ -1,15 +1,12 @@
 import test_tabs { css }
 import server/scenarios { wait }
-import ../share/exercise { Details }
 import ../share/marks { Mark }
 import ./account { joined, signed_in }
-import ./desk { finished, hand_in_now, mark_line, marks_now, started }
-import ./fixtures {
-  drafted, march, published, published_sample, published_with, seen_now, wrong_day,
-}
+import ./fixtures { march, receipts_with, wrong_day }
 import ./main { play }
 import ./people { invited }
-import ./publishing
+import ./senior_steps { close_exercise, drafted, publish, published, published_sample }
+import ./trainee_steps { finished, hand_in_now, mark_line, marks_now, started }
 
 test "a trainee's list has the open exercises and their own, but no draft"
     with scenarios, test_tabs {
@@ -19,11 +16,11 @@ test "a trainee's list has the open exercises and their own, but no draft"
     tab = ann.open_tab("/")
     expect tab.is_visible("Nothing to check yet")
 
-    closed = published(senior, Details { ..march(), title: "Old" })
+    closed = published(senior, march(title: "Old"))
     _ = started(ann, closed)
     mark_line(ann, closed, 3, :ticked)
-    senior.send(Server.publishing.close(seen_now(senior, closed)))
-    _ = published(senior, Details { ..march(), title: "Fresh" })
+    close_exercise(senior, closed)
+    _ = published(senior, march(title: "Fresh"))
     tab.reload()
     expect tab.texts(css(".exercise h2")) == ["Fresh", "Old"]
     expect tab.texts(css(".exercise .badge")) == ["New", "1 of 4 lines checked"]
@@ -84,7 +81,7 @@ test "Go again is offered just when enough errors are left for the server to dea
     for (entries, errors, rounds) in [
       (2, 1, 1), (3, 1, 2), (3, 2, 1), (4, 2, 1), (5, 2, 2), (6, 2, 2), (7, 2, 3),
     ] {
-      id = published_with(senior, errors, List.filled(entries, wrong_day))
+      id = published(senior, march(errors), receipts_with(List.filled(entries, wrong_day)))
       for round in 1..=rounds {
         _ = finished(ann, id, round: round)
         expect ann.send(Server.assignments.mine())[0].next_round
@@ -102,10 +99,10 @@ test "Go again is withheld while an exercise is closed, and from a senior clerk"
     (senior, (ann, ann_id)) = (signed_in("admin"), invited("ann"))
     id = published_sample(senior)
     _ = finished(ann, id)
-    senior.send(Server.publishing.close(seen_now(senior, id)))
+    close_exercise(senior, id)
     tab = ann.open_tab(each("/", "/ledgers/{id}"))
     expect not tab.is_visible(go_again) and tab.has_text(css("main"), "This exercise is closed")
-    senior.send(Server.publishing.open(seen_now(senior, id)))
+    publish(senior, id)
     tab.reload()
     expect tab.is_visible(go_again)
     senior.send(Server.people.set_role(ann_id, :staff))
@@ -116,7 +113,7 @@ test "Go again is withheld while an exercise is closed, and from a senior clerk"
 test "a trainee who presses Go again is told if every different copy is taken"
     with scenarios, test_tabs {
   play(() => {
-    id = published_with(signed_in("admin"), 1, [wrong_day, wrong_day, wrong_day])
+    id = published(signed_in("admin"), march(1), receipts_with([wrong_day, wrong_day, wrong_day]))
     ann = joined("ann")
     _ = (finished(ann, id), started(joined("bo"), id), started(joined("cy"), id))
     tab = ann.open_tab("/ledgers/{id}")

@@ -1,51 +1,18 @@
 import tasks
-import server/scenarios { TestClient, anonymous, kill, wait }
+import server/scenarios { anonymous, kill, wait }
 import ../share/exercise { Details }
 import ./account { joined, signed_in }
-import ./fixtures { drafted, march, published, seen_now }
+import ./fixtures { march }
 import ./main { play }
 import ./marking
 import ./people { invited }
 import ./publishing
 import ./reviews
+import ./senior_steps { close_exercise, drafted, published, seen_now }
+import ./trainee_steps { hand_in_now, mark_line, marks_now, started }
 import ./work { Line }
 
 with scenarios
-
-// Starts a trainee's copy, and returns the numbers of the lines that differ from their slips.
-pub fn started(trainee: TestClient, id: Str, round: Round = 1) -> List<Int> {
-  trainee.send(Server.desk.start(id, round: round))
-  lines = trainee.send(Server.desk.my_sheet(id, round: round)).lines
-  lines.filter(line => line.written != line.slip).map(line => line.number)
-}
-
-pub fn mark_line(trainee: TestClient, id: Str, number: Int, mark: Mark, round: Round = 1) {
-  seen = Seen.of(marks_now(trainee, id, round: round)[number - 1])
-  trainee.send(Server.desk.set_mark(id, number, seen, mark, round: round))
-}
-
-pub fn put_right(trainee: TestClient, id: Str, numbers: [Int], round: Round = 1) {
-  lines = trainee.send(Server.desk.my_sheet(id, round: round)).lines
-  for number in numbers {
-    mark_line(trainee, id, number, :corrected(lines[number - 1].slip), round: round)
-  }
-}
-
-pub fn hand_in_now(trainee: TestClient, id: Str, round: Round = 1) {
-  trainee.send(Server.desk.hand_in(id, Seen.of(marks_now(trainee, id, round: round)), round: round))
-}
-
-pub fn marks_now(trainee: TestClient, id: Str, round: Round = 1) -> List<Mark> {
-  trainee.send(Server.desk.my_sheet(id, round: round)).lines.map(line => line.mark)
-}
-
-// Starts a round, catches this many of its errors and hands it in. Returns its planted lines.
-pub fn finished(trainee: TestClient, id: Str, round: Round = 1, caught: Size = 0) -> List<Int> {
-  planted = started(trainee, id, round: round)
-  put_right(trainee, id, planted[..caught], round: round)
-  hand_in_now(trainee, id, round: round)
-  planted
-}
 
 test "a copy is the same after a second start, a crash, and a week, on another device" {
   play(() => {
@@ -111,7 +78,7 @@ test "an exercise that has a copy can be closed to others, but not withdrawn" {
     planted = started(ann, id)
     expect senior.send(Server.publishing.withdraw(seen_now(senior, id))) fails e
       and e.message.contains("already has a copy")
-    senior.send(Server.publishing.close(seen_now(senior, id)))
+    close_exercise(senior, id)
     expect joined("bo").send(Server.desk.start(id)) fails e and e.message.contains("closed")
     expect started(ann, id) == planted
   })
@@ -229,7 +196,7 @@ test "a copy can be finished after its exercise closes, but not changed after ha
     (senior, ann) = (signed_in("admin"), joined("ann"))
     id = published(senior)
     _ = started(ann, id)
-    senior.send(Server.publishing.close(seen_now(senior, id)))
+    close_exercise(senior, id)
     mark_line(ann, id, 1, :ticked)
     hand_in_now(ann, id)
     expect mark_line(ann, id, 1, :flagged) fails e and e.message.contains("already handed")

@@ -1,4 +1,4 @@
-import test_tabs { css }
+import test_tabs
 import server/scenarios { TestClient, kill }
 import ../share/entry { Changes }
 import ../share/exercise { Details }
@@ -6,9 +6,10 @@ import ../share/movement { Day, Direction, Movement, Name }
 import ./account { joined, signed_in }
 import ./desk
 import ./exercises
-import ./fixtures { drafted, four_entries, march, row_texts, seen_now, slip }
+import ./fixtures { four_entries, march, slip }
 import ./main { play }
-import ./publishing
+import ./page_reading { row_texts }
+import ./senior_steps { drafted, publish }
 
 with scenarios
 
@@ -27,12 +28,6 @@ test "entries are in order of day, with a day's receipts before its removals" {
 // Its wrong version is on the first of the month, which mustn't move it.
 fn cask(lot: Name, day: Day, direction: Direction = :receipt) -> Entry {
   Entry { slip: Movement { ..slip(day, direction, 5, 40), lot }, changes: Changes { day: 1 } }
-}
-
-fn draft_of(senior: TestClient, casks: [Entry]) -> Text {
-  id = senior.send(Server.exercises.create(march()))
-  for entry in casks { senior.send(Server.entries.add(id, entry)) }
-  id
 }
 
 fn lots(senior: TestClient, id: Str) -> Text {
@@ -58,10 +53,10 @@ test "lines with the same day and direction stay as entered, in a duplicate and 
     removals = casks.filter(it => it.slip.direction is :removal)
     expected = (receipts + removals).map(it => it.slip.lot).join(" ")
 
-    original = draft_of(senior, casks)
+    original = drafted(senior, march(), casks)
     for id in [copy original, senior.send(Server.exercises.duplicate(original))] {
       expect lots(senior, id) == expected
-      senior.send(Server.publishing.open(seen_now(senior, id)))
+      publish(senior, id)
       ann.send(Server.desk.start(id))
       lines = ann.send(Server.desk.my_sheet(id)).lines
       expect lines.map(line => line.written.lot).join(" ") == expected
@@ -72,7 +67,7 @@ test "lines with the same day and direction stay as entered, in a duplicate and 
 test "an edited entry goes by when it was first entered, in a duplicate too" {
   play(() => {
     senior = signed_in("admin")
-    var id = draft_of(senior, [cask("M", 9), cask("Z", 20), cask("A", 9), cask("K", 3)])
+    var id = drafted(senior, march(), [cask("M", 9), cask("Z", 20), cask("A", 9), cask("K", 3)])
     if each(false, true) { id = senior.send(Server.exercises.duplicate(id)) }
 
     rewrite(senior, id, Entry { ..cask("M", 9), lesson: "Edited" })
@@ -87,7 +82,7 @@ test "an edited entry goes by when it was first entered, in a duplicate too" {
 test "a later entry comes after an earlier one, even if the clock went back during a restart" {
   play(() => {
     senior = signed_in("admin")
-    id = draft_of(senior, [cask("M", 9), cask("Z", 9)])
+    id = drafted(senior, march(), [cask("M", 9), cask("Z", 9)])
     kill()
     scenarios.main_host().move_clock(-1h)
     scenarios.start([])
@@ -102,7 +97,7 @@ test "neither version of an entry can have a day that the month lacks" {
       (signed_in("admin"), Details { ..march(), period: Period { month: 2, year: 2026 } })
     (day, wrong_day) = each((29, 28), (28, 29))
     entry = Entry { slip: slip(day, :receipt, 5, 40), changes: Changes { day: wrong_day } }
-    id = senior.send(Server.exercises.create(february))
+    id = drafted(senior, february, [])
     expect senior.send(Server.entries.add(id, entry)) fails e
       and e.message == "February 2026 has no day 29."
 
@@ -117,7 +112,7 @@ test "neither version of an entry can have a day that the month lacks" {
 test "either version of an entry may have a rare character, unless it could reorder the rest" {
   play(() => {
     senior = signed_in("admin")
-    id = draft_of(senior, [cask("C–1\u{a0}Mòr’s", 9)])
+    id = drafted(senior, march(), [cask("C–1\u{a0}Mòr’s", 9)])
     harmless: List<Name> = [
       "C\u{2011}2",
       "C\u{2212}2",
@@ -147,7 +142,7 @@ test "either version of an entry may have a rare character, unless it could reor
 test "a wrong version can't differ from its slip by a character that nobody can see" {
   play(() => {
     senior = signed_in("admin")
-    id = draft_of(senior, [])
+    id = drafted(senior, march(), [])
     lot: Name = each("C-2\u{200d}1", "C-21\u{fe0f}", "C\u{2043}21")
     adding = Server.entries.add(id, Entry { ..cask("C-21", 9), changes: Changes { lot } })
     expect senior.send(adding) fails e and e.kind is :invalid
@@ -216,7 +211,7 @@ test "the entries are listed with the true balances, and can be edited and remov
 test "an entry needs a wrong version, which can be suggested" with test_tabs {
   play(() => {
     senior = signed_in("admin")
-    tab = senior.open_tab("/exercises/{senior.send(Server.exercises.create(march()))}")
+    tab = senior.open_tab("/exercises/{drafted(senior, march(), [])}")
     tab.click("Add entries")
     tab.type("Day", "4")
     tab.type("From or to", "Still house")

@@ -1,8 +1,10 @@
 import test_tabs { css }
 import server/scenarios
 import ./account { joined, signed_in }
-import ./fixtures { march, row_texts }
+import ./fixtures { march }
 import ./main { play }
+import ./page_reading { row_texts }
+import ./senior_steps { drafted }
 
 with scenarios
 
@@ -11,7 +13,7 @@ test "a senior clerk starts an exercise, and the newest is listed first" with te
     senior = signed_in("admin")
     tab = senior.open_tab("/")
     expect tab.is_visible("No exercises yet")
-    _ = senior.send(Server.exercises.create(march()))
+    _ = drafted(senior, march(), [])
     tab.click("New exercise")
     tab.type("Title", "Bond 2")
     tab.type("Month", "April")

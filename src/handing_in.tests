@@ -1,13 +1,14 @@
 // A hand-in waits for any correction that the browser holds but hasn't saved.
 import test_tabs { BrowserTab, css }
-import server/scenarios { TestClient, wait }
+import server/scenarios { wait }
 import ../share/exercise { Round }
 import ../share/movement { Movement }
 import ./account { joined, signed_in }
-import ./desk { finished, mark_line, marks_now, started }
-import ./fixtures { four_entries, march, misspelt, opened, published }
+import ./desk
+import ./fixtures { four_entries, march, misspelt }
 import ./main { play }
-import ./reviews { dealt }
+import ./senior_steps { published }
+import ./trainee_steps { finished, mark_line, marks_now, started, trainee_dealt }
 
 with scenarios, test_tabs
 
@@ -18,8 +19,8 @@ fn waits_for_line(tab: BrowserTab, number: Int) -> Bool {
 
 test "typing in a second tab holds up a hand-in whose question was already open" {
   play(() => {
-    id = opened(signed_in("admin"), "Cask store", misspelt(), 2)
-    ann = dealt(id, [1, 2])
+    id = published(signed_in("admin"), march(2, title: "Cask store"), misspelt())
+    ann = trainee_dealt(id, [1, 2])
     first = ann.open_tab("/ledgers/{id}?line=2")
     first.click("Flag this line")
     first.type("Bulk litres", "1206")

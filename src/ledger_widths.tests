@@ -3,9 +3,10 @@ import test_tabs { BrowserTab, css }
 import server/scenarios
 import ../share/movement { Movement }
 import ./account { joined, signed_in }
-import ./desk { hand_in_now, mark_line, started }
-import ./fixtures { published_sample }
+import ./desk
 import ./main { play }
+import ./senior_steps { published_sample }
+import ./trainee_steps { hand_in_now, mark_line, started }
 
 with scenarios, test_tabs
 

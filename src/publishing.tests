@@ -2,25 +2,25 @@ import test_tabs { css }
 import server/scenarios
 import ../share/entry { Changes, Entry }
 import ../share/exercise { Details }
-import ../share/movement { Movement }
+import ../share/movement { Bulk, Day, Direction }
 import ./account { joined, signed_in }
 import ./entries
-import ./fixtures { drafted, four_entries, march, published, row_texts, seen_now, slip }
+import ./fixtures { four_entries, march, slip }
 import ./main { play }
+import ./page_reading { row_texts }
+import ./senior_steps { drafted, publish, published, seen_now }
 
 with scenarios
 
 test "a draft with too few entries, or too little stock, can't be published" with test_tabs {
   play(() => {
     senior = signed_in("admin")
-    id = senior.send(Server.exercises.create(Details { ..march(1), opening_balance: 249.99 }))
-    senior.send(Server.entries.add(id, four_entries()[1]))
-    expect senior.send(Server.publishing.open(seen_now(senior, id))) fails e
-      and e.message.contains("at least 2 entries")
+    id = drafted(senior, Details { ..march(1), opening_balance: 249.99 }, [four_entries()[1]])
+    expect publish(senior, id) fails e and e.message.contains("at least 2 entries")
 
     senior.send(Server.entries.add(id, four_entries()[3]))
     reason = "Slip 2 removes more spirit than the warehouse holds."
-    expect senior.send(Server.publishing.open(seen_now(senior, id))) fails e and e.message == reason
+    expect publish(senior, id) fails e and e.message == reason
     tab = senior.open_tab("/exercises/{id}")
     expect tab.has_text(css(".alert"), reason)
 
@@ -31,33 +31,30 @@ test "a draft with too few entries, or too little stock, can't be published" wit
   })
 }
 
-// Tries to publish these slips, entered in this order, with 100 LPA brought forward.
-fn publish_slips(slips: [Movement]) {
-  senior = signed_in("admin")
-  id = senior.send(Server.exercises.create(Details { ..march(1), opening_balance: 100 }))
-  for movement in slips {
-    senior.send(Server.entries.add(id, Entry { slip: movement, changes: Changes { litres: 9000 } }))
-  }
+// It has 100 LPA brought forward.
+const low_stock = Details { ..march(1), opening_balance: 100 }
 
-  senior.send(Server.publishing.open(seen_now(senior, id)))
+fn entry_for(day: Day, direction: Direction, alcohol: Bulk) -> Entry {
+  Entry { slip: slip(day, direction, alcohol, 100), changes: Changes { litres: 9000 } }
 }
 
 test "stock that runs out in mid-month isn't covered by a later receipt, even one entered first" {
   play(() => {
-    (later, earlier) = (slip(20, :receipt, 500, 100), slip(3, :receipt, 50, 100))
-    expect publish_slips([later, earlier, slip(10, :removal, 150.01, 100)]) fails e
+    senior = signed_in("admin")
+    (later, earlier) = (entry_for(20, :receipt, 500), entry_for(3, :receipt, 50))
+    expect published(senior, low_stock, [later, earlier, entry_for(10, :removal, 150.01)]) fails e
       and e.message == "Slip 2 removes more spirit than the warehouse holds."
 
     // The warehouse may be emptied, and a wrong version may remove more than it holds.
-    expect publish_slips([later, earlier, slip(10, :removal, 150, 100)]) succeeds
+    expect published(senior, low_stock, [later, earlier, entry_for(10, :removal, 150)]) succeeds
   })
 }
 
 test "a removal is covered by a receipt on its own day, but not on the next" {
   play(() => {
-    removal = slip(10, :removal, 300, 100)
-    expect publish_slips([removal, slip(10, :receipt, 200, 100)]) succeeds
-    expect publish_slips([removal, slip(11, :receipt, 200, 100)]) fails e
+    (senior, removal) = (signed_in("admin"), entry_for(10, :removal, 300))
+    expect published(senior, low_stock, [removal, entry_for(10, :receipt, 200)]) succeeds
+    expect published(senior, low_stock, [removal, entry_for(11, :receipt, 200)]) fails e
       and e.message == "Slip 1 removes more spirit than the warehouse holds."
   })
 }

@@ -3,12 +3,13 @@ import server/scenarios { wait }
 import ../share/entry { Changes, Entry }
 import ../share/movement { Movement }
 import ./account { joined, signed_in }
-import ./desk { finished, hand_in_now, mark_line, put_right, started }
-import ./fixtures {
-  opened, published_sample, published_with, row_texts, slip, wrong_day, wrong_strength,
-}
+import ./desk
+import ./fixtures { march, receipts_with, slip, wrong_day, wrong_strength }
 import ./main { play }
+import ./page_reading { row_texts }
 import ./people { invited }
+import ./senior_steps { published, published_sample }
+import ./trainee_steps { finished, hand_in_now, mark_line, put_right, started }
 
 with scenarios, test_tabs
 
@@ -51,7 +52,7 @@ test "a record has each round that's handed in, for its trainee and a senior cle
 test "a kind is labelled weak while half of it is missed, and an unfinished copy changes nothing" {
   play(() => {
     (senior, bob) = (signed_in("admin"), joined("bob"))
-    id = published_with(senior, 1, List.filled(4, wrong_strength))
+    id = published(senior, march(1), receipts_with(List.filled(4, wrong_strength)))
     _ = finished(bob, id, caught: 1)
     number = started(bob, id, round: 2)[0]
     slip = copy bob.send(Server.desk.my_sheet(id, round: 2)).lines[number - 1].slip
@@ -74,7 +75,7 @@ test "7000.00 for 0.70 is a slipped decimal on a result, in a record and in a re
   play(() => {
     (senior, ann) = (signed_in("admin"), joined("ann"))
     entry = Entry { slip: slip(1, :receipt, 0.7, 60), changes: Changes { litres: 7000 } }
-    id = opened(senior, "Samples", [entry, entry], 1)
+    id = published(senior, march(1, title: "Samples"), [entry, entry])
     number = finished(ann, id)[0]
     expect ann.open_tab("/ledgers/{id}").texts(css(".finding h3"))
       == ["Line {number}: Slipped decimal"]
@@ -88,8 +89,9 @@ test "7000.00 for 0.70 is a slipped decimal on a result, in a record and in a re
 test "a record goes by when each round was handed in, whichever exercise or round it is" {
   play(() => {
     (senior, ann) = (signed_in("admin"), joined("ann"))
-    days = published_with(senior, 1, List.filled(3, wrong_day), title: "Days")
-    strengths = published_with(senior, 1, List.filled(3, wrong_strength), title: "Strengths")
+    days = published(senior, march(1, title: "Days"), receipts_with(List.filled(3, wrong_day)))
+    strengths =
+      published(senior, march(1, title: "Strengths"), receipts_with(List.filled(3, wrong_strength)))
     _ = (finished(joined("bo"), days), started(ann, strengths), finished(ann, days))
     wait(24h)
     sound_line = if started(ann, strengths) == [1] { 2 } else { 1 }
@@ -116,7 +118,8 @@ test "a record fits a phone" {
   play(() => {
     (senior, ann) = (signed_in("admin"), joined("ann"))
     _ = finished(ann, published_sample(senior), caught: 1)
-    _ = finished(ann, published_with(senior, 1, [wrong_day, wrong_day], title: "W".repeat(80)))
+    widest = march(1, title: "W".repeat(80))
+    _ = finished(ann, published(senior, widest, receipts_with([wrong_day, wrong_day])))
     tab = ann.open_tab("/record")
     tab.resize(320, 700)
     expect not tab.overflows_horizontally(css("html"))

@@ -3,18 +3,19 @@ import calls { Edit }
 import test_tabs { BrowserTab, css }
 import server/scenarios { TestClient, kill, wait }
 import ../share/entry { Changes, Entry }
-import ../share/exercise { Details, Title }
+import ../share/exercise { Details, ErrorCount, Title }
 import ./account { joined, signed_in }
-import ./desk { finished, hand_in_now, mark_line, marks_now, put_right, started }
+import ./desk
 import ./entries
 import ./exercises { Summary }
-import ./fixtures {
-  drafted, march, misspelt, opened, published_sample, row_texts, seen_now, slip, wrong_name,
-  wrong_strength,
-}
+import ./fixtures { march, misspelt, slip, wrong_name, wrong_strength }
 import ./main { play }
-import ./publishing
+import ./page_reading { row_texts }
 import ./reviews
+import ./senior_steps { drafted, publish, published, published_sample, seen_now }
+import ./trainee_steps {
+  exercise_dealt, finished, hand_in_now, mark_line, marks_now, put_right, started,
+}
 
 with scenarios, test_tabs
 
@@ -39,13 +40,12 @@ const dispatch_bay = [
   Entry { slip: slip(16, :removal, 60, 50), changes: Changes { day: 17, lot: "C-61" } },
 ]
 
-// Copies are dealt at random, so the trainee starts exercises until one has these lines planted.
-fn dealt_to(trainee: TestClient, title: Title, written: [Entry], planted: List<Int>) -> Text {
-  senior = signed_in("admin")
-  loop {
-    id = opened(senior, title, written, planted.size)
-    if started(trainee, id) == planted { return id }
-  }
+fn published_casks(senior: TestClient, errors: ErrorCount) -> Text {
+  published(senior, march(errors, title: "Cask store"), cask_store)
+}
+
+fn published_bay(senior: TestClient, errors: ErrorCount) -> Text {
+  published(senior, march(errors, title: "Dispatch bay"), dispatch_bay)
 }
 
 // Starts this round if need be. Returns the title, round and line of each reminder beside it.
@@ -57,8 +57,7 @@ fn reminded(trainee: TestClient, id: Str, round: Round = 1) -> List<(Text, Int, 
 test "reminders go by when each round was handed in, and then by line, and stop at three" {
   play(() => {
     (senior, ann) = (signed_in("admin"), joined("ann"))
-    (casks, bay) =
-      (opened(senior, "Cask store", cask_store, 2), opened(senior, "Dispatch bay", dispatch_bay, 1))
+    (casks, bay) = (published_casks(senior, 2), published_bay(senior, 1))
     sample = published_sample(senior)
     expect reminded(ann, sample) == []
 
@@ -86,7 +85,7 @@ test "reminders go by when each round was handed in, and then by line, and stop 
 test "a flag with no correction is a miss, but another trainee's miss and an unfinished one aren't" {
   play(() => {
     (senior, ann, bob) = (signed_in("admin"), joined("ann"), joined("bob"))
-    (casks, sample) = (opened(senior, "Cask store", cask_store, 2), published_sample(senior))
+    (casks, sample) = (published_casks(senior, 2), published_sample(senior))
     _ = finished(bob, casks)
     planted = started(ann, casks)
     put_right(ann, casks, planted[..1])
@@ -104,7 +103,7 @@ test "a later round has no reminder of a line that was met in it, and older miss
   play(() => {
     (senior, ann) = (signed_in("admin"), joined("ann"))
     sample = published_sample(senior)
-    older = finished(ann, opened(senior, "Cask store", cask_store, 1))[0]
+    older = finished(ann, published_casks(senior, 1))[0]
     _ = finished(ann, sample)
     expect reminded(ann, sample, round: 2) == [("Cask store", 1, older)]
   })
@@ -113,11 +112,11 @@ test "a later round has no reminder of a line that was met in it, and older miss
 test "a month typed afresh has no reminder of one of its own slips, planted or not" {
   play(() => {
     ann = joined("ann")
-    hand_in_now(ann, dealt_to(ann, "Cask store", cask_store[..3], [1, 2]))
+    hand_in_now(ann, exercise_dealt(ann, "Cask store", cask_store[..3], [1, 2]))
 
     // This keeps the first entry, with its cask mark retyped, and drops the second.
     retyped = Entry { ..cask_store[0], slip: Movement { ..cask_store[0].slip, lot: "c\u{2011}1" } }
-    mended = dealt_to(ann, "Mended", [retyped, cask_store[2]], [each(1, 2)])
+    mended = exercise_dealt(ann, "Mended", [retyped, cask_store[2]], [each(1, 2)])
     expect reminded(ann, mended) == [("Cask store", 1, 2)]
   })
 }
@@ -143,7 +142,7 @@ test "there's no panel with nothing handed in, or with only catches and a false 
     _ = published_sample(senior)
     expect sample_started_by(ann).count(panel) == 0
 
-    casks = opened(senior, "Cask store", cask_store, 1)
+    casks = published_casks(senior, 1)
     mark_line(bob, casks, if started(bob, casks) == [1] { 2 } else { 1 }, :flagged)
     _ = finished(bob, casks, caught: 1)
     expect bob.send(Server.reviews.mine(casks)).score.false_alarms == 1
@@ -154,7 +153,7 @@ test "there's no panel with nothing handed in, or with only catches and a false 
 test "the panel starts folded, opens on a reminder, and links to a result that has no panel" {
   play(() => {
     (ann, sample) = (joined("ann"), published_sample(signed_in("admin")))
-    casks = dealt_to(ann, "Cask store", cask_store[..2], [1])
+    casks = exercise_dealt(ann, "Cask store", cask_store[..2], [1])
     mark_line(ann, casks, 1, :ticked)
     hand_in_now(ann, casks)
     tab = sample_started_by(ann)
@@ -184,8 +183,8 @@ test "the panel has the latest three, worded as on their results" {
   play(() => {
     ann = joined("ann")
     _ = published_sample(signed_in("admin"))
-    hand_in_now(ann, dealt_to(ann, "Cask store", cask_store, [2, 5]))
-    bay = dealt_to(ann, "Dispatch bay", dispatch_bay, [1, 3, 6])
+    hand_in_now(ann, exercise_dealt(ann, "Cask store", cask_store, [2, 5]))
+    bay = exercise_dealt(ann, "Dispatch bay", dispatch_bay, [1, 3, 6])
     put_right(ann, bay, [1])
     mark_line(ann, bay, 3, :corrected(Movement { ..dispatch_bay[2].slip, strength: 51 }))
     hand_in_now(ann, bay)
@@ -216,7 +215,7 @@ test "the panel has the latest three, worded as on their results" {
 test "a miss in round 2 of an exercise that has since closed links to that round's result" {
   play(() => {
     (senior, ann) = (signed_in("admin"), joined("ann"))
-    (casks, _) = (opened(senior, "Cask store", cask_store, 2), published_sample(senior))
+    (casks, _) = (published_casks(senior, 2), published_sample(senior))
     _ = finished(ann, casks, caught: 2)
     missed = finished(ann, casks, round: 2, caught: 1)[1]
     senior.open_tab("/exercises/{casks}").click("Close exercise")
@@ -233,8 +232,8 @@ test "a miss in round 2 of an exercise that has since closed links to that round
 test "a round joins the panel only once it's handed in, and the copy beside it stays as it was" {
   play(() => {
     (senior, ann) = (signed_in("admin"), joined("ann"))
-    _ = finished(ann, opened(senior, "Cask store", cask_store, 1))
-    (sample, bay) = (published_sample(senior), opened(senior, "Dispatch bay", dispatch_bay, 3))
+    _ = finished(ann, published_casks(senior, 1))
+    (sample, bay) = (published_sample(senior), published_bay(senior, 3))
     _ = started(ann, bay)
     for number in 1..=6 { mark_line(ann, bay, number, :ticked) }
     tab = sample_started_by(ann)
@@ -254,7 +253,7 @@ test "a round joins the panel only once it's handed in, and the copy beside it s
 test "the panel stays open through a bad connection, and is only read when its screen opens" {
   play(() => {
     (senior, ann) = (signed_in("admin"), joined("ann"))
-    (casks, sample) = (opened(senior, "Cask store", cask_store, 1), published_sample(senior))
+    (casks, sample) = (published_casks(senior, 1), published_sample(senior))
     _ = finished(ann, casks)
     tab = sample_started_by(ann)
     tab.click(heading)
@@ -279,7 +278,7 @@ test "the panel stays open through a bad connection, and is only read when its s
 test "each copy has a panel of its own, with nothing from its own exercise" {
   play(() => {
     (senior, ann) = (signed_in("admin"), joined("ann"))
-    (casks, sample) = (opened(senior, "Cask store", cask_store, 1), published_sample(senior))
+    (casks, sample) = (published_casks(senior, 1), published_sample(senior))
     _ = (finished(ann, casks), finished(ann, sample))
     _ = (started(ann, casks, round: 2), started(ann, sample, round: 2))
     tab = ann.open_tab("/ledgers/{sample}/rounds/2")
@@ -305,7 +304,7 @@ test "on a phone the panel is below the ledger, stays open, and its link loses n
     }
 
     (title, entry): (Title, Entry) = each(("Cask store", cask_store[0]), ("W".repeat(80), longest))
-    _ = finished(ann, opened(senior, title, [entry, entry], 1))
+    _ = finished(ann, published(senior, march(1, title: title), [entry, entry]))
     tab = sample_started_by(ann)
     tab.resize(390, 800)
     tab.click(heading)
@@ -337,7 +336,7 @@ fn publish_edited(senior: TestClient, id: Str, edited: fn(Movement) -> Movement)
     _ = senior.send(Server.entries.update(id, listed.id, Edit.of(listed.entry, entry)))
   }
 
-  senior.send(Server.publishing.open(seen_now(senior, id)))
+  publish(senior, id)
 }
 
 // Gives each slip a cask mark that no other has, so that no reminder is left out for its slip.
@@ -357,8 +356,8 @@ fn panel_links(trainee: TestClient, id: Str) -> List<Text> {
 test "a mended duplicate has no reminder from its original, and older misses fill the gap" {
   play(() => {
     (senior, ann, bob) = (signed_in("admin"), joined("ann"), joined("bob"))
-    (casks, bay) =
-      (opened(senior, "Cask store", misspelt(), 2), opened(senior, "Dispatch bay", dispatch_bay, 1))
+    casks = published(senior, march(2, title: "Cask store"), misspelt())
+    bay = published_bay(senior, 1)
     _ = (finished(ann, bay), finished(ann, casks), finished(bob, casks))
     mended = senior.send(Server.exercises.duplicate(casks))
     publish_edited(senior, mended, it => Movement { ..it, party: "Still house" })
@@ -373,7 +372,8 @@ test "a mended duplicate has no reminder from its original, and older misses fil
 test "duplicates stay linked in each direction, through a deleted draft and a restart" {
   play(() => {
     (senior, ann) = (signed_in("admin"), joined("ann"))
-    (casks, sample) = (opened(senior, "Cask store", misspelt(), 2), published_sample(senior))
+    (casks, sample) =
+      (published(senior, march(2, title: "Cask store"), misspelt()), published_sample(senior))
     b = senior.send(Server.exercises.duplicate(casks))
     c = senior.send(Server.exercises.duplicate(b))
     senior.send(Server.exercises.delete(seen_now(senior, b)))

@@ -1,11 +1,11 @@
 import test_tabs { css }
 import server/scenarios { TestClient, becomes_true }
 import ./account { joined, signed_in }
-import ./desk { finished, hand_in_now, mark_line, started }
-import ./fixtures {
-  four_entries, march, published, published_sample, published_with, row_texts, wrong_day,
-}
+import ./fixtures { four_entries, march, receipts_with, wrong_day }
 import ./main { play }
+import ./page_reading { row_texts }
+import ./senior_steps { published, published_sample }
+import ./trainee_steps { finished, hand_in_now, mark_line, started }
 
 with scenarios
 
@@ -180,7 +180,7 @@ test "a trainee's rounds are listed in order, and count towards the copies that 
     with test_tabs {
   play(() => {
     (senior, bo, ann) = (signed_in("admin"), joined("bo"), joined("ann"))
-    id = published_with(senior, 1, List.filled(12, wrong_day))
+    id = published(senior, march(1), receipts_with(List.filled(12, wrong_day)))
     _ = started(bo, id)
     for round in 1..=11 { _ = finished(ann, id, round: round) }
     tab = senior.open_tab("/exercises/{id}")

@@ -1,33 +1,20 @@
 import test_tabs { css }
-import server/scenarios { TestClient }
+import server/scenarios
 import ../share/entry { Changes, Entry }
 import ../share/movement { Movement }
 import ./account { joined, signed_in }
-import ./desk { hand_in_now, mark_line, started }
-import ./entries
-import ./exercises
-import ./fixtures { four_entries, march, published, seen_now }
+import ./fixtures { four_entries, march }
 import ./main { play }
-import ./publishing
+import ./senior_steps { published }
+import ./trainee_steps { hand_in_now, mark_line, started, trainee_dealt }
 
 with scenarios
-
-// Has trainees join and start until one gets these lines planted, as one must, since no two copies
-// are alike. `class` keeps their names apart from those of an earlier call.
-pub fn dealt(id: Str, planted: List<Int>, class: Str = "") -> TestClient {
-  for name in ["ann", "bo", "cy", "di"] {
-    trainee = joined("{name}{class}")
-    if started(trainee, id) == planted { return trainee }
-  }
-
-  panic("nobody got that copy")
-}
 
 test "after hand-in a trainee sees what they caught, what they missed and their false alarms"
     with test_tabs {
   play(() => {
     id = published(signed_in("admin"), march(3))
-    (trainee, slips) = (dealt(id, [1, 2, 3]), four_entries().map(entry => entry.slip))
+    (trainee, slips) = (trainee_dealt(id, [1, 2, 3]), four_entries().map(entry => entry.slip))
     mark_line(trainee, id, 2, :ticked)
     mark_line(trainee, id, 3, :corrected(Movement { ..slips[2], litres: 2000 }))
     mark_line(trainee, id, 4, :flagged)
@@ -61,7 +48,7 @@ test "after hand-in a trainee sees what they caught, what they missed and their 
 test "a copy that's handed in untouched has every error missed" with test_tabs {
   play(() => {
     id = published(signed_in("admin"), march(1))
-    trainee = dealt(id, [4])
+    trainee = trainee_dealt(id, [4])
     hand_in_now(trainee, id)
     tab = trainee.open_tab("/")
     tab.click("See result of Bond 1")
@@ -83,14 +70,11 @@ test "there's no result before hand-in, even when someone else has handed in" {
 
 test "a name that's typed with a phone's curly quotes is a catch" with test_tabs {
   play(() => {
-    senior = signed_in("admin")
-    id = senior.send(Server.exercises.create(march(1)))
     slip = Movement { ..four_entries()[0].slip, party: `The "Old" Store` }
-    senior.send(Server.entries.add(id, Entry { slip, changes: Changes { party: "The Store" } }))
-    senior.send(Server.entries.add(id, four_entries()[1]))
-    senior.send(Server.publishing.open(seen_now(senior, id)))
+    quoted = Entry { slip, changes: Changes { party: "The Store" } }
+    id = published(signed_in("admin"), march(1), [quoted, four_entries()[1]])
 
-    tab = dealt(id, [1]).open_tab("/ledgers/{id}")
+    tab = trainee_dealt(id, [1]).open_tab("/ledgers/{id}")
     tab.click("Flag this line")
     tab.type("From or to", "The “Old” Store")
     for step in ["Save correction", "Hand in", "Hand it in"] { tab.click(step) }

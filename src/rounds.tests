@@ -1,16 +1,17 @@
 // Going again: which rounds are dealt, and what's in them.
-import calls { Edit, Seen }
+import calls { Edit }
 import tasks
 import server/scenarios { TestClient, kill }
 import ../share/marks { Mark }
 import ../share/movement { Movement }
 import ./account { joined, signed_in }
-import ./desk { finished, hand_in_now, mark_line, marks_now, put_right, started }
-import ./fixtures { published_sample, published_with, seen_now, wrong_day, wrong_name }
+import ./desk
+import ./fixtures { march, receipts_with, wrong_day, wrong_name }
 import ./main { play }
 import ./people { invited }
-import ./publishing
 import ./reviews
+import ./senior_steps { close_exercise, publish, published, published_sample }
+import ./trainee_steps { finished, hand_in_now, mark_line, marks_now, put_right, started }
 
 with scenarios
 
@@ -53,11 +54,11 @@ test "a round can't be started until the one before it is handed in" {
 
 // Makes wrong day a weak kind, by missing two of them in an exercise of their own.
 fn miss_two_wrong_days(senior: TestClient, trainee: TestClient) {
-  _ = finished(trainee, published_with(senior, 2, [wrong_day, wrong_day, wrong_day]))
+  _ = finished(trainee, published(senior, march(2), receipts_with(List.filled(3, wrong_day))))
 }
 
 fn four_days_and_four_names(senior: TestClient) -> Text {
-  published_with(senior, 2, List.filled(4, wrong_day) + List.filled(4, wrong_name))
+  published(senior, march(2), receipts_with(List.filled(4, wrong_day) + List.filled(4, wrong_name)))
 }
 
 test "a later round is aimed at a kind that was missed in another exercise" {
@@ -94,9 +95,9 @@ test "a copy that isn't handed in has no say in what a round is aimed at" {
     for name in ["ann", "bo", "cy"] {
       (trainee, id) = (joined(name), four_days_and_four_names(senior))
       miss_two_wrong_days(senior, trainee)
-      days = published_with(senior, 5, List.filled(6, wrong_day))
+      days = published(senior, march(5), receipts_with(List.filled(6, wrong_day)))
       put_right(trainee, days, started(trainee, days))
-      _ = started(trainee, published_with(senior, 5, List.filled(6, wrong_name)))
+      _ = started(trainee, published(senior, march(5), receipts_with(List.filled(6, wrong_name))))
       _ = finished(trainee, id, caught: 2)
       expect started(trainee, id, round: 2).all(number => number <= 4)
     }
@@ -110,9 +111,10 @@ test "differing from every other copy comes before the aim, and can leave nothin
     miss_two_wrong_days(senior, ann)
 
     // Bob's copy is dealt at random, so he takes exercises until he gets the only wrong day.
+    one_wrong_day = receipts_with([wrong_day, wrong_name, wrong_name, wrong_name])
     var id = ""
     while id.is_empty() or started(bob, id) != [1] {
-      id = published_with(senior, 1, [wrong_day, wrong_name, wrong_name, wrong_name])
+      id = published(senior, march(1), one_wrong_day)
     }
 
     (first, second) = (finished(ann, id, caught: 1), started(ann, id, round: 2))
@@ -127,11 +129,11 @@ test "a closed exercise lets a round be finished, but nobody goes again until it
     (senior, ann, bob) = (signed_in("admin"), joined("ann"), joined("bob"))
     id = published_sample(senior)
     _ = (finished(ann, id), finished(bob, id), started(ann, id, round: 2))
-    senior.send(Server.publishing.close(seen_now(senior, id)))
+    close_exercise(senior, id)
     _ = finished(ann, id, round: 2, caught: 1)
     expect started(ann, id, round: 3) fails e and e.message.contains("closed")
     expect started(bob, id, round: 2) fails e and e.message.contains("closed")
-    senior.send(Server.publishing.open(seen_now(senior, id)))
+    publish(senior, id)
     expect started(ann, id, round: 3).size == 4 and started(bob, id, round: 2).size == 4
   })
 }
@@ -156,7 +158,7 @@ test "what's sent for an earlier round is refused, and a late Go again starts no
 
 test "trainees who start and go again at once all get different copies, and one round each" {
   play(() => {
-    id = published_with(signed_in("admin"), 1, List.filled(6, wrong_day))
+    id = published(signed_in("admin"), march(1), receipts_with(List.filled(6, wrong_day)))
     (ann, bo, cy, di) = (joined("ann"), joined("bo"), joined("cy"), joined("di"))
     first_rounds = finished(ann, id) + finished(bo, id)
     pressing = [(ann, 2), (ann, 2), (bo, 2), (bo, 2), (cy, 1), (di, 1)]

@@ -6,15 +6,12 @@ import test_tabs { BrowserTab, css }
 import server/scenarios { Reply, TestClient }
 import ../share/entry { Changes, Entry }
 import ./account { joined, signed_in }
-import ./desk { mark_line, marks_now }
-import ./entries
-import ./exercises
-import ./fixtures { march, seen_now, slip }
+import ./fixtures { march, slip }
 import ./main { play }
-import ./publishing
 import ./records
 import ./reminders
-import ./reviews { dealt }
+import ./senior_steps { close_exercise, published }
+import ./trainee_steps { mark_line, marks_now, trainee_dealt }
 
 with scenarios
 
@@ -29,20 +26,22 @@ const originals = [
   Entry { slip: slip(31, :removal, 100, 50), changes: Changes { day: 30, strength: 56 } },
 ]
 
+fn swapped(entry: Entry) -> Entry {
+  Entry { slip: entry.wrong(), changes: Changes.between(entry.wrong(), entry.slip) }
+}
+
 data Twin { trainee: TestClient, id: Text }
 
 // Whichever lines are planted, the ledger reads as the wrong versions of `originals`.
 fn Twin.new(planted: List<Int>) -> Twin {
-  senior = signed_in("admin")
-  id = senior.send(Server.exercises.create(march(planted.size)))
-  for i, entry in originals {
-    swapped = Entry { slip: entry.wrong(), changes: Changes.between(entry.wrong(), entry.slip) }
-    senior.send(Server.entries.add(id, if planted.has(i + 1) { entry } else { swapped }))
-  }
+  written = List.filled_by(originals.size, i => {
+    if planted.has(i + 1) { originals[i] } else { swapped(originals[i]) }
+  })
 
-  senior.send(Server.publishing.open(seen_now(senior, id)))
-  trainee = dealt(id, planted, class: "{planted.size}")
-  senior.send(Server.publishing.close(seen_now(senior, id)))
+  senior = signed_in("admin")
+  id = published(senior, march(planted.size), written)
+  trainee = trainee_dealt(id, planted, class: "{planted.size}")
+  close_exercise(senior, id)
   Twin { trainee, id }
 }
 

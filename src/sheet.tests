@@ -4,13 +4,13 @@ import test_tabs { BrowserTab, css }
 import server/scenarios { wait }
 import ../share/entry { Changes, Entry }
 import ./account { joined, sign_in_by_form, signed_in }
-import ./desk { mark_line, marks_now, started }
+import ./desk
 import ./entries
-import ./exercises
-import ./fixtures { march, published, published_sample, row_texts, seen_now, slip }
+import ./fixtures { march, slip }
 import ./main { play }
-import ./publishing
-import ./reviews { dealt }
+import ./page_reading { row_texts }
+import ./senior_steps { drafted, publish, published, published_sample }
+import ./trainee_steps { mark_line, marks_now, started, trainee_dealt }
 
 with scenarios, test_tabs
 
@@ -404,11 +404,10 @@ test "the largest exercise is dealt, shown in full and marked" {
   set_time_limit(2m)
   play(() => {
     senior = signed_in("admin")
-    id = senior.send(Server.exercises.create(march(20)))
     entry = Entry { slip: slip(1, :receipt, 1_000_000, 100), changes: Changes { day: 2 } }
-    for _ in 0..200 { senior.send(Server.entries.add(id, entry)) }
+    id = drafted(senior, march(20), List.filled(200, entry))
     expect senior.send(Server.entries.add(id, entry)) fails e and e.message.contains("up to 200")
-    senior.send(Server.publishing.open(seen_now(senior, id)))
+    publish(senior, id)
 
     tab = joined("ann").open_tab("/")
     for step in ["Start Bond 1", "Line 200", "It agrees", "Hand in", "Hand it in"] {
@@ -442,7 +441,7 @@ test "a hand-in is stopped once if another device has changed a mark meanwhile" 
 test "a phone repeats the line under its slip, as the ledger has it" {
   play(() => {
     id = published(signed_in("admin"), march(1))
-    tab = dealt(id, [1]).open_tab("/ledgers/{id}")
+    tab = trainee_dealt(id, [1]).open_tab("/ledgers/{id}")
     tab.resize(390, 800)
     expect tab.has_text(css(".ledger-says"), "2 Mar · From Still house · C-2")
     expect tab.has_text(css(".ledger-says"), "In: 1520.00 litres at 60.0% = 912.00 LPA")

@@ -5,14 +5,14 @@ import calls { Seen }
 import test_tabs { css }
 import server/scenarios { TestClient, anonymous, checkpoint, kill }
 import ./account { mailed_code, signed_in }
-import ./desk { hand_in_now, started }
 import ./entries
 import ./exercises
-import ./fixtures { published, row_texts, seen_now }
 import ./main { play_with_files }
-import ./publishing
+import ./page_reading { row_texts }
 import ./reminders
 import ./reset
+import ./senior_steps { publish, published }
+import ./trainee_steps { hand_in_now, started }
 
 with scenarios, test_tabs
 
@@ -105,7 +105,7 @@ test "an exercise from an earlier release is linked to a new duplicate, and to n
     // Ann missed line 5, and without its slip only the link keeps that out of her reminders.
     fifth = Seen.of(senior.send(Server.entries.list(duplicate))[4])
     senior.send(Server.entries.remove(duplicate, fifth))
-    senior.send(Server.publishing.open(seen_now(senior, duplicate)))
+    publish(senior, duplicate)
     _ = (started(ann, duplicate), started(ann, other))
     expect ann.send(Server.reminders.mine(duplicate)) == []
     expect ann.send(Server.reminders.mine(other)).map(it => it.number) == [5, 7, 12]
