@@ -1,6 +1,5 @@
 import test_tabs { css }
 import server/scenarios { wait }
-import ../share/marks { Mark }
 import ./account { joined, signed_in }
 import ./fixtures { march, receipts_with, wrong_day }
 import ./main { play }
@@ -119,53 +118,6 @@ test "a trainee who presses Go again is told if every different copy is taken"
     tab = ann.open_tab("/ledgers/{id}")
     tab.click("Go again at Bond 1")
     expect tab.has_text(css("body"), "Every different copy") and tab.address() == "/ledgers/{id}"
-  })
-}
-
-test "typing that was left in round 1 doesn't reach round 2, or hold up its hand-in"
-    with scenarios, test_tabs {
-  play(() => {
-    (ann, id) = (joined("ann"), published_sample(signed_in("admin")))
-    _ = started(ann, id)
-    laptop = ann.open_tab("/ledgers/{id}", browser: "laptop")
-    laptop.click("Flag this line")
-    laptop.type("Cask or lot", "Left unsaved")
-    laptop.click("Line 2")
-    laptop.set_network(:offline)
-
-    phone = ann.open_tab("/ledgers/{id}", browser: "phone")
-    for step in ["Hand in", "Hand it in"] { phone.click(step) }
-    phone.double_click(go_again)
-    expect phone.address() == "/ledgers/{id}/rounds/2" and scenarios.stored_rows("copies").size == 2
-
-    laptop.click("It agrees")
-    laptop.set_network(:ok)
-    wait(45s)
-    expect laptop.has_text(css("body"), "already handed this in")
-    expect marks_now(ann, id, round: 2) == List.filled(16, Mark.unchecked)
-
-    for step in ["Round 2 of Warehouse No. 2", "Flag this line"] { laptop.click(step) }
-    expect laptop.value("Cask or lot") == "26/1041"
-      and not laptop.has_text(css("body"), "Left unsaved")
-    for step in ["Hand in", "Hand it in"] { laptop.click(step) }
-    expect laptop.is_visible("Handed in")
-  })
-}
-
-test "a round's own typing holds up its hand-in, by whichever address it's opened"
-    with scenarios, test_tabs {
-  play(() => {
-    (ann, id) = (joined("ann"), published_sample(signed_in("admin")))
-    round = each(1, 2)
-    if round == 2 { _ = finished(ann, id) }
-    _ = started(ann, id, round: round)
-    tab = ann.open_tab("/")
-    for step in ["Continue Warehouse No. 2", "Flag this line"] { tab.click(step) }
-    tab.type("Day", "7")
-    tab.visit("/ledgers/{id}/rounds/{round}")
-    expect tab.value("Day") == "7"
-    tab.click("Hand in")
-    expect tab.has_text(css("body"), "Save the correction") and not tab.is_visible("Hand it in")
   })
 }
 

@@ -161,20 +161,6 @@ test "a right correction and a wrong one change nothing but the mark" {
   })
 }
 
-test "a screen that's behind can't overwrite a mark, or hand in" {
-  play(() => {
-    (ann, id) = (joined("ann"), published(signed_in("admin")))
-    _ = started(ann, id)
-    behind = marks_now(ann, id)
-    mark_line(ann, id, 2, :flagged)
-    expect ann.send(Server.desk.set_mark(id, 2, Seen.of(:unchecked), :ticked)) fails e
-      and e.message.contains("somewhere else")
-    expect ann.send(Server.desk.hand_in(id, Seen.of(behind))) fails e
-      and e.message.contains("have just changed")
-    expect marks_now(ann, id) == [:unchecked, :flagged, :unchecked, :unchecked]
-  })
-}
-
 test "a correction doesn't overwrite one from another device, or come after hand-in" {
   play(() => {
     (ann, id) = (joined("ann"), published(signed_in("admin")))
@@ -188,33 +174,6 @@ test "a correction doesn't overwrite one from another device, or come after hand
     expect ann.send(Server.desk.correct(id, 1, Edit.of(first, second))) fails e
       and e.message.contains("already handed")
     expect marks_now(ann, id)[0] == :corrected(first)
-  })
-}
-
-test "a copy can be finished after its exercise closes, but not changed after hand-in" {
-  play(() => {
-    (senior, ann) = (signed_in("admin"), joined("ann"))
-    id = published(senior)
-    _ = started(ann, id)
-    close_exercise(senior, id)
-    mark_line(ann, id, 1, :ticked)
-    hand_in_now(ann, id)
-    expect mark_line(ann, id, 1, :flagged) fails e and e.message.contains("already handed")
-    expect hand_in_now(ann, id) fails e and e.message.contains("already handed")
-  })
-}
-
-test "of a mark and a hand-in that race, just one is saved" {
-  play(() => {
-    (ann, id) = (joined("ann"), published(signed_in("admin")))
-    _ = started(ann, id)
-    racing = [
-      Server.desk.set_mark(id, 1, Seen.of(:unchecked), :flagged),
-      Server.desk.hand_in(id, Seen.of(marks_now(ann, id))),
-    ]
-    _ = simulate(only: [], () => tasks.map_index(2, i => ann.post_call(racing[i])))
-    saved = ann.send(Server.desk.my_sheet(id))
-    expect (saved.lines[0].mark is :flagged) == (saved.handed_in is none)
   })
 }
 

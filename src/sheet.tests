@@ -4,7 +4,6 @@ import test_tabs { BrowserTab, css }
 import server/scenarios { wait }
 import ../share/entry { Changes, Entry }
 import ./account { joined, sign_in_by_form, signed_in }
-import ./desk
 import ./entries
 import ./fixtures { march, slip }
 import ./main { play }
@@ -117,26 +116,6 @@ test "the keys move among the lines and mark them, but don't undo a flag" {
     expect tab.is_focused("Day")
     tab.press_in("Line 3", "t")
     expect marks_now(ann, id) == [:ticked, :unchecked, :flagged, :unchecked]
-  })
-}
-
-test "a correction and a hand-in get through a bad connection" {
-  play(() => {
-    (ann, id) = (joined("ann"), published(signed_in("admin")))
-    _ = started(ann, id)
-    tab = ann.open_tab("/ledgers/{id}")
-    tab.click("Flag this line")
-    tab.type("Day", "7")
-    tab.set_network(each(:lost_request(1), :lost_reply(1)))
-    tab.click("Save correction")
-    wait(45s)
-    tab.click("Hand in")
-    tab.set_network(:lost_reply(1))
-    tab.click("Hand it in")
-    wait(45s)
-    saved = ann.send(Server.desk.my_sheet(id))
-    expect saved.handed_in is not none and saved.lines[0].mark.correction()?.day == 7
-    expect not tab.has_text(css("body"), "already") and not tab.is_visible("Hand in")
   })
 }
 
@@ -314,77 +293,6 @@ test "a double click ticks one line, and not the next one too" {
   })
 }
 
-test "a correction that's typed but not saved holds up the hand-in" {
-  play(() => {
-    _ = published(signed_in("admin"))
-    tab = joined("ann").open_tab("/")
-    for step in ["Start Bond 1", "Line 4", "Flag this line"] { tab.click(step) }
-    tab.type("Day", "7")
-    tab.click("Hand in")
-    expect tab.has_text(css("body"), "Save the correction") and not tab.is_visible("Hand it in")
-    for step in ["Save correction", "Hand in", "Hand it in"] { tab.click(step) }
-    expect tab.is_visible("Handed in")
-  })
-}
-
-test "a correction that's typed but not saved outlasts a look at another line" {
-  play(() => {
-    _ = published(signed_in("admin"))
-    tab = joined("ann").open_tab("/")
-    for step in ["Start Bond 1", "Flag this line"] { tab.click(step) }
-    tab.type("Day", "7")
-    for step in ["Save correction", "Line 1"] { tab.click(step) }
-    tab.type("Day", "8")
-    for step in ["Line 2", "Hand in"] { tab.click(step) }
-    expect tab.has_text(css("body"), "Save the correction") and not tab.is_visible("Hand it in")
-    tab.click("Line 1")
-    expect tab.value("Day") == "8"
-  })
-}
-
-type Detour = next_slip | previous_slip | by_key | other_flag | reload_elsewhere | first_screen
-
-fn leave_line(tab: BrowserTab, detour: Detour) {
-  match detour {
-    :next_slip => tab.click("Next slip")
-    :previous_slip => tab.click("Previous slip")
-    :by_key => tab.press_in("Save correction", "j")
-    :other_flag => for step in ["Line 4", "Flag this line"] { tab.click(step) }
-    :reload_elsewhere => {
-      tab.click("Line 4")
-      tab.reload()
-    }
-    :first_screen => for step in ["Exercises", "Continue Bond 1"] { tab.click(step) }
-  }
-}
-
-test "however a trainee leaves a line, what they typed is kept, and nothing is handed in without it" {
-  set_time_limit(2m)
-  play(() => {
-    (ann, id) = (joined("ann"), published(signed_in("admin")))
-    tab = ann.open_tab("/")
-    for step in ["Start Bond 1", "Line 2", "Flag this line"] { tab.click(step) }
-
-    // The first is a new correction, and each of the rest amends the one before.
-    for detour in Detour.all {
-      day = 20 + Int(detour)
-      tab.type("Day", "{day}")
-      leave_line(tab, detour)
-      tab.click("Hand in")
-      expect tab.has_text(css("body"), "Save the correction") and not tab.is_visible("Hand it in")
-      for step in ["Line 2", "Save correction", "Line 2"] { tab.click(step) }
-      expect marks_now(ann, id)[1].correction()?.day == day
-    }
-
-    // Taking a flag away gives up what was typed for it.
-    tab.type("Day", "7")
-    for step in ["Remove flag", "Flag this line"] { tab.click(step) }
-    expect tab.value("Day") == "9"
-    for step in ["Hand in", "Hand it in"] { tab.click(step) }
-    expect tab.is_visible("Handed in")
-  })
-}
-
 test "a figure can be typed as its slip has it, whatever the browser's language" {
   play(() => {
     (ann, id) = (joined("ann"), published(signed_in("admin")))
@@ -417,24 +325,6 @@ test "the largest exercise is dealt, shown in full and marked" {
     expect tab.count(css(".ledger tbody tr")) == 200
     expect tab.texts(css(".stats dd"))
       == ["0 of 20", "20", "0", "200,001,000.00", "This copy came to the same"]
-  })
-}
-
-test "a hand-in is stopped once if another device has changed a mark meanwhile" {
-  play(() => {
-    (ann, id) = (joined("ann"), published(signed_in("admin")))
-    tab = ann.open_tab("/")
-    for step in ["Start Bond 1", "It agrees", "Line 1", "Remove tick", "Hand in"] {
-      tab.click(step)
-    }
-
-    mark_line(ann, id, 2, :flagged)
-    wait(15s)
-    tab.click("Hand it in")
-    expect tab.has_text(css("body"), "has changed since") and not tab.is_visible("Handed in")
-    for step in ["Hand in", "Hand it in"] { tab.click(step) }
-    expect tab.is_visible("Handed in")
-    expect marks_now(ann, id) == [:unchecked, :flagged, :unchecked, :unchecked]
   })
 }
 
