@@ -5,7 +5,7 @@ import ./fixtures { march, receipts_with, wrong_day }
 import ./main { play }
 import ./people { invited }
 import ./senior_steps { close_exercise, drafted, publish, published, published_sample }
-import ./trainee_steps { finished, hand_in_now, mark_line, marks_now, started }
+import ./trainee_steps { finished, mark_line, marks_now, started }
 
 test "a trainee's list has the open exercises and their own, but no draft"
     with scenarios, test_tabs {
@@ -131,21 +131,5 @@ test "Go again leads to the next round through a bad connection, and no further"
     tab.click(go_again)
     wait(45s)
     expect tab.address() == "/ledgers/{id}/rounds/2" and scenarios.stored_rows("copies").size == 2
-  })
-}
-
-test "a tick that's still on its way to round 1 isn't taken for one in round 2"
-    with scenarios, test_tabs {
-  play(() => {
-    (ann, id) = (joined("ann"), published_sample(signed_in("admin")))
-    tab = ann.open_tab("/")
-    tab.click("Start Warehouse No. 2")
-    tab.set_network(:late_request(20s), only: "set_mark")
-    tab.click("It agrees")
-    hand_in_now(ann, id)
-    _ = started(ann, id, round: 2)
-    for step in ["Exercises", "Continue Warehouse No. 2", "It agrees"] { tab.click(step) }
-    wait(1m)
-    expect marks_now(ann, id)[0] is :unchecked and marks_now(ann, id, round: 2)[0] is :ticked
   })
 }

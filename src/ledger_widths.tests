@@ -1,12 +1,13 @@
-// How a ledger fits screens of each width. These tests need layout, so they run in Chromium.
+// How a ledger fits screens of each width. The tests that measure it run in Chromium.
 import test_tabs { BrowserTab, css }
 import server/scenarios
 import ../share/movement { Movement }
 import ./account { joined, signed_in }
 import ./desk
+import ./fixtures { march }
 import ./main { play }
-import ./senior_steps { published_sample }
-import ./trainee_steps { hand_in_now, mark_line, started }
+import ./senior_steps { published, published_sample }
+import ./trainee_steps { hand_in_now, mark_line, started, trainee_dealt }
 
 with scenarios, test_tabs
 
@@ -77,5 +78,15 @@ test "from 390 pixels up, no balance or mark is hidden, and the picked line can 
       expect_balances_and_marks_in_sight(tab, max(390, rems * 16 + 1))
       expect_second_line_readable(tab, written, widest)
     }
+  })
+}
+
+test "a phone repeats the line under its slip, as the ledger has it" {
+  play(() => {
+    id = published(signed_in("admin"), march(1))
+    tab = trainee_dealt(id, [1]).open_tab("/ledgers/{id}")
+    tab.resize(390, 800)
+    expect tab.has_text(css(".ledger-says"), "2 Mar · From Still house · C-2")
+    expect tab.has_text(css(".ledger-says"), "In: 1520.00 litres at 60.0% = 912.00 LPA")
   })
 }
