@@ -1,3 +1,5 @@
+// Which lines are chosen for a new copy. Starting one is in desk.tests, and going again is in
+// rounds.tests.
 import ../share/readiness
 
 fn first_round(lines: Size, errors: Size, dealt: [Planting], seed: u64) -> Planting? {
@@ -72,7 +74,7 @@ test "a round settles for fewer weak errors only when the others are taken" (see
   expect weak_errors == [2, 1, 1, 1, 1, 1, 1, 1, 1, 0, 0, 0, 0, 0, 0]
 }
 
-// The model tries every copy that there could be, and goes by the ticket's words.
+// The model tries every copy that there could be, and goes by the rules in NOTES.md.
 fn allowed_copies(lines: Size, errors: Size, earlier: [EarlierCopy]) -> List<List<Int>> {
   var found = List<List<Int>>()
   for bits in 0..1 << lines {

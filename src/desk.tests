@@ -1,3 +1,4 @@
+// Starting a copy and saving its marks, by calls to the server.
 import tasks
 import server/scenarios { anonymous, kill, wait }
 import ../share/exercise { Details }
@@ -13,6 +14,8 @@ import ./trainee_steps { hand_in_now, mark_line, marks_now, started }
 import ./work { Line }
 
 with scenarios
+
+// ## Starting
 
 test "a copy is the same after a second start, a crash, and a week, on another device" {
   play(() => {
