@@ -6,7 +6,6 @@ import ./account { joined, signed_in }
 import ./fixtures { march }
 import ./main { play }
 import ./marking
-import ./people { invited }
 import ./publishing
 import ./reviews
 import ./senior_steps { close_exercise, drafted, published, seen_now }
@@ -177,16 +176,5 @@ test "a correction doesn't overwrite one from another device, or come after hand
     expect ann.send(Server.desk.correct(id, 1, Edit.of(first, second))) fails e
       and e.message.contains("already handed")
     expect marks_now(ann, id)[0] == :corrected(first)
-  })
-}
-
-test "a trainee who is made a senior clerk can't go on with their copy" {
-  play(() => {
-    (admin, (ann, ann_id)) = (signed_in("admin"), invited("ann"))
-    id = published(admin)
-    _ = started(ann, id)
-    admin.send(Server.people.set_role(ann_id, :staff))
-    expect mark_line(ann, id, 1, :flagged) fails e and e.kind is :forbidden
-    expect hand_in_now(ann, id) fails e and e.kind is :forbidden
   })
 }

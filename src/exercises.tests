@@ -44,3 +44,13 @@ test "the sample month is ready to publish" with test_tabs {
     expect tab.has_text(css(".alert"), "enough entries for 1,820 trainees")
   })
 }
+
+test "a duplicate's title says that it's a copy, if there's room" {
+  play(() => {
+    senior = signed_in("admin")
+    (length, suffix) = each((73, " (copy)"), (74, ""))
+    title = Title("W".repeat(length))
+    duplicate = senior.send(Server.exercises.duplicate(drafted(senior, march(title: title))))
+    expect senior.send(Server.exercises.summary(duplicate)).details.title == "{title}{suffix}"
+  })
+}

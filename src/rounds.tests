@@ -8,7 +8,7 @@ import ../share/movement { Movement }
 import ./account { joined, signed_in }
 import ./assignments
 import ./desk
-import ./fixtures { march, receipts_with, wrong_day, wrong_name }
+import ./fixtures { four_entries, march, receipts_with, wrong_day, wrong_name }
 import ./main { play }
 import ./people { invited }
 import ./reviews
@@ -267,6 +267,24 @@ test "Go again is withheld while an exercise is closed, and from a senior clerk"
     expect tab.is_visible(go_again)
     senior.send(Server.people.set_role(ann_id, :staff))
     expect not signed_in("ann").open_tab("/ledgers/{id}").is_visible(go_again)
+  })
+}
+
+test "with nearly all met in a closed exercise, the page gives one reason and the server the other"
+    with test_tabs {
+  play(() => {
+    (senior, ann) = (signed_in("admin"), joined("ann"))
+    id = published(senior, march(2), four_entries()[..3])
+    _ = finished(ann, id)
+    close_exercise(senior, id)
+    for address in ["/", "/ledgers/{id}"] {
+      tab = ann.open_tab(address)
+      expect tab.is_visible("You've met nearly all of this exercise's errors.")
+      expect not tab.has_text(css("main"), "This exercise is closed")
+    }
+
+    expect started(ann, id, round: 2) fails e
+      and e.message == "This exercise is closed, so you can't go again unless it's reopened."
   })
 }
 

@@ -4,11 +4,11 @@ import server/scenarios
 import ../share/entry { Changes, Entry }
 import ./account { joined, signed_in }
 import ./entries
-import ./fixtures { march, slip }
+import ./fixtures { march, slip, wrong_day }
 import ./main { play }
 import ./page_reading { row_texts }
 import ./senior_steps { drafted, publish, published }
-import ./trainee_steps { started }
+import ./trainee_steps { started, trainee_dealt }
 
 with scenarios, test_tabs
 
@@ -102,6 +102,29 @@ test "a trainee ticks, flags and corrects, and the ledger's own balances stay as
     tab.click("Keep checking")
     tab.click("Remove flag")
     expect tab.is_visible("2 of 4 checked, 1 flagged")
+  })
+}
+
+test "a copy's balance can go below nothing, and stays there once its error is corrected" {
+  play(() => {
+    written = [
+      Entry { slip: slip(1, :removal, 120, 50), changes: Changes { litres: 210 } },
+      Entry { slip: slip(2, :receipt, 40, 50), changes: wrong_day },
+    ]
+    id = published(signed_in("admin"), Details { ..march(1), opening_balance: 100 }, written)
+    tab = trainee_dealt(id, [1]).open_tab("/ledgers/{id}")
+    balances = css(".ledger td b")
+    expect tab.texts(balances) == ["−5.00", "15.00"]
+
+    tab.click("Flag this line")
+    tab.type("Bulk litres", "120.00")
+    tab.click("Save correction")
+    expect tab.texts(balances) == ["−5.00", "15.00"]
+    expect tab.is_visible("With your corrections, the month would close at 60.00 LPA.")
+
+    for step in ["Hand in", "Hand it in"] { tab.click(step) }
+    expect tab.texts(css(".stats dd"))
+      == ["1 of 1", "0", "0", "60.00", "This copy was 45.00 LPA under"]
   })
 }
 

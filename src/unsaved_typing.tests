@@ -52,6 +52,26 @@ test "a correction that's typed but not saved outlasts a look at another line" {
   })
 }
 
+test "the hand-in names the lowest line that has typing, until none has" {
+  play(() => {
+    _ = published_sample(signed_in("admin"))
+    tab = joined("ann").open_tab("/")
+    tab.click("Start Warehouse No. 2")
+    for (number, day) in [(9, "7"), (3, "8")] {
+      for step in ["Line {number}", "Flag this line"] { tab.click(step) }
+      tab.type("Day", day)
+    }
+
+    tab.click("Hand in")
+    expect waits_for_line(tab, 3) and not waits_for_line(tab, 9)
+    for step in ["Save correction", "Hand in"] { tab.click(step) }
+    expect waits_for_line(tab, 9)
+    for step in ["Line 9", "Remove flag", "Hand in"] { tab.click(step) }
+    expect tab.is_visible("Hand it in")
+      and tab.is_visible("You haven't checked 15 lines. You can't change anything afterwards.")
+  })
+}
+
 type Detour = next_slip | previous_slip | by_key | other_flag | reload_elsewhere | first_screen
 
 fn leave_line(tab: BrowserTab, detour: Detour) {
