@@ -5,23 +5,16 @@ import server/backend { Staff, Tx, User }
 import server/private_rows
 import ../share/entry { Entry, KeyedEntry }
 import ../share/exercise { Round }
-import ../share/going_again { closed_to_later_rounds, met_nearly_all }
 import ../share/mistakes { Mistake }
 import ./dealing { EarlierCopy }
 import ./roles { Role }
+import ./rounds
 import ./state { CopyKey, Exercise, State }
 import ./tallies
 import ./work { Line, Work }
 
 const no_such_exercise = "That exercise isn't here. It may have been withdrawn or deleted."
 const not_started = "You haven't started this round of the exercise."
-const closed_to_newcomers = "This exercise has been closed to new trainees."
-
-const all_taken =
-  "Every different copy of this exercise has been taken. Ask a senior clerk to duplicate it."
-
-const none_left_for_them =
-  "Every different copy that you could be dealt has been taken, so you can't go again."
 
 // What's saved of a trainee's work, for claims about what a reply is made from.
 pub spec fn saved_work(db: State, id: Str, trainee_id: Str, round: Int) -> Work? {
@@ -174,14 +167,7 @@ pub fn deal(db: State, id: Str, trainee_id: Str, round: Round, seed: u64) -> Lis
   claim if succeeds and state.repeats_no_error(db, id, trainee_id, result) returns is_new { is_new }
 
   found = published(db, id)
-  if found.status is :closed {
-    fail calls.invalid(if round == 1 { closed_to_newcomers } else { closed_to_later_rounds })
-  }
-
-  if round > 1 and not db.hand_ins.has((id, trainee_id, round - 1)) {
-    fail calls.invalid("Hand in round {round - 1} before you go again.")
-  }
-
+  rounds.check_can_start(db, id, found, trainee_id, round)
   (answers, errors) = (db.entries_in_order(private_rows.read_as(id)), found.details.errors_per_copy)
   earlier = db.copies_of(id).filter_map(key => EarlierCopy {
     planting: (try db.lines(id, key.2, private_rows.read_as(key.1))).map(line => line.is_planted()),
@@ -189,13 +175,10 @@ pub fn deal(db: State, id: Str, trainee_id: Str, round: Round, seed: u64) -> Lis
     is_own: key.1 == trainee_id,
   })
 
-  // With no more left than a copy plants, they could be found by elimination.
-  if dealing.count_unmet(answers.size, earlier) <= errors { fail calls.invalid(met_nearly_all) }
-
   weak: List<Mistake> = if round == 1 { [] } else { weak_kinds(db, trainee_id) }
   is_weak = answers.map(it => weak.has(it.entry.mistake()))
   planting = dealing.choose(is_weak, errors, round, earlier, seed)
-    else fail calls.invalid(if round == 1 { all_taken } else { none_left_for_them })
+    else fail rounds.no_different_copy(round)
   dealt = List.filled_by(answers.size, i => Line.of(answers[i].entry, planting[i]))
   prove dealt.map(line => line.is_planted()) == planting
   prove dealt.count(line => line.is_planted()) == planting.count(it => it)

@@ -3,6 +3,7 @@ import server/backend { User }
 import ../share/marks { Score }
 import ./access
 import ./marking
+import ./rounds
 import ./sheet { Cover }
 import ./state { Exercise, State }
 import ./work { Work }
@@ -27,9 +28,9 @@ pub type NextRound = unavailable | offered | met_nearly_all | closed
 fn next_round(user: User, exercise: Exercise, round: Int, latest: Work) -> NextRound {
   if latest.handed_in is none or not access.is_trainee(user) { return :unavailable }
 
-  // No error is met twice, so there's no need to read the earlier rounds.
+  // This comes before `closed`, since reopening the exercise wouldn't help.
   errors = exercise.details.errors_per_copy
-  if latest.lines.size - round * errors <= errors { return :met_nearly_all }
+  if rounds.has_met_nearly_all(latest.lines.size, errors, round) { return :met_nearly_all }
   if exercise.status is :open { :offered } else { :closed }
 }
 

@@ -53,10 +53,6 @@ pub fn has_met(earlier: [EarlierCopy], line: Int) -> Bool {
   earlier.any(other => other.is_own and other.planting[line])
 }
 
-pub fn count_unmet(lines: Size, earlier: [EarlierCopy]) -> Int {
-  List.filled_by(lines, line => has_met(earlier, line)).count(is_met => not is_met)
-}
-
 // How many of a copy's errors aren't of a weak kind, and how often each of its errors has been
 // planted, from the rarest up. Less is better.
 type Cost = (Int, List<Int>)
