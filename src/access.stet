@@ -5,13 +5,11 @@ import server/backend { Staff, Tx, User }
 import server/private_rows
 import ../share/entry { Entry, KeyedEntry }
 import ../share/exercise { Round }
-import ../share/mistakes { Mistake }
 import ./dealing { EarlierCopy }
 import ./roles { Role }
 import ./rounds
 import ./state { CopyKey, Exercise, State }
-import ./tallies
-import ./work { Line, Work }
+import ./work { FinishedRound, Line, Work }
 
 const no_such_exercise = "That exercise isn't here. It may have been withdrawn or deleted."
 const not_started = "You haven't started this round of the exercise."
@@ -168,53 +166,32 @@ pub fn deal(db: State, id: Str, trainee_id: Str, round: Round, seed: u64) -> Lis
 
   found = published(db, id)
   rounds.check_can_start(db, id, found, trainee_id, round)
-  (answers, errors) = (db.entries_in_order(private_rows.read_as(id)), found.details.errors_per_copy)
-  earlier = db.copies_of(id).filter_map(key => EarlierCopy {
+  answers = db.entries_in_order(private_rows.read_as(id))
+  earlier = earlier_copies(db, id, trainee_id)
+  aim_from: List<FinishedRound> = if round == 1 { [] } else { finished_rounds(db, trainee_id) }
+  dealing.new_copy(answers, found.details.errors_per_copy, round, earlier, aim_from, seed)
+    else fail rounds.no_different_copy(round)
+}
+
+// Which lines are planted in each copy of the exercise, whoever's it is.
+fn earlier_copies(db: State, id: Str, trainee_id: Str) -> List<EarlierCopy> {
+  claim every key in db.copies_of(id) {
+    if db.lines(id, key.2, private_rows.read_as(key.1)) is some(lines) {
+      any other in result {
+        other.is_own == (key.1 == trainee_id)
+          and other.planting == lines.map(line => line.is_planted())
+      }
+    }
+  }
+
+  db.copies_of(id).filter_map(key => EarlierCopy {
     planting: (try db.lines(id, key.2, private_rows.read_as(key.1))).map(line => line.is_planted()),
     round: key.2,
     is_own: key.1 == trainee_id,
   })
-
-  weak: List<Mistake> = if round == 1 { [] } else { weak_kinds(db, trainee_id) }
-  is_weak = answers.map(it => weak.has(it.entry.mistake()))
-  planting = dealing.choose(is_weak, errors, round, earlier, seed)
-    else fail rounds.no_different_copy(round)
-  dealt = List.filled_by(answers.size, i => Line.of(answers[i].entry, planting[i]))
-  prove dealt.map(line => line.is_planted()) == planting
-  prove dealt.count(line => line.is_planted()) == planting.count(it => it)
-  prove every i, line in dealt {
-    line.slip == answers[i].entry.slip
-      and line.written
-        == if line.is_planted() { answers[i].entry.wrong() } else { answers[i].entry.slip }
-  }
-
-  prove every key in db.copies_of(id) {
-    if key.1 == trainee_id and db.lines(id, key.2, private_rows.read_as(key.1)) is some(met) {
-      any other in earlier {
-        other.is_own and other.planting == met.map(line => line.is_planted())
-      }
-    }
-  }
-
-  prove every i, line in dealt { not (line.is_planted() and dealing.has_met(earlier, i)) }
-  prove every key in db.copies_of(id) {
-    if key.1 == trainee_id and db.lines(id, key.2, private_rows.read_as(key.1)) is some(met) {
-      every i, line in dealt {
-        i >= met.size or not (line.is_planted() and met[i].is_planted())
-      }
-    }
-  }
-
-  dealt
-}
-
-fn weak_kinds(db: State, trainee_id: Str) -> List<Mistake> {
-  tallies.weak_kinds(finished_rounds(db, trainee_id).flat_map(it => it.work.lines))
 }
 
 // ## After hand-in
-
-pub data FinishedRound { id: Text, round: Int, work: Work }
 
 pub fn own_finished_rounds(db: State, user: User) -> List<FinishedRound> {
   claim result == finished_rounds(db, user.id)

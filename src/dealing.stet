@@ -1,11 +1,52 @@
-// Chooses which lines of a new copy get their wrong version.
+// Makes a new copy, and chooses which of its lines get their wrong version.
 import random
+import ../share/entry { KeyedEntry }
+import ./tallies
+import ./work { FinishedRound, Line }
 
 // For each line of a copy, whether it's planted.
 pub type Planting = List<Bool>
 
 // A copy of the same exercise. `is_own` says that it's an earlier round of the same trainee's.
 pub data EarlierCopy { planting: Planting, round: Int, is_own: Bool }
+
+// Returns a copy that has `errors` wrong versions, or none if no different one is left for this
+// trainee. It's aimed at the kinds of mistake that are weak in the rounds of `aim_from`.
+pub fn new_copy(
+  answers: [KeyedEntry],
+  errors: Size,
+  round: Int,
+  earlier: [EarlierCopy],
+  aim_from: [FinishedRound],
+  seed: u64,
+) -> List<Line>? {
+  claim if result is some(lines) {
+    lines.size == answers.size
+      and lines.count(line => line.is_planted()) == errors
+      and every i, line in lines {
+        entry = answers[i].entry
+        line.slip == entry.slip
+          and line.written == if line.is_planted() { entry.wrong() } else { entry.slip }
+      }
+  }
+
+  // It's unlike every earlier copy, and shares no error with the trainee's own.
+  claim if result is some(lines) {
+    every other in earlier { other.planting != lines.map(line => line.is_planted()) }
+  }
+
+  claim if result is some(lines) {
+    every i, line in lines { not line.is_planted() or is_unmet(earlier, i) }
+  }
+
+  weak = tallies.weak_kinds(aim_from.flat_map(it => it.work.lines))
+  is_weak = answers.map(it => weak.has(it.entry.mistake()))
+  planting = try choose(is_weak, errors, round, earlier, seed)
+  dealt = List.filled_by(answers.size, i => Line.of(answers[i].entry, planting[i]))
+  prove dealt.map(line => line.is_planted()) == planting
+  prove dealt.count(line => line.is_planted()) == planting.count(it => it)
+  dealt
+}
 
 // Returns a planting of `errors` lines that no earlier copy has, and none of which the trainee has
 // met, or none if those have all been used. `is_weak` says for each line whether to aim for it.
@@ -22,7 +63,7 @@ pub fn choose(
     planting.size == is_weak.size
       and planting.count(it => it) == errors
       and (every other in earlier { other.planting != planting })
-      and every line, is_planted in planting { not (is_planted and has_met(earlier, line)) }
+      and every line, is_planted in planting { not is_planted or is_unmet(earlier, line) }
   }
 
   // Aimed rounds mustn't sway which errors the first rounds try, since the reports count those.
@@ -49,7 +90,13 @@ pub fn choose(
   none
 }
 
-pub fn has_met(earlier: [EarlierCopy], line: Int) -> Bool {
+spec fn is_unmet(earlier: [EarlierCopy], line: Int) -> Bool {
+  every other in earlier { not other.is_own or other.planting.get(line) != true }
+}
+
+fn has_met(earlier: [EarlierCopy], line: Int) -> Bool {
+  claim result == not is_unmet(earlier, line)
+
   earlier.any(other => other.is_own and other.planting[line])
 }
 
@@ -97,11 +144,11 @@ fn best_first(
   earlier: [EarlierCopy],
   seed: u64,
 ) -> List<Int> {
-  claim has_no_repeats(result) and every line in result { not has_met(earlier, line) }
+  claim has_no_repeats(result) and every line in result { is_unmet(earlier, line) }
 
   var order = List<Int>(), rng = random.new(seed)
   for line in 0..is_weak.size {
-    invariant is_rising(order, line) and every unmet in order { not has_met(earlier, unmet) }
+    invariant is_rising(order, line) and every unmet in order { is_unmet(earlier, unmet) }
 
     if not has_met(earlier, line) { order.push(line) }
   }

@@ -3,12 +3,12 @@ import server/backend { Staff, User }
 import ../share/marks { Score }
 import ../share/mistakes { Mistake }
 import ./access
-import ./access { FinishedRound }
 import ./account
 import ./marking
 import ./reports { Overview }
 import ./state { State }
 import ./tallies
+import ./work { FinishedRound }
 
 // `id` is the exercise's.
 pub data RecordedRound { id: Text, title: Text, round: Int, handed_in: Moment, score: Score }

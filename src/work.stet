@@ -25,3 +25,6 @@ pub data MarkedLine { line: Line, mark: Mark }
 
 // A copy, and all that its trainee has done with it.
 pub data Work { lines: List<MarkedLine>, handed_in: Moment? }
+
+// A round that has been handed in. `id` is the exercise's.
+pub data FinishedRound { id: Text, round: Int, work: Work }
