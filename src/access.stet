@@ -9,7 +9,7 @@ import ./dealing { EarlierCopy }
 import ./roles { Role }
 import ./rounds
 import ./state { CopyKey, Exercise, State }
-import ./work { FinishedRound, Line, Work }
+import ./work { FinishedRound, Line, Work, WorkWithLessons }
 
 const no_such_exercise = "That exercise isn't here. It may have been withdrawn or deleted."
 const not_started = "You haven't started this round of the exercise."
@@ -193,6 +193,8 @@ fn earlier_copies(db: State, id: Str, trainee_id: Str) -> List<EarlierCopy> {
 
 // ## After hand-in
 
+pub fn own_hand_ins(db: State, user: User) -> List<CopyKey> { db.hand_ins_of(user.id) }
+
 pub fn own_finished_rounds(db: State, user: User) -> List<FinishedRound> {
   claim result == finished_rounds(db, user.id)
 
@@ -212,17 +214,18 @@ pub fn trainee_finished_rounds(db: State, _senior: Staff, trainee_id: Str) -> Li
   finished_rounds(db, trainee_id)
 }
 
-// All that a trainee has handed in, of any exercise, latest first.
+// The work for each of their hand-ins.
 fn finished_rounds(db: State, trainee_id: Str) -> List<FinishedRound> {
-  spec hand_ins = latest_first(db.hand_ins.all().to_list(), trainee_id)
-  claim result.size == hand_ins.size
+  spec keys = db.hand_ins_of(trainee_id)
+  claim result.size == keys.size
   claim every i, it in result {
-    hand_ins[i].0 == (it.id, trainee_id, it.round)
-      and it.work.handed_in == hand_ins[i].1
+    keys[i] == (it.id, trainee_id, it.round)
+      and it.work.handed_in == db.hand_ins.row(keys[i])
+      and it.work.handed_in is not none
       and saved_work(db, it.id, trainee_id, it.round) == it.work
   }
 
-  latest_first(db.hand_ins.all().to_list(), trainee_id).map(((key, _)) => FinishedRound {
+  db.hand_ins_of(trainee_id).map(key => FinishedRound {
     id: key.0,
     round: key.2,
     work: db.work(key.0, key.2, private_rows.read_as(trainee_id))
@@ -230,59 +233,29 @@ fn finished_rounds(db: State, trainee_id: Str) -> List<FinishedRound> {
   })
 }
 
-// Which rounds they've handed in, latest first.
-pub fn own_hand_ins(db: State, user: User) -> List<CopyKey> {
-  claim result.size == db.hand_ins.all().to_list().count(it => it.0.1 == user.id)
-  claim every key: CopyKey {
-    result.has(key) == (key.1 == user.id and db.hand_ins.has(key))
-  }
-
-  claim every i in 1..result.size {
-    db.hand_ins.row(result[i - 1]) is some(later)
-      and db.hand_ins.row(result[i]) is some(earlier)
-      and later >= earlier
-  }
-
-  latest_first(db.hand_ins.all().to_list(), user.id).map(it => it.0)
-}
-
-// Of two rounds that were handed in at the same moment, the later is first.
-fn latest_first(hand_ins: [(CopyKey, Moment)], trainee_id: Str) -> List<(CopyKey, Moment)> {
-  claim is_permutation(result, hand_ins.filter(it => it.0.1 == trainee_id))
-  claim every it in result { it.0.1 == trainee_id and hand_ins.has(it) }
-  claim every i in 1..result.size { result[i - 1].1 >= result[i].1 }
-
-  var own = hand_ins.filter(it => it.0.1 == trainee_id)
-  own.sort_by(it => (it.1, it.0.2))
-  own.reversed()
-}
-
-// `lessons` has the senior clerk's note for each planted line, and "" for each of the others.
-pub data HandedIn { work: Work, lessons: List<Text> }
-
-pub fn own_handed_in(db: State, user: User, id: Str, round: Int) -> HandedIn {
+pub fn own_work_with_lessons(db: State, user: User, id: Str, round: Int) -> WorkWithLessons {
   claim if succeeds { db.hand_ins.has((id, user.id, round)) }
   claim if succeeds { saved_work(db, id, user.id, round) == result.work }
   claim if succeeds {
     has_lessons_from(result, db.entries_in_order(private_rows.read_as(id)))
   }
 
-  handed_in(db, id, user.id, round)
+  work_with_lessons(db, id, user.id, round)
 }
 
-pub fn trainee_handed_in(
+pub fn trainee_work_with_lessons(
   db: State,
   _senior: Staff,
   id: Str,
   trainee_id: Str,
   round: Int,
-) -> HandedIn {
+) -> WorkWithLessons {
   claim if succeeds { db.hand_ins.has((id, trainee_id, round)) }
 
-  handed_in(db, id, trainee_id, round)
+  work_with_lessons(db, id, trainee_id, round)
 }
 
-fn handed_in(db: State, id: Str, trainee_id: Str, round: Int) -> HandedIn {
+fn work_with_lessons(db: State, id: Str, trainee_id: Str, round: Int) -> WorkWithLessons {
   // The note on a sound line would describe a wrong version that's in someone else's copy.
   claim if succeeds {
     every i, marked in result.work.lines { marked.line.is_planted() or result.lessons[i] == "" }
@@ -302,11 +275,11 @@ fn handed_in(db: State, id: Str, trainee_id: Str, round: Int) -> HandedIn {
     if marked.line.is_planted() { lessons[i] = answers[i].entry.lesson }
   }
 
-  HandedIn { work, lessons }
+  WorkWithLessons { work, lessons }
 }
 
 // Each planted line has its own entry's note, and no other line has one.
-pub spec fn has_lessons_from(marked: HandedIn, answers: [KeyedEntry]) -> Bool {
+pub spec fn has_lessons_from(marked: WorkWithLessons, answers: [KeyedEntry]) -> Bool {
   marked.lessons.size == marked.work.lines.size and every i, lesson in marked.lessons {
     if marked.work.lines[i].line.is_planted() {
       answers.get(i)?.entry.lesson == lesson

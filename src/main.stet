@@ -23,10 +23,10 @@ claim never uses private_rows.read_as except [
   access.entries,
   access.find_own_work,
   access.deal,
-  access.own_handed_in,
+  access.own_work_with_lessons,
   access.first_rounds,
   access.all_work,
-  access.trainee_handed_in,
+  access.trainee_work_with_lessons,
   access.own_finished_rounds,
   access.trainee_finished_rounds,
   state.State.rules,

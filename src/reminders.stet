@@ -4,10 +4,9 @@ import ../share/exercise { Round }
 import ../share/lookalikes { read_alike }
 import ../share/movement { Movement }
 import ./access
-import ./access { HandedIn }
 import ./marking
 import ./state { CopyKey, State }
-import ./work { Line, MarkedLine, Work }
+import ./work { Line, MarkedLine, Work, WorkWithLessons }
 
 const most_shown = 3
 
@@ -110,15 +109,18 @@ pub fn beside(db: State, user: User, id: Str, slips: [Movement], key: CopyKey) -
 pub fn missed_in(db: State, user: User, id: Str, round: Int) -> List<Reminder> {
   claim every it in result { it.id == id and is_own_miss(db, user.id, it) }
   claim db.exercises.row(id) is some(saved)
-    and access.own_handed_in(db, user, id, round) returns handed_in
+    and access.own_work_with_lessons(db, user, id, round) returns handed_in
     and result == reminders_of(id, round, saved.details.title, handed_in)
 
-  handed_in = access.own_handed_in(db, user, id, round) catch _ { panic("a hand-in has a copy") }
+  handed_in = access.own_work_with_lessons(db, user, id, round) catch _ {
+    panic("a hand-in has a copy")
+  }
+
   title = db.exercises.get(id)?.details.title else panic("an exercise that has copies stays")
   reminders_of(id, round, title, handed_in)
 }
 
-fn reminders_of(id: Str, round: Int, title: Str, handed_in: HandedIn) -> List<Reminder> {
+fn reminders_of(id: Str, round: Int, title: Str, handed_in: WorkWithLessons) -> List<Reminder> {
   claim result.map(it => it.number) == missed_numbers(handed_in.work.lines)
   claim every it in result {
     it.id == id
@@ -128,7 +130,7 @@ fn reminders_of(id: Str, round: Int, title: Str, handed_in: HandedIn) -> List<Re
       and is_miss_in(handed_in.work, it)
   }
 
-  HandedIn { work, lessons } = handed_in
+  WorkWithLessons { work, lessons } = handed_in
   missed_numbers(work.lines).map(number => Reminder {
     id,
     round,

@@ -105,6 +105,6 @@ export query of_trainee(
   }
 
   details = access.exercise(db, senior, id).details
-  review = Review(details, access.trainee_handed_in(db, senior, id, trainee_id, round))
+  review = Review(details, access.trainee_work_with_lessons(db, senior, id, trainee_id, round))
   NamedReview { name: account.name_of(db, trainee_id), review }
 }

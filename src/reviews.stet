@@ -4,18 +4,17 @@ import ../share/exercise { Details, Litres, Round }
 import ../share/ledger
 import ../share/marks { Score, Verdict }
 import ./access
-import ./access { HandedIn }
 import ./marking
 import ./sheet { Sheet }
 import ./state { State }
-import ./work { Work }
+import ./work { Work, WorkWithLessons }
 
 pub data Finding { key number: Int, verdict: Verdict, lesson: Text }
 
 // There's a finding for each line. `true_closing` is the balance that the slips come to.
 pub data Review { sheet: Sheet, findings: List<Finding>, score: Score, true_closing: Litres }
 
-pub fn Review.new(details: Details, handed_in: HandedIn) -> Review {
+pub fn Review.new(details: Details, handed_in: WorkWithLessons) -> Review {
   claim result.is_of(details, handed_in.work)
   claim every i, finding in result.findings { finding.lesson == handed_in.lessons[i] }
 
@@ -25,7 +24,7 @@ pub fn Review.new(details: Details, handed_in: HandedIn) -> Review {
     == result.findings.count(it => it.verdict is :overlooked | :miscorrected)
   claim result.score.false_alarms == result.findings.count(it => it.verdict is :false_alarm)
 
-  HandedIn { work, lessons } = handed_in
+  WorkWithLessons { work, lessons } = handed_in
   Review {
     sheet: Sheet(details, work),
     findings: List.filled_by(work.lines.size, i => Finding {
@@ -62,5 +61,5 @@ export query mine(user: User, db: State, id: Text, round: Round = 1) -> Review {
       and result.is_of(saved.details, own)
   }
 
-  Review(access.published(db, id).details, access.own_handed_in(db, user, id, round))
+  Review(access.published(db, id).details, access.own_work_with_lessons(db, user, id, round))
 }

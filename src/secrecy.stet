@@ -13,7 +13,6 @@ import ../share/exercise { Round }
 import ../share/marks { Mark }
 import ../share/movement { Movement }
 import ./access
-import ./access { HandedIn }
 import ./assignments
 import ./desk
 import ./records
@@ -21,7 +20,7 @@ import ./reminders
 import ./reviews
 import ./sheet { Sheet, SheetLine }
 import ./state { State }
-import ./work { Line, Work }
+import ./work { Line, Work, WorkWithLessons }
 
 // They may differ in the entries, in other people's copies, and in the slips of each copy that this
 // trainee hasn't handed in.
@@ -223,8 +222,8 @@ proof fn misses_tell_nothing(a: State, b: State, user: User, id: Str, round: Int
     ours == theirs
   }
 
-  if access.own_handed_in(a, user, id, round) returns ours
-      and access.own_handed_in(b, user, id, round) returns theirs {
+  if access.own_work_with_lessons(a, user, id, round) returns ours
+      and access.own_work_with_lessons(b, user, id, round) returns theirs {
     prove ours.work.lines.map(it => it.line) == theirs.work.lines.map(it => it.line)
     prove ours.work == theirs.work
     reader = private_rows.read_as(id)
@@ -233,7 +232,7 @@ proof fn misses_tell_nothing(a: State, b: State, user: User, id: Str, round: Int
   }
 }
 
-proof fn same_lessons(ours: HandedIn, theirs: HandedIn, answers: [KeyedEntry]) {
+proof fn same_lessons(ours: WorkWithLessons, theirs: WorkWithLessons, answers: [KeyedEntry]) {
   require ours.work == theirs.work
   require access.has_lessons_from(ours, answers) and access.has_lessons_from(theirs, answers)
   claim ours == theirs

@@ -152,6 +152,30 @@ pub fn State.trainees_in(self, id: Str) -> List<Text> {
   @copies_of(id).filter(key => key.2 == 1).map(key => key.1)
 }
 
+// Each round that a trainee has handed in, of any exercise, latest first.
+pub fn State.hand_ins_of(self, trainee_id: Str) -> List<CopyKey> {
+  claim result.size == @hand_ins.all().to_list().count(it => it.0.1 == trainee_id)
+  claim every key: CopyKey { result.has(key) == (key.1 == trainee_id and @hand_ins.has(key)) }
+  claim every i in 1..result.size {
+    @hand_ins.row(result[i - 1]) is some(later)
+      and @hand_ins.row(result[i]) is some(earlier)
+      and later >= earlier
+  }
+
+  latest_first(@hand_ins.all().to_list(), trainee_id).map(it => it.0)
+}
+
+// Of two rounds that were handed in at the same moment, the later is first.
+fn latest_first(hand_ins: [(CopyKey, Moment)], trainee_id: Str) -> List<(CopyKey, Moment)> {
+  claim is_permutation(result, hand_ins.filter(it => it.0.1 == trainee_id))
+  claim every it in result { it.0.1 == trainee_id and hand_ins.has(it) }
+  claim every i in 1..result.size { result[i - 1].1 >= result[i].1 }
+
+  var own = hand_ins.filter(it => it.0.1 == trainee_id)
+  own.sort_by(it => (it.1, it.0.2))
+  own.reversed()
+}
+
 // The lines in one round of the trainee that `reader` is for.
 pub fn State.lines(self, id: Str, round: Int, reader: Reader) -> List<Line>? {
   stored = try @copies.get((id, reader.owner, round))

@@ -28,3 +28,6 @@ pub data Work { lines: List<MarkedLine>, handed_in: Moment? }
 
 // A round that has been handed in. `id` is the exercise's.
 pub data FinishedRound { id: Text, round: Int, work: Work }
+
+// `lessons` has the senior clerk's note for each planted line, and "" for each of the others.
+pub data WorkWithLessons { work: Work, lessons: List<Text> }
