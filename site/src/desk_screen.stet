@@ -1,6 +1,5 @@
 // Where a trainee checks their copy of the ledger against the slips.
 import calls { Seen }
-import router
 import widgets/shortcuts { Command }
 import ../../share/exercise { Round }
 import ../../share/ledger
@@ -9,7 +8,6 @@ import ../../src/assignments
 import ../../src/desk
 import ../../src/reviews
 import ../../src/sheet { Cover, Sheet }
-import ./addresses
 import ./figures { litres_text }
 import ./hand_in_button { HandInButton }
 import ./layout { Shell }
@@ -19,6 +17,7 @@ import ./missed_before { MissedBefore }
 import ./review { ReviewBody }
 import ./round_controls { GoAgain, OtherRounds }
 import ./slip { SlipViewer }
+import ./unsaved_typing
 
 // `line` is kept in the address, so a reload comes back to the same place.
 view DeskScreen(id: Text, edit line: Int = 1) at "/ledgers/{id}" in Shell {
@@ -27,7 +26,6 @@ view DeskScreen(id: Text, edit line: Int = 1) at "/ledgers/{id}" in Shell {
   <OwnCopy id={id} round={1} sheet={@mine} picked={edit @line}/>
 }
 
-// A screen lists the unsaved typing that was begun at its own path, so round 1 keeps to just one.
 view LaterDeskScreen(
   id: Text,
   round: Round,
@@ -35,10 +33,7 @@ view LaterDeskScreen(
 ) at "/ledgers/{id}/rounds/{round}" in Shell {
   live mine = await Server.desk.my_sheet(id, round: round)
 
-  task redirect {
-    if round == 1 { router.replace(addresses.ledger(id, 1)) }
-  }
-
+  <unsaved_typing.KeepToOneAddress id={id} round={round}/>
   <OwnCopy id={id} round={round} sheet={@mine} picked={edit @line}/>
 }
 
@@ -83,9 +78,7 @@ view Desk(id: Text, round: Round, sheet: Sheet, edit picked: Int) {
     it => (it.args.id, it.args.round, it.args.number) == (id, round, @current.number)
   )?.args.mark
   live latest = @sent else @current.mark
-
-  // A correction that's typed while the hand-in is on its way would be left behind.
-  live is_handing_in = Server.desk.hand_in.pending_for(id)?.round == round
+  live is_locked = unsaved_typing.is_locked(id, round)
   var just_saved: Int? = none  // the number of a line
   var listener = shortcuts.Listener()
 
@@ -157,7 +150,7 @@ view Desk(id: Text, round: Round, sheet: Sheet, edit picked: Int) {
         <CorrectedBalance sheet={sheet}/>
         <MissedBefore id={id} round={round}/>
       </div>
-      <aside class="stack" aria-label="The line's slip" tabindex="-1" inert={@is_handing_in}>
+      <aside class="stack" aria-label="The line's slip" tabindex="-1" inert={@is_locked}>
         <SlipViewer sheet={sheet} line={@current} on.pick={move_by(value - @current.number)}/>
         <MarkControls
           id={id}

@@ -4,27 +4,15 @@ import widgets/dialog
 import ../../share/exercise { Round }
 import ../../share/marks { Mark }
 import ../../src/desk
-import ./mark_controls { has_unsaved_correction }
+import ./unsaved_typing
 
 pub view HandInButton(id: Text, round: Round, marks: List<Mark>) {
   live decision = calls.deciding_on(marks)
   live checked = marks.count(mark => mark is not :unchecked)
-  var was_held_up = false
-
-  // A line without a flag counts too, since another tab or device may have taken that away.
-  fn check_all_saved() {
-    for number in 1..=marks.size {
-      if has_unsaved_correction(id, round, number) {
-        @was_held_up = true
-        fail calls.invalid(
-          "Save the correction that you've typed for line {number}, or discard it, before you hand in."
-        )
-      }
-    }
-  }
+  live hold = unsaved_typing.hand_in_hold(id, round, marks.size)
 
   fn hand_in() {
-    check_all_saved()
+    @hold.check_all_saved()
     asked_about = copy marks
     if await dialog.confirm(
       "Hand in your ledger?",
@@ -32,12 +20,12 @@ pub view HandInButton(id: Text, round: Round, marks: List<Mark>) {
       accept: "Hand it in",
       decline: "Keep checking",
     ) {
-      check_all_saved()  // They may have typed in another tab while the question was open.
+      @hold.check_all_saved()  // They may have typed in another tab while the question was open.
 
       // Once they've been sent to save a correction, perhaps in another tab, a change is no
       // surprise.
       // allow(unchecked-edit): these are the marks that were shown when the question was asked.
-      seen = if @was_held_up { Seen.of(asked_about) } else { @decision.seen }
+      seen = if @hold.has_waited { Seen.of(asked_about) } else { @decision.seen }
       await Server.desk.hand_in(id, seen, round: round)
     }
   }

@@ -6,8 +6,8 @@ import ../../share/exercise { Round }
 import ../../share/marks { Mark }
 import ../../src/desk
 import ../../src/sheet { SheetLine }
-import ./addresses
 import ./movement_fields { MovementFields }
+import ./unsaved_typing
 
 pub view MarkControls(id: Text, round: Round, line: SheetLine, on.mark: Mark, on.corrected) {
   if line.mark.is_flag() {
@@ -21,7 +21,7 @@ pub view MarkControls(id: Text, round: Round, line: SheetLine, on.mark: Mark, on
     />
   } else {
     is_ticked = line.mark is :ticked
-    if has_unsaved_correction(id, round, line.number) {
+    if unsaved_typing.is_on_line(id, round, line.number) {
       <p class="alert warning">
         "You typed a correction for this line. Flag the line to save or discard it."
       </p>
@@ -38,22 +38,12 @@ pub view MarkControls(id: Text, round: Round, line: SheetLine, on.mark: Mark, on
   }
 }
 
-// Whether any of this browser's tabs has left a correction for the line typed but not saved.
-pub fn has_unsaved_correction(id: Str, round: Round, number: Int) -> Bool {
-  drafts.exists(draft_name(id, round, number))
-}
-
-// A name that begins with a slash is the same however the screen's address is spelled. Earlier
-// releases' drafts are under the address as it was typed, which may have had a slash on the end.
-fn draft_name(id: Str, round: Round, number: Int) -> Text {
-  path = addresses.ledger(id, round)
-  older = "{path}/#line {number}"
-  if drafts.exists(older) { older } else { "{path}#line {number}" }
-}
-
 view CorrectionForm(id: Text, round: Round, line: SheetLine, on.unflag, on.corrected) {
   var draft = Draft.of(line.mark.correction() else line.written)
-  var name = draft_name(id, round, line.number)
+
+  // This is a var so that it's settled when the form opens. `draft_name` goes by which drafts
+  // exist, so a live one would change under the form when an older draft was saved or discarded.
+  var name = unsaved_typing.draft_name(id, round, line.number)
 
   <form
     class="correction"
