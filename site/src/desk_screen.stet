@@ -1,6 +1,4 @@
 // Where a trainee checks their copy of the ledger against the slips.
-import calls { Seen }
-import widgets/shortcuts { Command }
 import ../../share/exercise { Round }
 import ../../share/ledger
 import ../../share/marks { Mark }
@@ -8,11 +6,13 @@ import ../../src/assignments
 import ../../src/desk
 import ../../src/reviews
 import ../../src/sheet { Cover, Sheet }
+import ./desk_keys { DeskKeys, KeyList }
 import ./figures { litres_text }
 import ./hand_in_button { HandInButton }
 import ./layout { Shell }
 import ./ledger_table { LedgerTable }
 import ./mark_controls { MarkControls }
+import ./mark_saving { mark_saver }
 import ./missed_before { MissedBefore }
 import ./review { ReviewBody }
 import ./round_controls { GoAgain, OtherRounds }
@@ -60,27 +60,10 @@ view OwnReview(id: Text, round: Round, cover: Cover) {
   if @marked is some(review) { <ReviewBody review={review}/> }
 }
 
-type Step = next | previous | tick | flag
-
-const commands = [
-  Command { id: Step.tick, label: "Tick", keys: "t" },
-  Command { id: Step.flag, label: "Flag", keys: "f" },
-  Command { id: Step.next, label: "Next", keys: "j" },
-  Command { id: Step.previous, label: "Previous", keys: "k" },
-]
-
 view Desk(id: Text, round: Round, sheet: Sheet, edit picked: Int) {
   live current = sheet.lines[@picked.clamp(1, sheet.lines.size) - 1]
-  live decision = calls.deciding_on(@current.mark)
-
-  // The last mark that they gave this line, if it's still on its way to the server.
-  live sent = Server.desk.set_mark.pending.last_where(
-    it => (it.args.id, it.args.round, it.args.number) == (id, round, @current.number)
-  )?.args.mark
-  live latest = @sent else @current.mark
+  live saver = mark_saver(id, round, @current, on.settled: go_on(value))
   live is_locked = unsaved_typing.is_locked(id, round)
-  var just_saved: Int? = none  // the number of a line
-  var listener = shortcuts.Listener()
 
   fn move_by(lines: Int) {
     @picked = (@current.number + lines).clamp(1, sheet.lines.size)
@@ -89,48 +72,19 @@ view Desk(id: Text, round: Round, sheet: Sheet, edit picked: Int) {
     if Window.matches_media("(width > 64rem)") { Window.scroll_into_view("line-{@picked}") }
   }
 
-  action save_mark(mark: Mark) {
-    overlap if running
-
-    if @sent == mark { return }
-    number = @current.number
-
-    // Marks are saved in order, so this one replaces any that's ahead of it.
-    // allow(unchecked-edit): `earlier` is their own mark, and didn't come from a refresh.
-    seen = if @sent is some(earlier) { Seen.of(earlier) } else { @decision.seen }
-    await Server.desk.set_mark(id, number, seen, mark, round: round)
-    @just_saved = number
-  }
-
-  // This goes by the mark that the line has now, which may be newer than the one that was saved.
-  // It's a task because code that has awaited a save still has the `sheet` that it began with.
-  task go_on {
-    run while @just_saved is not none
-
-    if @just_saved == @current.number and @sent is none {
-      match @current.mark {
-        :ticked | :corrected(_) => move_by(1)
-        :flagged => Window.focus("movement-day")
-        :unchecked => {}
-      }
-    }
-
-    @just_saved = none
-  }
-
-  fn run(step: Step) {
-    match step {
-      :next => move_by(1)
-      :previous => move_by(-1)
-      :tick | :flag if @latest.is_flag() => {}  // A stray key mustn't wipe out a correction.
-      :tick => save_mark(:ticked)
-      :flag => save_mark(:flagged)
+  fn go_on(saved: Mark) {
+    match saved {
+      :ticked | :corrected(_) => move_by(1)
+      :flagged => Window.focus("movement-day")
+      :unchecked => {}
     }
   }
 
-  <div
+  <DeskKeys
     class="stack screen"
-    on.keydown={if @listener.press(event, commands) is some(step) { run(step) }}
+    mark={@saver.latest}
+    on.move={move_by(value)}
+    on.mark={@saver.save(value)}
   >
     <header class="row">
       <Heading cover={sheet.cover} round={round}/>
@@ -156,13 +110,13 @@ view Desk(id: Text, round: Round, sheet: Sheet, edit picked: Int) {
           id={id}
           round={round}
           line={@current}
-          on.mark={save_mark(value)}
-          on.corrected={@just_saved = @current.number}
+          on.mark={@saver.save(value)}
+          on.corrected={@saver.note_correction()}
         />
-        if not @current.mark.is_flag() { <shortcuts.Sheet commands={commands} class="wide-only"/> }
+        if not @current.mark.is_flag() { <KeyList/> }
       </aside>
     </div>
-  </div>
+  </DeskKeys>
 }
 
 view CorrectedBalance(sheet: Sheet) {
