@@ -1,10 +1,8 @@
 // A trainee's first screen.
 import icons { Icon }
-import router
 import ../../src/assignments { Assignment }
-import ../../src/desk
 import ./addresses
-import ./round_controls { GoAgain, OtherRounds }
+import ./round_controls { GoAgain, OtherRounds, start_round }
 import ./welcome { HowItWorks }
 
 pub view AssignmentList() {
@@ -34,11 +32,6 @@ view AssignmentCard(assignment: Assignment) {
   live title = assignment.cover.title
   live address = addresses.ledger(assignment.id, assignment.round)
 
-  fn start() {
-    await Server.desk.start(assignment.id)
-    router.push("/ledgers/{assignment.id}")
-  }
-
   <li class="card stack exercise">
     <hgroup>
       <h2>{@title}</h2>
@@ -51,7 +44,7 @@ view AssignmentCard(assignment: Assignment) {
       match assignment.progress {
         :not_started => {
           <span class="badge primary">"New"</span>
-          <button class="primary end" aria-label="Start {@title}" on.click={await start()}>
+          <button class="primary end" aria-label="Start {@title}" on.click={await start_round(assignment.id, 1)}>
             "Start"
           </button>
         }

@@ -21,7 +21,7 @@ import ./unsaved_typing
 
 // `line` is kept in the address, so a reload comes back to the same place.
 view DeskScreen(id: Text, edit line: Int = 1) at "/ledgers/{id}" in Shell {
-  live mine = await Server.desk.my_sheet(id)
+  live mine = await Server.desk.my_sheet(id, round: 1)
 
   <OwnCopy id={id} round={1} sheet={@mine} picked={edit @line}/>
 }

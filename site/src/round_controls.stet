@@ -1,22 +1,23 @@
-// How a trainee gets from one round of an exercise to another.
+// How a trainee starts a round of an exercise, and gets from one to another.
 import router
+import ../../share/exercise { Round }
 import ../../share/going_again { closed_to_later_rounds, met_nearly_all }
 import ../../src/assignments { Assignment }
 import ../../src/desk
 import ./addresses
 
-pub view GoAgain(assignment: Assignment) {
-  fn go_again() {
-    (id, next) = (copy assignment.id, assignment.round + 1)
-    await Server.desk.start(id, round: next)
-    router.push(addresses.ledger(id, next))
-  }
+// Deals the round if it's new, and goes to its ledger.
+pub fn start_round(take id: Text, round: Round) {
+  await Server.desk.start(id, round: round)
+  router.push(addresses.ledger(id, round))
+}
 
+pub view GoAgain(assignment: Assignment) {
   match assignment.next_round {
     :offered => <button
       class="primary"
       aria-label="Go again at {assignment.cover.title}"
-      on.click={await go_again()}
+      on.click={await start_round(assignment.id, assignment.round + 1)}
     >
       "Go again"
     </button>

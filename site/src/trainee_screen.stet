@@ -6,7 +6,7 @@ import ./layout { Shell }
 import ./review { ReviewBody }
 
 view TraineeScreen(id: Text, trainee_id: Text) at "/exercises/{id}/trainees/{trainee_id}" in Shell {
-  live marked = await Server.reports.of_trainee(id, trainee_id)
+  live marked = await Server.reports.of_trainee(id, trainee_id, round: 1)
 
   <MarkedCopy id={id} round={1} marked={@marked}/>
 }
