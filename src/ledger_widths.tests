@@ -90,3 +90,40 @@ test "a phone repeats the line under its slip, as the ledger has it" {
     expect tab.has_text(css(".ledger-says"), "In: 1520.00 litres at 60.0% = 912.00 LPA")
   })
 }
+
+const every_column =
+  "Slip|Date|Particulars|Cask or lot|Bulk litres|% vol|In LPA|Out LPA|Balance|Mark"
+
+const on_a_tablet = "Slip|Date|Particulars|Cask or lot|Bulk litres|% vol|Balance|Mark"
+const on_a_phone = "Slip|Particulars|Balance|Mark"
+
+test "each width has its columns, and the line is repeated until all are beside the slip" {
+  play(() => {
+    id = published(signed_in("admin"), march(1))
+    tab = trainee_dealt(id, [1]).open_tab("/ledgers/{id}")
+    for (width, headings) in [
+      (640, on_a_phone), (641, on_a_tablet), (800, on_a_tablet), (801, every_column),
+      (1024, every_column), (1025, on_a_tablet), (1120, on_a_tablet), (1121, every_column),
+    ] {
+      tab.resize(width, 800)
+      expect tab.texts(css(".ledger th")).join("|") == headings
+      expect tab.texts(css(".ledger td")).size == 4 * tab.texts(css(".ledger th")).size
+      expect tab.is_visible("The ledger says") == (width <= 1120)
+    }
+  })
+}
+
+// This fails if the style sheet and the page's code have different widths for that.
+test "the window follows the picked line just where the slip is beside the ledger" {
+  set_time_limit(2m)
+  play(() => {
+    _ = published_sample(signed_in("admin"))
+    (tab, width) = (joined("ann").open_tab("/"), each(1024, 1025))
+    tab.resize(width, 600)
+    tab.click("Start Warehouse No. 2")
+    for _ in 0..15 { tab.press("j") }
+    (book, aside) = (tab.bounding_box(css(".book")), tab.bounding_box(css("aside")))
+    is_beside = book.x + book.width <= aside.x
+    expect is_beside == (width == 1025) and (tab.bounding_box("Line 16").y < 600) == is_beside
+  })
+}
