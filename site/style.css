@@ -26,20 +26,13 @@ h1 .badge { font-family: var(--font-sans); letter-spacing: 0 }
 .people form { margin-top: .75rem }
 .entry-dialog { width: 48rem }
 
-/* A ledger, with a slip that stays beside it. On a narrow screen the slip goes on top. */
-.desk { display: grid; grid-template-columns: minmax(0, 1fr) 19rem; gap: 1.25rem; align-items: start }
-.desk > aside { --gap: .75rem; outline: none }
+/* The screen for checking a copy. src/desk_layout.css places its ledger and slip. */
 .desk .shortcuts { color: var(--muted-foreground); font-size: .8125rem }
 .screen { gap: 1.25rem; outline: none }
 .screen > header { justify-content: space-between }
 .checked-so-far { min-width: 12rem; color: var(--muted-foreground) }
 .correction, .correction .field-pair { gap: .5rem }
 #slip-pager { scroll-margin-block: 4rem }
-@media (width > 64rem) { .desk > aside { position: sticky; top: 4rem; max-height: calc(100dvh - 4.5rem); overflow-y: auto; margin: -.25rem; padding: .25rem } }
-@media (width <= 64rem) {
-  .desk { grid-template-columns: minmax(0, 1fr) }
-  .desk > aside { order: -1 }
-}
 
 .sign-in { width: 100%; max-width: 24rem; margin-inline: auto }
 .signed-out { visibility: hidden }

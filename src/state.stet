@@ -155,7 +155,10 @@ pub fn State.trainees_in(self, id: Str) -> List<Text> {
 // Each round that a trainee has handed in, of any exercise, latest first.
 pub fn State.hand_ins_of(self, trainee_id: Str) -> List<CopyKey> {
   claim result.size == @hand_ins.all().to_list().count(it => it.0.1 == trainee_id)
-  claim every key: CopyKey { result.has(key) == (key.1 == trainee_id and @hand_ins.has(key)) }
+  claim every key: CopyKey {
+    result.has(key) == (key.1 == trainee_id and @hand_ins.has(key))
+  }
+
   claim every i in 1..result.size {
     @hand_ins.row(result[i - 1]) is some(later)
       and @hand_ins.row(result[i]) is some(earlier)

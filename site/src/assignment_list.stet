@@ -44,7 +44,11 @@ view AssignmentCard(assignment: Assignment) {
       match assignment.progress {
         :not_started => {
           <span class="badge primary">"New"</span>
-          <button class="primary end" aria-label="Start {@title}" on.click={await start_round(assignment.id, 1)}>
+          <button
+            class="primary end"
+            aria-label="Start {@title}"
+            on.click={await start_round(assignment.id, 1)}
+          >
             "Start"
           </button>
         }

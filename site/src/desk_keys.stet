@@ -31,4 +31,4 @@ pub view DeskKeys(mark: Mark, on.move: Int, on.mark: Mark, children: view(), ...
   </div>
 }
 
-pub view KeyList() {<shortcuts.Sheet commands={commands} class="wide-only"/>}
+pub view KeyList() { <shortcuts.Sheet commands={commands} class="wide-only"/> }

@@ -7,6 +7,7 @@ import ../../src/desk
 import ../../src/reviews
 import ../../src/sheet { Cover, Sheet }
 import ./desk_keys { DeskKeys, KeyList }
+import ./desk_layout { DeskLayout }
 import ./figures { litres_text }
 import ./hand_in_button { HandInButton }
 import ./layout { Shell }
@@ -67,9 +68,7 @@ view Desk(id: Text, round: Round, sheet: Sheet, edit picked: Int) {
 
   fn move_by(lines: Int) {
     @picked = (@current.number + lines).clamp(1, sheet.lines.size)
-
-    // Where the slip is above the ledger, following the line would scroll the slip away.
-    if Window.matches_media("(width > 64rem)") { Window.scroll_into_view("line-{@picked}") }
+    desk_layout.follow_line(@picked)
   }
 
   fn go_on(saved: Mark) {
@@ -91,20 +90,22 @@ view Desk(id: Text, round: Round, sheet: Sheet, edit picked: Int) {
       <HandInButton id={id} round={round} marks={sheet.lines.map(line => line.mark)}/>
     </header>
     if not sheet.cover.briefing.is_blank() { <p class="briefing">{sheet.cover.briefing}</p> }
-    <div class="desk">
-      <div class="stack">
-        <LedgerTable
-          sheet={sheet}
-          picked={@current.number}
-          on.pick={
-            @picked = value
-            Window.scroll_into_view("slip-pager")
-          }
-        />
-        <CorrectedBalance sheet={sheet}/>
-        <MissedBefore id={id} round={round}/>
-      </div>
-      <aside class="stack" aria-label="The line's slip" tabindex="-1" inert={@is_locked}>
+    <DeskLayout tabindex="-1" inert={@is_locked}>
+      view ledger() {
+        <div class="stack">
+          <LedgerTable
+            sheet={sheet}
+            picked={@current.number}
+            on.pick={
+              @picked = value
+              desk_layout.scroll_to_slip()
+            }
+          />
+          <CorrectedBalance sheet={sheet}/>
+          <MissedBefore id={id} round={round}/>
+        </div>
+      }
+      view slip() {
         <SlipViewer sheet={sheet} line={@current} on.pick={move_by(value - @current.number)}/>
         <MarkControls
           id={id}
@@ -114,8 +115,8 @@ view Desk(id: Text, round: Round, sheet: Sheet, edit picked: Int) {
           on.corrected={@saver.note_correction()}
         />
         if not @current.mark.is_flag() { <KeyList/> }
-      </aside>
-    </div>
+      }
+    </DeskLayout>
   </DeskKeys>
 }
 

@@ -13,14 +13,4 @@
 .inked ins { display: block; color: var(--destructive); font-weight: 600; text-decoration: none }
 .book :global(.wrap) { min-width: 6rem }
 /* A correction to a name or a cask mark can be far longer than what it replaces. */
-.book :global(td:is(:nth-child(3), :nth-child(4)) ins) { white-space: normal; overflow-wrap: anywhere }
-
-/* A tablet has no room for the pure alcohol in and out, upright or with the slip beside the ledger. The picked line's is under its slip. */
-@media (width <= 50rem), (64rem < width <= 70rem) {
-  .book :global(tr > :is(:nth-child(7), :nth-child(8))) { display: none }
-}
-
-/* A phone has room for the particulars, the balance and the mark. The rest of the picked line is under its slip. */
-@media (width <= 40rem) {
-  .book :global(tr > :is(:nth-child(2), :nth-child(n + 4):nth-child(-n + 8))) { display: none }
-}
+.inked.name ins { white-space: normal; overflow-wrap: anywhere }

@@ -1,6 +1,6 @@
 // A copy of the ledger, in which one line is picked to go with its slip.
 import fields
-import extra/data_table
+import extra/data_table { Column }
 import ../../share/exercise { Period }
 import ../../share/marks { Verdict }
 import ../../src/sheet { Sheet, SheetLine }
@@ -11,17 +11,21 @@ import ./tables { figure_column, one_page, plain_column, wrapping_column }
 data LedgerRow { line: SheetLine }
 LedgerRow is fields.Fields
 
+// desk_layout.css hides these classes where there's no room. A phone has neither.
+fn not_on_phone(column: Column) -> Column { Column { ..column, cell_class: "not-on-phone" } }
+fn not_on_tablet(column: Column) -> Column { Column { ..column, cell_class: "not-on-tablet" } }
+
 // The last column has the trainee's marks, or each line's verdict once there are `verdicts`.
 pub view LedgerTable(sheet: Sheet, picked: Int, on.pick: Int, verdicts: List<Verdict> = []) {
   live columns = [
     plain_column("number", "Slip"),
-    plain_column("day", "Date"),
+    not_on_phone(plain_column("day", "Date")),
     wrapping_column("party", "Particulars"),
-    plain_column("lot", "Cask or lot"),
-    figure_column("litres", "Bulk litres"),
-    figure_column("strength", "% vol"),
-    figure_column("in", "In LPA"),
-    figure_column("out", "Out LPA"),
+    not_on_phone(plain_column("lot", "Cask or lot")),
+    not_on_phone(figure_column("litres", "Bulk litres")),
+    not_on_phone(figure_column("strength", "% vol")),
+    not_on_tablet(figure_column("in", "In LPA")),
+    not_on_tablet(figure_column("out", "Out LPA")),
     figure_column("balance", "Balance"),
     plain_column("margin", "Mark"),
   ]
@@ -34,6 +38,12 @@ pub view LedgerTable(sheet: Sheet, picked: Int, on.pick: Int, verdicts: List<Ver
       <span>"Brought forward "</span><b>"{litres_text(sheet.opening_balance)} LPA"</b>
     </p>
     <data_table.Table table={@table} label="Stock ledger" cards={false} class="ledger">
+      // The table's own heading doesn't get its column's class, so it wouldn't be hidden with it.
+      view header(_index, column) {
+        <th scope="col" class={column.cell_class} class.numeric={column.numeric}>
+          <span>{column.label}</span>
+        </th>
+      }
       view cell(row, field) {
         number = row.line.number
         match field {
@@ -67,8 +77,8 @@ view LedgerCell(line: SheetLine, field: Str, period: Period) {
 
   match field {
     "day" => <Inked written={day_text(period, written.day)} typed={day_text(period, typed.day)}/>
-    "party" => <Inked written={written.particulars()} typed={typed.particulars()}/>
-    "lot" => <Inked written={written.lot} typed={typed.lot}/>
+    "party" => <Inked written={written.particulars()} typed={typed.particulars()} class="name"/>
+    "lot" => <Inked written={written.lot} typed={typed.lot} class="name"/>
     "litres" => <Inked written="{written.litres}" typed="{typed.litres}"/>
     "strength" => <Inked written="{written.strength}" typed="{typed.strength}"/>
     "in" => if written.direction is :receipt { "{litres_text(written.alcohol())}" }
@@ -77,10 +87,10 @@ view LedgerCell(line: SheetLine, field: Str, period: Period) {
   }
 }
 
-view Inked(written: Str, typed: Str) {
+view Inked(written: Str, typed: Str, ...span) {
   if written == typed {
     "{written}"
   } else {
-    <span class="inked"><del>{written}</del> " " <ins>{typed}</ins></span>
+    <span class="inked" ...><del>{written}</del> " " <ins>{typed}</ins></span>
   }
 }

@@ -14,6 +14,7 @@ pub helper mark_saver(id: Text, round: Round, line: SheetLine, on.settled: Mark)
   live sent = Server.desk.set_mark.pending.last_where(
     it => (it.args.id, it.args.round, it.args.number) == (id, round, line.number)
   )?.args.mark
+
   pub live latest = @sent else line.mark
   var just_saved: Int? = none  // the number of a line
 

@@ -3,6 +3,3 @@
 .reminder { --gap: .375rem; padding-inline-start: .75rem; border-inline-start: 3px solid var(--border); overflow-wrap: anywhere }
 .reminder :global(p) { margin: 0 }
 .reminder a { align-self: start }
-
-/* Where the slip is beside the ledger, this can go on top without moving it. */
-@media (width > 64rem) { .missed-before { order: -1 } }

@@ -5,6 +5,7 @@ import ../../share/mistakes { Mistake }
 import ../../share/movement { Movement }
 import ../../src/reviews { Finding, Review }
 import ../../src/sheet { SheetLine }
+import ./desk_layout { DeskLayout }
 import ./figures { litres_text }
 import ./ledger_table { LedgerTable }
 import ./slip { SlipViewer }
@@ -97,23 +98,25 @@ view MarkedLedger(review: Review) {
 
   <section>
     <h2>"The ledger as it was handed in"</h2>
-    <div class="desk">
-      <LedgerTable
-        sheet={review.sheet}
-        picked={@picked}
-        on.pick={
-          @picked = value
-          Window.scroll_into_view("slip-pager")
-        }
-        verdicts={review.findings.map(finding => finding.verdict)}
-      />
-      <aside class="stack" aria-label="The line's slip">
+    <DeskLayout>
+      view ledger() {
+        <LedgerTable
+          sheet={review.sheet}
+          picked={@picked}
+          on.pick={
+            @picked = value
+            desk_layout.scroll_to_slip()
+          }
+          verdicts={review.findings.map(finding => finding.verdict)}
+        />
+      }
+      view slip() {
         <SlipViewer
           sheet={review.sheet}
           line={review.sheet.lines[@picked - 1]}
           on.pick={@picked = value}
         />
-      </aside>
-    </div>
+      }
+    </DeskLayout>
   </section>
 }

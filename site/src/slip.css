@@ -17,5 +17,3 @@ dd { font-family: ui-monospace, "Liberation Mono", monospace; text-align: end; o
 .ledger-says { max-width: none; padding: .5rem .75rem; border: 1px solid var(--border); border-inline-start: 5px solid var(--primary); border-radius: var(--radius); background: var(--card); overflow-wrap: anywhere }
 .ledger-says small { display: block; color: var(--muted-foreground) }
 .ledger-says ins { display: block; color: var(--destructive); text-decoration: none }
-/* From here up, the ledger is beside the slip and has all its columns. */
-@media (width > 70rem) { .ledger-says { display: none } }

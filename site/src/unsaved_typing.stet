@@ -1,5 +1,5 @@
-// What the page does about a correction that's typed but not saved. The browser keeps it as a draft,
-// which all of its tabs can see, and the hand-in waits until it's saved or discarded.
+// What the page does about a correction that's typed but not saved. The browser keeps it as a
+// draft, which all of its tabs can see, and the hand-in waits until it's saved or discarded.
 import calls
 import drafts
 import router
