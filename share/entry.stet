@@ -26,7 +26,7 @@ pub fn Changes.applied_to(self, slip: Movement) -> Movement {
 
 pub fn Changes.between(slip: Movement, wrong: Movement) -> Changes {
   var changes = Changes {}
-  for part in slip.differences(wrong) {
+  for part in slip.differences_for_planting(wrong) {
     match part {
       :day => changes.day = wrong.day
       :direction => changes.direction = wrong.direction
@@ -44,7 +44,7 @@ pub type Lesson = Text where it.char_count() <= 300, "Keep the note to 300 chara
 
 // A trainee whose copy had the wrong version reads `lesson` after handing in.
 pub data Entry { slip: Movement, changes: Changes, lesson: Lesson = "" }
-  where not changes.applied_to(slip).agrees_with(slip),
+  where not changes.applied_to(slip).same_for_planting(slip),
     "The wrong version has to differ from the slip."
 
 pub data KeyedEntry { key id: Text, entry: Entry }
@@ -65,5 +65,5 @@ test "the changes between two movements lead from one to the other" (
   slip: Movement,
   wrong: Movement,
 ) {
-  expect Changes.between(slip, wrong).applied_to(slip).agrees_with(wrong)
+  expect Changes.between(slip, wrong).applied_to(slip).same_for_planting(wrong)
 }

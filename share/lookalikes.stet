@@ -1,35 +1,35 @@
-// Compares names as a person reads them, whatever the shape of a space, dash, apostrophe or quote.
-// `spelling` knows only the commonest of those. It can't be taught more, since it decides which
-// lines of a saved copy are planted, and whether a saved Entry can be read.
+// Compares movements as a person reads them, whatever the shape of a space, dash, apostrophe or
+// quote. This decides what's caught, and whether an error can be seen. Nothing that's saved rests
+// on it, so it can be taught more shapes, where movement.stet's comparison for planting can't.
 import unicode
 import ./movement { Movement, Part }
 
 // The parts in which a reader could tell the two apart.
-pub fn visible_differences(a: Movement, b: Movement) -> List<Part> {
-  Part.all.filter(part => differs_visibly(a, b, part))
+pub fn differences_to_a_reader(a: Movement, b: Movement) -> List<Part> {
+  Part.all.filter(part => differs_to_a_reader(a, b, part))
 }
 
-pub fn read_alike(a: Movement, b: Movement) -> Bool {
+pub fn same_to_a_reader(a: Movement, b: Movement) -> Bool {
   claim result
     == (a.day == b.day
       and a.direction == b.direction
-      and reading(a.party) == reading(b.party)
-      and reading(a.lot) == reading(b.lot)
+      and reader_key(a.party) == reader_key(b.party)
+      and reader_key(a.lot) == reader_key(b.lot)
       and a.litres == b.litres
       and a.strength == b.strength)
 
-  not Part.all.any(part => differs_visibly(a, b, part))
+  not Part.all.any(part => differs_to_a_reader(a, b, part))
 }
 
-fn differs_visibly(a: Movement, b: Movement, part: Part) -> Bool {
+fn differs_to_a_reader(a: Movement, b: Movement, part: Part) -> Bool {
   match part {
-    :party => reading(a.party) != reading(b.party)
-    :lot => reading(a.lot) != reading(b.lot)
-    else => a.differs_in(b, part)
+    :party => reader_key(a.party) != reader_key(b.party)
+    :lot => reader_key(a.lot) != reader_key(b.lot)
+    else => a.differs_for_planting(b, part)  // The two comparisons differ only for names.
   }
 }
 
-pub fn reading(name: Str) -> List<Char> {
+pub fn reader_key(name: Str) -> List<Char> {
   // It drops, changes and reorders nothing else, so names that really differ are kept apart.
   claim result.filter(is_significant) == letters(name)
 

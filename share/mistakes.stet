@@ -17,17 +17,17 @@ pub table Mistake | label: Str          | advice: Str {
 
 // Returns none if the two agree.
 pub fn classify(slip: Movement, written: Movement) -> Mistake? {
-  claim (result is none) == written.agrees_with(slip)
+  claim (result is none) == written.same_for_planting(slip)
 
   // It's a slipped decimal just when only the litres differ, and by a power of ten.
   spec right = slip.litres.units
   spec wrong = written.litres.units
   claim (result == :slipped_decimal)
-    == (Movement { ..written, litres: slip.litres }.agrees_with(slip)
+    == (Movement { ..written, litres: slip.litres }.same_for_planting(slip)
       and (has_noughts_added(right, wrong) or has_noughts_added(wrong, right)))
 
   if written == slip { return none }  // This is the usual case, and is quick to see.
-  match slip.differences(written) {
+  match slip.differences_for_planting(written) {
     [] => none
     [:day] => :wrong_day
     [:direction] => :wrong_column

@@ -56,36 +56,40 @@ pub fn Movement.text_of(self, part: Part) -> Text {
   }
 }
 
-pub fn Movement.differs_in(self, other: Movement, part: Part) -> Bool {
+// ## What's planted
+// A line is planted if it differs from its slip by these functions. Saved entries and copies rest
+// on them, so making them ignore more takes a migration. What's caught, and what can be seen, goes
+// by lookalikes.stet, which ignores more.
+
+pub fn Movement.differs_for_planting(self, other: Movement, part: Part) -> Bool {
   match part {
     :day => @day != other.day
     :direction => @direction != other.direction
-    :party => spelling(@party) != spelling(other.party)
-    :lot => spelling(@lot) != spelling(other.lot)
+    :party => planting_key(@party) != planting_key(other.party)
+    :lot => planting_key(@lot) != planting_key(other.lot)
     :litres => @litres != other.litres
     :strength => @strength != other.strength
   }
 }
 
-pub fn Movement.differences(self, other: Movement) -> List<Part> {
-  Part.all.filter(part => @differs_in(other, part))
+pub fn Movement.differences_for_planting(self, other: Movement) -> List<Part> {
+  Part.all.filter(part => @differs_for_planting(other, part))
 }
 
-pub fn Movement.agrees_with(self, other: Movement) -> Bool {
+pub fn Movement.same_for_planting(self, other: Movement) -> Bool {
   claim result
     == (@day == other.day
       and @direction == other.direction
-      and spelling(@party) == spelling(other.party)
-      and spelling(@lot) == spelling(other.lot)
+      and planting_key(@party) == planting_key(other.party)
+      and planting_key(@lot) == planting_key(other.lot)
       and @litres == other.litres
       and @strength == other.strength)
 
-  not Part.all.any(part => @differs_in(other, part))
+  not Part.all.any(part => @differs_for_planting(other, part))
 }
 
-// A line is planted only if it differs from its slip by more than a capital letter, a space, or a
-// common shape of dash or apostrophe. A correction is marked by `lookalikes.reading`.
-pub fn spelling(name: Str) -> Text {
+// A name without its capitals, its spaces, or a common shape of dash or apostrophe.
+pub fn planting_key(name: Str) -> Text {
   // It drops, changes and reorders nothing else, so names that really differ are kept apart.
   claim significant(result) == significant(unicode.name_key(name))
 

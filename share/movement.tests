@@ -11,18 +11,19 @@ test "pure alcohol is rounded to the nearest hundredth, and halves go up" {
 }
 
 test "capitals, spaces and the shape of an apostrophe make no difference" {
-  expect filling().agrees_with(Movement { ..filling(), party: " baird’s  STORE", lot: "c - 101" })
+  expect filling()
+    .same_for_planting(Movement { ..filling(), party: " baird’s  STORE", lot: "c - 101" })
 }
 
 test "each part that differs is listed" {
   other = Movement { ..filling(), lot: "C-110", strength: 60.1 }
-  expect filling().differences(other) == [:lot, :strength]
-  expect not filling().agrees_with(other)
+  expect filling().differences_for_planting(other) == [:lot, :strength]
+  expect not filling().same_for_planting(other)
 }
 
 test "a pasted name agrees with the same name as it's typed" {
   pasted = Movement { ..filling(), party: "Baird's\u{a0}Store\u{200b}", lot: "C–101" }
-  expect filling().agrees_with(pasted)
+  expect filling().same_for_planting(pasted)
 }
 
 test "names and cask marks that really differ are kept apart" {
@@ -72,8 +73,8 @@ test "names and cask marks that really differ are kept apart" {
       if a == b { continue }
       (slip, written) =
         (Movement { ..filling(), party: a, lot: a }, Movement { ..filling(), party: b, lot: b })
-      expect slip.differences(written) == [:party, :lot]
-      expect lookalikes.visible_differences(slip, written) == [:party, :lot]
+      expect slip.differences_for_planting(written) == [:party, :lot]
+      expect lookalikes.differences_to_a_reader(slip, written) == [:party, :lot]
     }
   }
 }
@@ -84,10 +85,10 @@ test "plain letters, digits and punctuation lose nothing but their capitals" (
   typed: List<Printable>,
 ) {
   name = typed.map(c => u8(c)).utf8_lossy()
-  expect spelling(name) == name.lower_ascii()
+  expect planting_key(name) == name.lower_ascii()
 }
 
-test spelling {
+test planting_key {
   " C\t1 0\u{a0}1 "        => "c101"
   "Glen\u{ad}more\u{200b}" => "glenmore"
   "‘A’–B—C"                => "'a'-b-c"

@@ -2,7 +2,7 @@
 import ./entry { Entry }
 import ./exercise { Details }
 import ./ledger
-import ./lookalikes { read_alike }
+import ./lookalikes { same_to_a_reader }
 
 // Returns what has to be put right first, if anything.
 pub fn obstacle(details: Details, entries: [Entry]) -> Text? {
@@ -11,7 +11,7 @@ pub fn obstacle(details: Details, entries: [Entry]) -> Text? {
     ledger.stock_after(details.opening_balance, true_slips[..done]) >= 0
   }
 
-  spec shows_errors = every entry in entries { not read_alike(entry.slip, entry.wrong()) }
+  spec shows_errors = every entry in entries { not same_to_a_reader(entry.slip, entry.wrong()) }
   claim (result is none) == (entries.size > details.errors_per_copy and has_stock and shows_errors)
 
   // If every line were planted, every copy would be the same.
@@ -20,7 +20,7 @@ pub fn obstacle(details: Details, entries: [Entry]) -> Text? {
   }
 
   // An earlier release let such an entry be saved.
-  if entries.find_where(entry => read_alike(entry.slip, entry.wrong())) is some(unseen) {
+  if entries.find_where(entry => same_to_a_reader(entry.slip, entry.wrong())) is some(unseen) {
     return "Slip {unseen + 1} reads the same as its wrong version."
   }
 

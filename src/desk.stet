@@ -107,12 +107,13 @@ fn own_line(db: State, user: User, id: Str, round: Round, number: Int) -> Marked
   lines[number - 1]
 }
 
-// This isn't given the slip, so its answer can't say whether the line is planted.
+// This isn't given the slip, so its answer can't say whether the line is planted. It compares as
+// planting does, since in an older copy a slip may differ from its line in a way no reader sees.
 fn check_correction(written: Movement, correction: Movement) {
   // Any other could be what the slip says, so refusing it could put a catch out of reach.
-  claim succeeds or correction.agrees_with(written)
+  claim succeeds or correction.same_for_planting(written)
 
-  if correction.agrees_with(written) {
+  if correction.same_for_planting(written) {
     fail calls.invalid("That's what the ledger already says. Change the part that's wrong.")
   }
 }

@@ -56,10 +56,11 @@ fn check_date(period: Period, entry: Entry) {
   }
 }
 
+// Each difference that would be planted has to be one that a reader can see.
 fn check_names(entry: Entry) {
   (slip, wrong) = (entry.slip, entry.wrong())
-  visible = lookalikes.visible_differences(slip, wrong)
-  if slip.differences(wrong).first_where(part => not visible.has(part)) is some(part) {
+  visible = lookalikes.differences_to_a_reader(slip, wrong)
+  if slip.differences_for_planting(wrong).first_where(part => not visible.has(part)) is some(part) {
     fail calls.invalid("{part.label}: the wrong version reads the same as the slip.")
   }
 

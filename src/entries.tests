@@ -153,7 +153,7 @@ test "no part of a wrong version may differ from its slip and still read the sam
   for (usual, rare) in lookalikes.alike_names() {
     for (right, wrong) in [(usual, rare), (rare, usual)] {
       named = Movement { ..slip(9, :receipt, 5, 40), party: right, lot: right }
-      if named.agrees_with(Movement { ..named, lot: wrong }) { continue }
+      if named.same_for_planting(Movement { ..named, lot: wrong }) { continue }
       for changes in [Changes { party: wrong }, Changes { lot: wrong, day: 1 }] {
         expect check_names(Entry { slip: named, changes }) fails _
       }

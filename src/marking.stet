@@ -1,5 +1,5 @@
 // Judges a copy that has been handed in.
-import ../share/lookalikes { letters, read_alike }
+import ../share/lookalikes { letters, same_to_a_reader }
 import ../share/marks { Mark, Score, Verdict }
 import ./work { Line, MarkedLine }
 
@@ -7,8 +7,8 @@ pub fn verdict(line: Line, mark: Mark) -> Verdict {
   claim (result is :caught)
     == (line.is_planted()
       and mark is :corrected(typed)
-      and read_alike(typed, line.slip)
-      and not typed.agrees_with(line.written))
+      and same_to_a_reader(typed, line.slip)
+      and not typed.same_for_planting(line.written))
   claim result.is_miss == (line.is_planted() and result is not :caught)
   claim (result is :overlooked) == (line.is_planted() and mark is :unchecked | :ticked)
   claim (result is :false_alarm) == (not line.is_planted() and mark is not :unchecked | :ticked)
@@ -30,17 +30,18 @@ pub fn verdict(line: Line, mark: Mark) -> Verdict {
   }
 
   // No line that differs from its slip is passed as sound, or called a false alarm.
-  claim if line.written.agrees_with(line.slip) returns agrees {
+  claim if line.written.same_for_planting(line.slip) returns agrees {
     (result is :sound | :false_alarm) == agrees
   }
 
   // Nobody is blamed for leaving alone a line that matches its slip.
   claim if line.written == line.slip and mark is :unchecked | :ticked { result is :sound }
 
-  // In an older copy, a planted line may read as its slip before it's touched.
+  // A correction need only read as its slip. But in an older copy a planted line may do that before
+  // it's touched, so the correction also has to change it, by the comparison that planted it.
   is_put_right = mark is :corrected(correction)
-    and read_alike(correction, line.slip)
-    and not correction.agrees_with(line.written)
+    and same_to_a_reader(correction, line.slip)
+    and not correction.same_for_planting(line.written)
   judge(is_planted: line.is_planted(), is_flagged: mark.is_flag(), is_put_right: is_put_right)
 }
 

@@ -1,7 +1,7 @@
 // What a trainee missed in earlier rounds, to have beside the copy that they're checking.
 import server/backend { User }
 import ../share/exercise { Round }
-import ../share/lookalikes { read_alike }
+import ../share/lookalikes { same_to_a_reader }
 import ../share/movement { Movement }
 import ./access
 import ./marking
@@ -43,7 +43,7 @@ export query mine(user: User, db: State, id: Text, round: Round = 1) -> List<Rem
   // Nor of a line in the ledger that's in front of them.
   claim if succeeds and own is some(work) {
     every it in result {
-      every marked in work.lines { not read_alike(marked.line.slip, it.slip) }
+      every marked in work.lines { not same_to_a_reader(marked.line.slip, it.slip) }
     }
   }
 
@@ -98,11 +98,12 @@ pub fn beside(db: State, user: User, id: Str, slips: [Movement], key: CopyKey) -
     result.is_empty()
   } else {
     result == missed_in(db, user, key.0, key.2)
-      .filter(it => every slip in slips { not read_alike(slip, it.slip) })
+      .filter(it => every slip in slips { not same_to_a_reader(slip, it.slip) })
   }
 
   if db.are_linked(key.0, id) { return [] }
-  missed_in(db, user, key.0, key.2).filter(it => not slips.any(slip => read_alike(slip, it.slip)))
+  missed_in(db, user, key.0, key.2)
+    .filter(it => not slips.any(slip => same_to_a_reader(slip, it.slip)))
 }
 
 // The errors that they missed in a round that they've handed in, from the top of its ledger.

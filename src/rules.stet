@@ -135,7 +135,7 @@ fn is_fit_to_publish(db: State, id: Str) -> Bool {
 
 fn shows_every_error(db: State, id: Str) -> Bool {
   entries = db.entries_in_order(private_rows.read_as(id))
-  entries.all(it => not lookalikes.read_alike(it.entry.slip, it.entry.wrong()))
+  entries.all(it => not lookalikes.same_to_a_reader(it.entry.slip, it.entry.wrong()))
 }
 
 // Each line is its slip or that slip's wrong version, and the right number are wrong. This doesn't

@@ -30,7 +30,7 @@ pub spec fn are_twins(a: State, b: State, trainee_id: Str) -> Bool {
     every round: Int {
       key = (id, trainee_id, round)
       a.copies.has(key) == b.copies.has(key)
-        and read_alike(a.lines(id, round, reader), b.lines(id, round, reader))
+        and ledgers_match(a.lines(id, round, reader), b.lines(id, round, reader))
         and if a.hand_ins.has(key) { a.lines(id, round, reader) == b.lines(id, round, reader) }
     }
   }
@@ -40,7 +40,7 @@ spec fn differ_only_in_answers(a: State, b: State) -> Bool {
   identical(a, State { ..b, entries: a.entries, copies: a.copies })
 }
 
-spec fn read_alike(a: List<Line>?, b: List<Line>?) -> Bool {
+spec fn ledgers_match(a: List<Line>?, b: List<Line>?) -> Bool {
   (some(ours), some(theirs)) = (a, b) else return a is none and b is none
   ours.size == theirs.size and every i, line in ours { line.written == theirs[i].written }
 }

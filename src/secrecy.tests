@@ -183,7 +183,7 @@ test "no part of the page singles out a planted line, or tells a right correctio
         noticed += twin.look_at(tab)
       }
 
-      for part in entry.slip.differences(entry.wrong()) {
+      for part in entry.slip.differences_for_planting(entry.wrong()) {
         tab.type(part.label, entry.slip.text_of(part))
       }
 

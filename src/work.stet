@@ -15,10 +15,10 @@ pub fn Line.of(entry: Entry, is_planted: Bool) -> Line {
 }
 
 pub fn Line.is_planted(self) -> Bool {
-  claim if @written.agrees_with(@slip) returns agrees { result == not agrees }
+  claim if @written.same_for_planting(@slip) returns agrees { result == not agrees }
 
   // Most lines are exact copies, which is much quicker to see, and a deal reads every round's.
-  @written != @slip and not @written.agrees_with(@slip)
+  @written != @slip and not @written.same_for_planting(@slip)
 }
 
 pub data MarkedLine { line: Line, mark: Mark }

@@ -82,7 +82,7 @@ pub view WrongVersion(entry: Entry) {
 
   <div class="two-lines">
     "{entry.mistake().label} "
-    for part in entry.slip.differences(@wrong) {
+    for part in entry.slip.differences_for_planting(@wrong) {
       <small><b class="danger">{@wrong.text_of(part)}</b> " for {entry.slip.text_of(part)}"</small>
     }
   </div>

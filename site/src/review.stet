@@ -85,7 +85,7 @@ pub view LessonNote(kind: Mistake, lesson: Str) {
 }
 
 pub view Differences(source: Str, version: Movement, slip: Movement) {
-  for part in lookalikes.visible_differences(slip, version) {
+  for part in lookalikes.differences_to_a_reader(slip, version) {
     <p>
       "{part.label}: {source} " <b class="danger">{version.text_of(part)}</b>
       ", but the slip says " <b class="success">{slip.text_of(part)}</b> "."
