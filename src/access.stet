@@ -193,7 +193,11 @@ fn earlier_copies(db: State, id: Str, trainee_id: Str) -> List<EarlierCopy> {
 
 // ## After hand-in
 
-pub fn own_hand_ins(db: State, user: User) -> List<CopyKey> { db.hand_ins_of(user.id) }
+pub fn own_hand_ins(db: State, user: User) -> List<CopyKey> {
+  claim result == db.hand_ins_of(user.id)
+
+  db.hand_ins_of(user.id)
+}
 
 pub fn own_finished_rounds(db: State, user: User) -> List<FinishedRound> {
   claim result == finished_rounds(db, user.id)
