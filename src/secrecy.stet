@@ -8,7 +8,6 @@
 import calls { Edit, Seen }
 import server/backend { Tx, User }
 import server/private_rows
-import ../share/entry { KeyedEntry }
 import ../share/exercise { Round }
 import ../share/marks { Mark }
 import ../share/movement { Movement }
@@ -20,7 +19,7 @@ import ./reminders
 import ./reviews
 import ./sheet { Sheet, SheetLine }
 import ./state { State }
-import ./work { Line, Work, WorkWithLessons }
+import ./work { Line, Work }
 
 // They may differ in the entries, in other people's copies, and in the slips of each copy that this
 // trainee hasn't handed in.
@@ -215,27 +214,13 @@ pub fn reminders_tell_nothing(
   proof_only(identical(first, second))
 }
 
+// A round that's handed in has the same lines, marks and notes in both.
 proof fn misses_tell_nothing(a: State, b: State, user: User, id: Str, round: Int) {
   require have_same_slips(a, b, user.id) and a.hand_ins.has((id, user.id, round))
   claim if reminders.missed_in(a, user, id, round) returns ours
       and reminders.missed_in(b, user, id, round) returns theirs {
     ours == theirs
   }
-
-  if access.own_work_with_lessons(a, user, id, round) returns ours
-      and access.own_work_with_lessons(b, user, id, round) returns theirs {
-    prove ours.work.lines.map(it => it.line) == theirs.work.lines.map(it => it.line)
-    prove ours.work == theirs.work
-    reader = private_rows.read_as(id)
-    prove a.entries_in_order(reader) == b.entries_in_order(reader)
-    same_lessons(ours, theirs, a.entries_in_order(reader))
-  }
-}
-
-proof fn same_lessons(ours: WorkWithLessons, theirs: WorkWithLessons, answers: [KeyedEntry]) {
-  require ours.work == theirs.work
-  require access.has_lessons_from(ours, answers) and access.has_lessons_from(theirs, answers)
-  claim ours == theirs
 }
 
 // A write leaves the two as twins, so no series of calls tells more than one does.

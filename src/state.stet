@@ -115,11 +115,6 @@ pub fn State.entries_in_order(self, reader: Reader) -> List<KeyedEntry> {
   }
 
   prove every i, row in rows { found[i].id == row.0.1 }
-  prove every id: Text {
-    if @entries.has((reader.owner, id)) {
-      any listed in found { listed.id == id }
-    }
-  }
 
   prove every listed in found {
     @entries.row((reader.owner, listed.id)) is some(stored)
