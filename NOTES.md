@@ -43,10 +43,10 @@ Accounts:
 
 Writing an exercise:
 - Pure alcohol is rounded on each line to the nearest hundredth of a litre, with halves going up.
-- Lines are in the order of their slips' days, with a day's receipts before its removals, and otherwise as they were first entered, even after an edit or in a duplicate. Slips are numbered in that order.
-- Both versions of an entry need a day that its month has. The month can be in the past or the future.
+- Lines that have the same day and direction stay as they were first entered, even after an edit or in a duplicate. Slips are numbered in the ledger's order.
+- Both versions of an entry need a day that its month has. The month can be in the past or the future, and there are no deadlines.
 - An entry is sent back if its wrong name or cask mark differs from the slip's only by a rare character that isn't counted, such as a non-breaking hyphen, or if it has a hidden right-to-left mark.
-- To be published, an exercise needs more entries than it plants, and its true balance may never go below nothing. A copy's balance may, if its errors take it there.
+- A copy's balance may go below nothing, if its errors take it there.
 - Before publishing, the senior clerk is told how many different copies the exercise can make. Trainees are told how many errors a copy has only if the senior clerk chooses that.
 - A closed exercise gives out no more copies, but those who have one can still finish it. It can be reopened.
 - A duplicate's title has " (copy)" after it, unless that would take it past 80 characters.
@@ -62,7 +62,7 @@ Checking a copy:
 - A ledger leaves out its In and Out columns on a tablet, and on a phone has only the slip's number, the particulars, the balance and the mark. The picked line is then under its slip in full, with any saved correction.
 - A correction has to differ from what the ledger says, but its day needn't be one that the month has. It doesn't move the ledger's balances, and the closing balance that it would give is shown separately.
 - Once a tick or a correction is saved, the screen goes on to the next slip, if there is one and the trainee is still on that line.
-- Missed before has the trainee's latest three reminders, from open exercises or closed ones, and within a round the lowest line is first. Each is worded as on its round's result, and links to it. The panel starts folded, and is below the ledger on a phone. There's none on a result, or with nothing to show.
+- Missed before draws on open exercises and closed ones. Each reminder is worded as on its round's result, and links to it. The panel starts folded, and is below the ledger on a phone. There's none on a result, or with nothing to show.
 
 Handing in:
 - A copy can be handed in with lines unchecked, or with flags that have no correction.
@@ -72,15 +72,5 @@ Handing in:
 Results and reports:
 - Names and cask marks are compared without regard to capitals, spaces, hidden characters, or the shape of a dash, an apostrophe or a quote. Figures have to be exact.
 - The right line with the wrong correction is one miss, and no false alarm. It's shown apart from an error that was never flagged. A tick makes no difference to the score.
-- A mistake's kind is worked out from how the wrong version differs from its slip. It's a slipped decimal whenever only the litres differ, and one figure is the other times a power of ten. Kinds are ranked by the share that was missed, and then by the number.
-- An exercise's card counts first rounds, as its report does. Its table of trainees has a row for each round.
-
-Limits:
-- An exercise has up to 200 entries, and plants from 1 to 20 in each copy.
-- No copy is held back, so later rounds may use up those that a newcomer needs.
-- To mend an exercise that's in use, a senior clerk duplicates it. The duplicate knows nothing of who has met which errors.
-- An older exercise that's open with an error that nobody can see goes on dealing it, and it counts as missed. It can't be published or reopened, and in a duplicate the slip is named so that it can be mended.
-- Letters that only look alike, such as a Cyrillic С and a C, count as different.
-- In a later round, a trainee may compare their corrected closing balance with the true one on an earlier result. One who was a senior clerk for a while may have read the answers.
-- A flag from another device holds the screen only once the page has heard of it.
-- Missed before is filled when its screen opens, so a hand-in in another tab shows after a reload.
+- A mistake's kind is worked out from how the wrong version differs from its slip.
+- An exercise's card counts first rounds, as its report does.
